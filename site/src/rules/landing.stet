@@ -1,0 +1,107 @@
+// The rules of one bounce. A creek is a row of spots that are one unit apart. The near bank is
+// below spot 0, and the far bank begins where the row ends.
+
+pub const longest_stride = 6
+
+// The child starts this far up the near bank, which leaves room for a run-up.
+pub const start_spot = -4
+
+pub type Stride = Int where 0 <= it <= longest_stride
+
+// The three timing windows of a landing, in the order in which they open.
+pub table Press | change: Int {
+  early         | -1
+  square        | 0
+  late          | 1
+}
+
+pub table Ground | can_bear_weight: Bool {
+  bank           | true
+  stone          | true
+  moss           | true
+  sunken         | false
+  water          | false
+}
+
+// The whole game at the moment when the pogo stick comes down. `stride` is the length of the bounce
+// that led here, and `spots` is the creek as it stands now.
+pub type Landing {
+  pub readonly spots: List<Ground>,
+  pub readonly spot: Int,
+  pub readonly stride: Stride,
+  pub readonly has_lunch: Bool,
+}
+  claim -longest_stride <= @spot < @spots.size + longest_stride
+  claim if @spot >= @spots.size { @has_lunch }
+
+// Every trip begins with the child bouncing on the spot.
+pub fn Landing.first(take spots: List<Ground>) -> Landing {
+  Landing { spots, spot: start_spot, stride: 0, has_lunch: false }
+}
+
+pub fn Landing.ground_at(self, spot: Int) -> Ground {
+  if 0 <= spot < @spots.size { @spots[spot] } else { :bank }
+}
+
+pub fn Landing.is_splash(self) -> Bool { not @ground_at(@spot).can_bear_weight }
+
+pub fn Landing.is_home(self) -> Bool { @has_lunch and @spot < 0 }
+
+pub fn Landing.is_final(self) -> Bool { @is_splash() or @is_home() }
+
+// This is 1 on the way out, and -1 on the way back.
+pub fn Landing.heading(self) -> Int {
+  if @has_lunch { -1 } else { 1 }
+}
+
+pub fn Landing.stride_after(self, press: Press) -> Stride {
+  (@stride + press.change).clamp(0, longest_stride)
+}
+
+// Returns the next landing. A mossy stone sinks as the child leaves it. The first landing on the
+// far bank collects the lunchbox, and turns the child round without changing the stride.
+pub fn Landing.bounce(self, press: Press) -> Landing {
+  claim never panics
+  claim if @is_final() { identical(result, self) }
+
+  // A stride changes by at most one, and it's exactly how far the child travels.
+  claim (result.stride - @stride).abs() <= 1
+  claim if not @is_final() { (result.spot - @spot).abs() == result.stride }
+
+  // Early shortens it, square keeps it and late lengthens it, as far as the spring allows.
+  claim if not @is_final() {
+    result.stride == match press {
+      :early => max(@stride - 1, 0)
+      :square => @stride
+      :late => min(@stride + 1, longest_stride)
+    }
+  }
+
+  // The mossy stone that the child leaves sinks, and nothing else in the creek ever changes.
+  claim result.spots.size == @spots.size
+  claim every spot in 0..@spots.size {
+    result.spots[spot]
+      == if spot == @spot and @spots[spot] == :moss { :sunken } else { @spots[spot] }
+  }
+
+  // The lunchbox can only be had from the far bank, and is never dropped.
+  claim result.has_lunch == (@has_lunch or result.spot >= @spots.size)
+
+  if @is_final() { return self }
+
+  var spots = @spots
+  if @ground_at(@spot) == :moss { spots[@spot] = :sunken }
+  stride = @stride_after(press)
+  spot = @spot + @heading() * stride
+  Landing { spots, spot, stride, has_lunch: @has_lunch or spot >= @spots.size }
+}
+
+// Reads a creek that's drawn with `o` for a stone, `m` for a mossy one and `.` for water.
+pub fn spots_from(drawing: Str) -> List<Ground> {
+  drawing.bytes.map(mark => match mark {
+    'o' => Ground.stone
+    'm' => Ground.moss
+    '.' => Ground.water
+    else => panic("a creek is drawn with o, m and dots")
+  })
+}
