@@ -1,0 +1,61 @@
+// One attempt at a creek, with every landing that it has made.
+import ./creek { Creek }
+import ./landing { Landing, Press }
+import ./route { gets_home, is_doomed, shortest_route }
+
+// `presses[i]` was made at `landings[i]`, and led to the landing after it.
+pub type Trip {
+  pub readonly creek: Creek,
+  pub readonly landings: List<Landing>,
+  pub readonly presses: List<Press>,
+}
+  claim @landings.size == @presses.size + 1 and @landings[0] == @creek.start
+  claim every i, press in @presses { @landings[i + 1] == @landings[i].bounce(press) }
+  claim every i in 1..@landings.size { (@landings[i].stride - @landings[i - 1].stride).abs() <= 1 }
+
+// The point of no return: the last landing of a trip from which there was a way home.
+pub data LastChance { index: Int, way_home: List<Press> }
+
+pub fn Trip.new(take creek: Creek) -> Trip { Trip { landings: [creek.start], presses: [], creek } }
+
+pub fn Trip.now(self) -> read Landing { @landings[@presses.size] }
+
+// The landing that the latest bounce left from.
+pub fn Trip.previous(self) -> read Landing { @landings[max(@presses.size - 1, 0)] }
+
+// Bouncing on the spot is free.
+pub fn Trip.bounce_count(self) -> Int { @landings.count(landing => landing.stride > 0) }
+
+// A bounce that changes nothing isn't recorded, so a child who waits on the bank leaves no history.
+pub fn Trip.bounce(edit self, press: Press) {
+  claim @now() == (old self).now().bounce(press)
+  claim @landings[..(old @landings).size] == old @landings
+
+  next = @now().bounce(press)
+  if next == @now() { return }
+  @landings.push(next)
+  @presses.push(press)
+}
+
+// Each landing remembers which stones had sunk by then, so the search from it can't use those.
+pub fn Trip.last_chance(self) -> LastChance {
+  claim 0 <= result.index < @landings.size
+  claim gets_home(@landings[result.index], result.way_home)
+  claim every later in result.index + 1..@landings.size { is_doomed(@landings[later]) }
+
+  for index in reverse 1..@landings.size {
+    if shortest_route(@landings[index]) is some(way_home) { return LastChance { index, way_home } }
+  }
+
+  LastChance { index: 0, way_home: @creek.round_trip }
+}
+
+// Goes back to the point of no return. Stones that sank after it come up again, and no others.
+pub fn Trip.rewind(edit self) {
+  claim @landings == (old @landings)[..=(old self).last_chance().index]
+  claim not is_doomed(@now())
+
+  index = @last_chance().index
+  @landings.truncate(index + 1)
+  @presses.truncate(index)
+}
