@@ -96,6 +96,12 @@ pub fn Landing.bounce(self, press: Press) -> Landing {
   Landing { spots, spot, stride, has_lunch: @has_lunch or spot >= @spots.size }
 }
 
+// The same landing in a creek where no stone has ever been mossy.
+pub fn Landing.without_moss(self) -> Landing {
+  spots = @spots.map(ground => if ground is :moss | :sunken { Ground.stone } else { ground })
+  Landing { ..self, spots }
+}
+
 // Reads a creek that's drawn with `o` for a stone, `m` for a mossy one and `.` for water.
 pub fn spots_from(drawing: Str) -> List<Ground> {
   drawing.bytes.map(mark => match mark {

@@ -1,0 +1,63 @@
+// What a replay has to say about a splash: where the trip was lost, why, and what would have saved
+// it.
+import ./landing { Landing, Press }
+import ./route { follow, gets_home, is_doomed, shortest_route }
+import ./trip { Trip }
+
+pub type Cause =
+  | open_water    // The next bounce came down where there had never been a stone.
+  | sunken_stone  // The next bounce came down on a stone that had sunk.
+  | lost_moss     // There would still have been a way home, if moss didn't sink.
+  | dead_end      // The stones were the wrong distances apart for any stride within reach.
+
+pub data Review {
+  index: Int,
+  mistake: Press,
+  saving_presses: List<Press>,
+  cause: Cause,
+  way_home: List<Landing>,
+}
+
+// Returns none unless the trip has ended in the water.
+pub fn Review.of(trip: Trip) -> Review? {
+  claim (result is not none) == trip.now().is_splash()
+  claim if result is some(review) {
+    review.index == trip.last_chance().index and review.mistake == trip.presses[review.index]
+  }
+
+  claim if result is some(review) {
+    every press: Press {
+      review.saving_presses.has(press) != is_doomed(trip.landings[review.index].bounce(press))
+    }
+  }
+
+  // The replay never blames a press that would have worked, and always has a better one to offer.
+  claim if result is some(review) {
+    not review.saving_presses.has(review.mistake) and not review.saving_presses.is_empty()
+  }
+
+  if not trip.now().is_splash() { return none }
+  chance = trip.last_chance()
+  landing = trip.landings[chance.index]
+  Review {
+    index: chance.index,
+    mistake: trip.presses[chance.index],
+    saving_presses: Press.all.filter(press => can_get_home(landing.bounce(press))),
+    cause: cause_of(trip.landings[chance.index + 1]),
+    way_home: follow(landing, chance.way_home),
+  }
+}
+
+fn can_get_home(from: Landing) -> Bool {
+  claim result != is_doomed(from)
+
+  shortest_route(from) is not none
+}
+
+fn cause_of(doomed: Landing) -> Cause {
+  match doomed.ground_at(doomed.spot) {
+    :water => :open_water
+    :sunken => :sunken_stone
+    else => if can_get_home(doomed.without_moss()) { :lost_moss } else { :dead_end }
+  }
+}

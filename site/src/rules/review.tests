@@ -1,0 +1,34 @@
+import ./trip { trip_over }
+
+fn review_of(drawing: Str, presses: [Press]) -> Review {
+  Review.of(trip_over(drawing, presses)) else panic("the trip didn't end in a splash")
+}
+
+test "a trip that's still dry has no review" {
+  expect Review.of(trip_over("..o..", [:late, :late, :late])) is none
+}
+
+test "a bounce straight into the water" {
+  review = review_of("..o..", [:late, :late, :square])
+  expect (review.index, review.mistake, review.cause) == (2, :square, :open_water)
+  expect review.saving_presses == [:late]
+  expect review.way_home.map(landing => landing.spot) == [-1, 2, 5, 2, -1]
+}
+
+test "a bounce onto a stone that has sunk" {
+  review = review_of("..mm..", [:late, :late, :late, :late, :square])
+  expect (review.index, review.mistake, review.cause) == (4, :square, :sunken_stone)
+  expect review.saving_presses == [:early]
+}
+
+test "a stone that's reached too slowly is a dead end" {
+  review = review_of("o.o...", [:late, :late, :early, :late, :late])
+  expect (review.index, review.mistake, review.cause) == (2, :early, :dead_end)
+  expect review.saving_presses == [:late]
+}
+
+test "a trip can be lost on the way out, by sinking what the way back needs" {
+  review = review_of("ommmo", [Press.late, :late, :early] + List.filled(7, Press.square))
+  expect (review.index, review.mistake, review.cause) == (5, :square, :lost_moss)
+  expect review.saving_presses == [:late]
+}
