@@ -96,6 +96,23 @@ pub fn Landing.bounce(self, press: Press) -> Landing {
   Landing { spots, spot, stride, has_lunch: @has_lunch or spot >= @spots.size }
 }
 
+// The stretch between two neighboring spots that can bear weight.
+pub data Gap { from: Int, to: Int }
+
+pub fn Gap.length(self) -> Int { @to - @from }
+
+// Returns the gaps from bank to bank. When a stone sinks, the gaps on each side of it become one.
+pub fn Landing.gaps(self) -> List<Gap> {
+  var gaps = List<Gap>(), from = -1
+  for to in 0..=@spots.size {
+    if not @ground_at(to).can_bear_weight { continue }
+    gaps.push(Gap { from, to })
+    from = to
+  }
+
+  gaps
+}
+
 // The same landing in a creek where no stone has ever been mossy.
 pub fn Landing.without_moss(self) -> Landing {
   spots = @spots.map(ground => if ground is :moss | :sunken { Ground.stone } else { ground })

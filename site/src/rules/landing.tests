@@ -44,3 +44,8 @@ test "a mossy stone can't be rested on, but a bare one can" {
   expect after("m.", [:late, :late, :early, :early]).is_splash()
   expect not after("o.", [:late, :late, :early, :early, :square]).is_splash()
 }
+
+test "the gaps on each side of a stone join up when it sinks" {
+  expect after(".m..o", [:late, :late, :square]).gaps().map(gap => gap.length()) == [2, 3, 1]
+  expect after(".m..o", [:late, :late, :square, :late]).gaps().map(gap => gap.length()) == [5, 1]
+}

@@ -1,0 +1,92 @@
+// The creeks, by number. The first twelve were chosen by hand, and the rest are made up.
+import ./creek { Creek }
+import ./landing { spots_from }
+import ./wild { wild_creek }
+
+pub type LevelNumber = Int where it >= 1
+pub type Light = morning | noon | autumn | dusk
+
+pub data Level { number: LevelNumber, name: Text, tip: Text, light: Light, creek: Creek }
+
+data Plan { name: Text, stones: Text, tip: Text }
+
+const plans: List<Plan> = [
+  Plan {
+    name: "First Hops",
+    stones: ".o.o.o.o.",
+    tip: "Press late twice to reach a stride of 2, and then press squarely all the way.",
+  },
+  Plan {
+    name: "The Long Gap",
+    stones: ".o.o..o...o..o.o.",
+    tip: "A stride grows by one at a time, so a gap of 4 needs a 3 before it.",
+  },
+  Plan {
+    name: "Run-Up",
+    stones: "o.o..o...o....o...o..o.",
+    tip: "Start building up early. You can always jump over a stone that you don't need.",
+  },
+  Plan {
+    name: "Easy Does It",
+    stones: "o..o.o..o..o..o...o.o.",
+    tip: "Too much speed is as bad as too little. Press early to rein it in.",
+  },
+  Plan {
+    name: "Soft Spots",
+    stones: "..mm..mm..mm..",
+    tip: "A mossy stone sinks once you've used it. Save one of each pair for the way back.",
+  },
+  Plan {
+    name: "Three Green Stones",
+    stones: "..o...o..m.m.m..o..",
+    tip: "Bare stones can be used both ways. Think about which mossy ones you can spare.",
+  },
+  Plan {
+    name: "Nothing but Moss",
+    stones: "..m.m.m.m..mm..m.mm.",
+    tip: "No stone here will bear you twice, so you need two separate paths.",
+  },
+  Plan {
+    name: "Otter's Leap",
+    stones: "..o..o.m.o....o.m.o.m..om.",
+    tip: "The gap of 5 has to be jumped twice, and needs a run-up from each side.",
+  },
+  Plan {
+    name: "Heron Shallows",
+    stones: ".m.mm.o.o.m..m.m.m..o.o..o...",
+    tip: "Your stride carries over when you turn round, so mind how you reach the far bank.",
+  },
+  Plan {
+    name: "The Big Six",
+    stones: "..o.m.mm..o..oo..o...mo....o.....",
+    tip: "The last gap takes all that the spring can give. Work backward from it.",
+  },
+  Plan {
+    name: "Firefly Ford",
+    stones: "..mo..om..mm...o.m..o.m.o....o.m.m.m",
+    tip: "Bounce on the bank for as long as you like, and plan both ways before you set off.",
+  },
+  Plan {
+    name: "Late for Lunch",
+    stones: "..mo..mm..mm..mm..om.o.m..o...mm.m...o....",
+    tip: "It's very, very late for lunch. There's hardly any room for a slip.",
+  },
+]
+
+pub const named_count: Int = plans.size
+
+const wild_tip = "Nobody chose these stones, but there's a way there and back. It's been checked."
+
+pub fn Level.numbered(number: LevelNumber) -> Level {
+  light = Light.all[(number - 1) / 3 % Light.all.size]
+  plan = plans.get(number - 1) else return Level {
+    number,
+    name: "Wild Creek",
+    tip: wild_tip,
+    light,
+    creek: wild_creek(number),
+  }
+
+  creek = Creek.verified(spots_from(plan.stones)) else panic("{plan.name} has no round trip")
+  Level { number, name: plan.name, tip: plan.tip, light, creek }
+}
