@@ -1,0 +1,80 @@
+import ./landing { spots_from }
+
+pub fn ride_over(drawing: Str) -> Ride {
+  Ride(Creek.verified(spots_from(drawing)) else panic("it has no round trip"))
+}
+
+// Lets time pass in steps of 10 ms, and returns what was heard.
+pub fn run(edit ride: Ride, milliseconds: Int) -> List<Cue> {
+  var cues = List<Cue>()
+  for _ in 0..milliseconds / 10 { cues.append(ride.advance(10.0)) }
+  cues
+}
+
+// Plays one whole bounce for each press, pressing in the middle of its window.
+pub fn play(edit ride: Ride, presses: [Press]) {
+  for press in presses {
+    time = 1120 + 250 * press.change
+    _ = run(edit ride, time)
+    expect ride.push() == press
+    _ = run(edit ride, 1500 - time)
+  }
+}
+
+test "the three windows open in order on each landing" {
+  var ride = ride_over("..o..")
+  expect run(edit ride, 1500)
+    == [:window_opened(:early), :window_opened(:square), :window_opened(:late), :took_off(0)]
+}
+
+test "a press in midair doesn't count, and doesn't use up the landing" {
+  var ride = ride_over("..o..")
+  _ = run(edit ride, 700)
+  expect ride.push() is none and ride.was_too_soon
+  _ = run(edit ride, 700)
+  expect ride.push() == some(:late) and not ride.was_too_soon
+}
+
+test "only the first press of a landing counts" {
+  var ride = ride_over("..o..")
+  _ = run(edit ride, 1100)
+  expect ride.push() == some(:square)
+  _ = run(edit ride, 250)
+  expect ride.push() is none
+  _ = run(edit ride, 150)
+  expect ride.trip.now().stride == 0
+}
+
+test "no press keeps the stride, and is a wobble unless the child is waiting" {
+  var ride = ride_over("..o..")
+  _ = run(edit ride, 3000)
+  expect ride.wobbles == 0
+  play(edit ride, [:late])
+  _ = run(edit ride, 1500)
+  expect (ride.trip.now().stride, ride.wobbles, ride.is_wobbling) == (1, 1, true)
+}
+
+test "a round trip collects the lunchbox once, and ends at home" {
+  var ride = ride_over("..o..")
+  play(edit ride, [:late, :late, :late, :square])
+  cues = run(edit ride, 6000)
+  expect cues.filter(cue => cue is :got_lunch | :came_home) == [:got_lunch, :came_home]
+  expect ride.phase == :home and ride.push() is none
+}
+
+test "a splash is followed by a replay, and the trip carries on from the last chance" {
+  var ride = ride_over("..o..")
+  play(edit ride, [:late, :late, :square])
+  expect run(edit ride, 1000) == [:splashed]
+  ride.carry_on()
+  expect ride.phase is :splashing(_)
+
+  _ = run(edit ride, 2400)
+  expect ride.phase is :replaying(_)
+  ride.carry_on()
+  expect (ride.phase, ride.trip.now().spot, ride.splashes) == (:riding, -1, 1)
+
+  // The first landing is in slow motion, so its late window is open after 2.3 seconds.
+  _ = run(edit ride, 2300)
+  expect ride.push() == some(:late)
+}
