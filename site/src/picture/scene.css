@@ -1,0 +1,12 @@
+.scene { position: absolute; inset: 0; width: 100%; height: 100%; max-width: none; }
+
+.dog { transition: translate 700ms ease-in-out; }
+.shadow { fill: #000; opacity: 0.2; }
+
+.foam { fill: none; stroke: #fff; stroke-width: 4; stroke-dasharray: 14 7; stroke-linecap: round; }
+.wave { fill: none; stroke: #fff; stroke-width: 3; animation: spread 1200ms ease-out forwards; }
+.drop { fill: #e6f8ff; animation: spray 800ms cubic-bezier(0.1, 0.7, 0.4, 1) forwards; }
+.splash g:nth-child(even) .drop { --height: -80px; }
+
+@keyframes spread { from { scale: 0.2; } to { opacity: 0; } }
+@keyframes spray { 70% { opacity: 1; } to { translate: 0 var(--height, -125px); opacity: 0; scale: 0.6; } }

@@ -1,0 +1,53 @@
+// The creek, seen from the side.
+import ../rules/trip { Trip }
+import ./figures { Child, Dog }
+import ./pose { ground_y, unit, x_of }
+import ./scenery { Backdrop, Banks }
+import ./shot { Shot }
+import ./stones { Stones }
+
+// The view box is the least that shows. A wider or a taller window shows more creek or more sky.
+pub view Scene(trip: Trip, shot: Shot, camera: F64) {
+  // The dog runs to meet the child, wherever they come down on the far bank.
+  live pickup = trip.landings.first_where(landing => landing.has_lunch)
+  live dog_spot = 1 + (@pickup?.spot else trip.creek.width() + 1)
+
+  <svg
+    class="scene"
+    viewBox="-360 0 720 420"
+    preserveAspectRatio="xMidYMax meet"
+    role="img"
+    aria-label="A child on a pogo stick, crossing a creek"
+  >
+    <Backdrop camera={camera}/>
+    <g transform="translate({(-camera * unit).to_fixed(1)} 0)">
+      <Banks width={trip.creek.width()}/>
+      <Stones landing={shot.landing}/>
+      <g class="dog" style.translate="{x_of(@dog_spot)}px {ground_y}px">
+        <Dog has_lunchbox={not shot.child.has_lunch}/>
+      </g>
+      <ellipse
+        class="shadow"
+        cx={shot.child.spot * unit}
+        cy={ground_y}
+        rx={14.0 - shot.child.lift.abs() / 20.0}
+        ry="3"
+      />
+      <clipPath id="above-water">
+        <rect x="-1000" y="-1000" width="5000" height={1008.0 + ground_y}/>
+      </clipPath>
+      <g clip-path="url(#above-water)"><Child class="child" pose={shot.child}/></g>
+      if shot.is_splashing { <Splash spot={shot.landing.spot}/> }
+    </g>
+  </svg>
+}
+
+view Splash(spot: Int) {
+  <g class="splash" transform="translate({x_of(spot)} {ground_y + 8.0})">
+    <ellipse class="wave" rx="70" ry="15"/>
+    <ellipse class="foam" rx="30" ry="6"/>
+    for i in -5..=5 {
+      <g transform="rotate({i * 11})"><ellipse class="drop" rx="5" ry={8 + (i * i * 7) % 5}/></g>
+    }
+  </g>
+}
