@@ -3,10 +3,16 @@
 @palette { color: #176b87; gray: warm }
 
 :root {
+  --ink: #232741;
   --radius: 12px;
   --font-sans: ui-rounded, "Nunito", "Trebuchet MS", system-ui, sans-serif;
   --font-heading: var(--font-sans);
 }
+
+/* Each window has a color, on the meter and in the creek. */
+.early { --press: #c4a2ff; }
+.square { --press: #ffd23f; }
+.late { --press: #ff8a6b; }
 
 /* Each level is played in one of four lights. */
 .morning {
@@ -33,7 +39,7 @@
   --grass: #4f8168; --sand: #b5a08f; --shallow: #7079b8; --deep: #272f6b;
 }
 
-.game { display: grid; grid-template: minmax(11rem, 1fr) / minmax(0, 1fr); height: 100dvh; }
+.game { display: grid; grid-template: minmax(11rem, 1fr) auto / minmax(0, 1fr); height: 100dvh; }
 
 .stage {
   position: relative;
@@ -44,4 +50,20 @@
   user-select: none;
   -webkit-user-select: none;
   -webkit-tap-highlight-color: transparent;
+}
+
+.deck {
+  display: grid;
+  grid-template-columns: minmax(0, 1fr) minmax(0, 28rem);
+  gap: 0.9rem 2rem;
+  align-items: center;
+  width: min(100%, 76rem);
+  margin-inline: auto;
+  padding: 0.9rem 1.25rem;
+}
+
+.deck > :first-child { grid-column: 1 / -1; }
+
+@media (max-width: 44rem) and (orientation: portrait) {
+  .deck { grid-template-columns: minmax(0, 1fr); gap: 0.6rem; padding: 0.6rem; }
 }

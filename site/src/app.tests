@@ -1,4 +1,5 @@
-import test_tabs { BrowserTab, css, open_tab, wait }
+import test_tabs { BrowserTab, becomes_true, css, open_tab, wait }
+import ./rules/landing { Press }
 
 with test_tabs
 
@@ -11,7 +12,7 @@ pub fn child_spot(tab: BrowserTab) -> F64 {
 
 test "the first creek is drawn with its stones and its gaps" {
   tab = open_tab("/")
-  expect tab.count(css(".stone")) == 4
+  expect tab.count(css(".scene .stone")) == 4
   expect [1, 3, 5, 7].all(spot => tab.count(css(".stone[data-spot='{spot}']")) == 1)
   expect tab.texts(css(".gap text")) == ["2", "2", "2", "2", "2"]
 }
@@ -23,4 +24,75 @@ test "the child waits on the bank until a late press" {
   tab.press("space")
   wait(1300ms)
   expect child_spot(tab) == -3.0
+}
+
+// Waits for a window to light up, presses Space, and waits for the child to take off.
+pub fn bounce(tab: BrowserTab, presses: [Press]) {
+  for press in presses {
+    expect becomes_true(4s, () => tab.count(css(".window.{press.name}.lit")) == 1)
+    tab.press("space")
+    expect becomes_true(2s, () => tab.count(css(".window.chosen")) == 0)
+  }
+}
+
+test "the meter and the pins give the stride that each window leads to" {
+  tab = open_tab("/")
+  expect tab.texts(css(".meter b")) == ["0", "0", "0", "1"]
+  bounce(tab, [:late, :late])
+  expect tab.texts(css(".meter b")) == ["2", "1", "2", "3"]
+  expect tab.texts(css(".pin text")) == ["1", "2", "3"]
+
+  // The child is bound for spot -1, so the pins stand on spots 0, 1 and 2.
+  for (press, x) in [("early", 0), ("square", 50), ("late", 100)] {
+    expect tab.attribute(css(".target.{press} > g"), "transform") == "translate({x} 326)"
+  }
+}
+
+test "the needle is over the window that's lit" {
+  tab = open_tab("/")
+  for press in Press.all {
+    expect becomes_true(2s, () => tab.count(css(".window.{press.name}.lit")) == 1)
+    wait(80ms)
+    (needle, lit) = (tab.bounding_box(css(".needle")), tab.bounding_box(css(".window.lit")))
+    expect lit.x < needle.x and needle.x + needle.width < lit.x + lit.width
+    expect tab.count(css(".target.{press.name}.lit")) == 1
+  }
+}
+
+test "the creek, the meter and Enter on the meter all make a press" {
+  tab = open_tab("/")
+  wait(1350ms)
+  match each("creek", "meter", "enter") {
+    "creek" => tab.click(css(".scene"))
+    "meter" => tab.click("Bounce")
+    else => tab.press_in("Bounce", "enter")
+  }
+
+  wait(300ms)
+  expect tab.texts(css(".stride")) == ["1"]
+}
+
+test "a press in midair and a landing with no press are each pointed out" {
+  tab = open_tab("/")
+  wait(300ms)
+  tab.press("space")
+  expect tab.texts(css(".callout")) == ["Not yet!"]
+  bounce(tab, [:late])
+  expect tab.texts(css(".callout")) == []
+  wait(1600ms)
+  expect tab.texts(css(".callout")) == ["Wobble!"] and tab.texts(css(".stride")) == ["1"]
+}
+
+test "holding Space down is one press" {
+  tab = open_tab("/")
+  tab.key_down("space")
+  wait(1350ms)
+  tab.key_repeat("space")
+  expect tab.count(css(".window.chosen")) == 0
+}
+
+test "the map has the same stones and gaps as the creek" {
+  tab = open_tab("/")
+  expect tab.count(css(".map .stone")) == 4 and tab.count(css(".map .spot.water")) == 5
+  expect tab.texts(css(".map text")) == ["2", "2", "2", "2", "2"]
 }

@@ -32,7 +32,7 @@ pub view Child(pose: Pose, ...g) {
   </g>
 }
 
-view Head(mood: Mood, flick: F64) {
+pub view Head(mood: Mood, flick: F64) {
   <path
     class="hair"
     transform="rotate({flick * -2.0} -12 0)"

@@ -3,6 +3,17 @@
 .dog { transition: translate 700ms ease-in-out; }
 .shadow { fill: #000; opacity: 0.2; }
 
+.callout {
+  fill: var(--ink);
+  stroke: #fff;
+  stroke-width: 5;
+  stroke-linejoin: round;
+  paint-order: stroke;
+  font-size: 20px;
+  font-weight: 800;
+  text-anchor: middle;
+}
+
 .foam { fill: none; stroke: #fff; stroke-width: 4; stroke-dasharray: 14 7; stroke-linecap: round; }
 .wave { fill: none; stroke: #fff; stroke-width: 3; animation: spread 1200ms ease-out forwards; }
 .drop { fill: #e6f8ff; animation: spray 800ms cubic-bezier(0.1, 0.7, 0.4, 1) forwards; }

@@ -5,6 +5,7 @@ import ./pose { ground_y, unit, x_of }
 import ./scenery { Backdrop, Banks }
 import ./shot { Shot }
 import ./stones { Stones }
+import ./targets { Targets }
 
 // The view box is the least that shows. A wider or a taller window shows more creek or more sky.
 pub view Scene(trip: Trip, shot: Shot, camera: F64) {
@@ -33,10 +34,16 @@ pub view Scene(trip: Trip, shot: Shot, camera: F64) {
         rx={14.0 - shot.child.lift.abs() / 20.0}
         ry="3"
       />
+      if shot.shows_targets { <Targets shot={shot}/> }
       <clipPath id="above-water">
         <rect x="-1000" y="-1000" width="5000" height={1008.0 + ground_y}/>
       </clipPath>
       <g clip-path="url(#above-water)"><Child class="child" pose={shot.child}/></g>
+      if shot.callout is some(callout) {
+        <text class="callout" x={shot.child.spot * unit} y={ground_y - shot.child.lift - 132.0}>
+          {callout}
+        </text>
+      }
       if shot.is_splashing { <Splash spot={shot.landing.spot}/> }
     </g>
   </svg>

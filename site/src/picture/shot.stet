@@ -1,4 +1,5 @@
 // Turns a ride into what the picture shows at this instant.
+import ../rules/beat
 import ../rules/landing { Landing, Press }
 import ../rules/ride { Ride }
 import ./pose { Pose }
@@ -11,7 +12,11 @@ pub data Shot {
   // How far the needle has got, and the press whose target is lit.
   time: F64 = 0.0,
   lit: Press? = none,
+  is_chosen: Bool = false,
   shows_targets: Bool = false,
+
+  // A word or two above the child's head.
+  callout: Text? = none,
   is_splashing: Bool = false,
 }
 
@@ -38,6 +43,13 @@ fn riding(ride: Ride) -> Shot {
     child: if ride.is_wobbling { child.wobbling(ride.clock) } else { child },
     time: ride.clock,
     lit: if ride.press is none { ride.open_window() } else { ride.press },
+    is_chosen: ride.press is not none,
     shows_targets: not landing.is_final(),
+    callout: callout_for(ride),
   }
+}
+
+fn callout_for(ride: Ride) -> Text? {
+  if ride.clock >= beat.windows_open { return none }
+  if ride.is_wobbling { "Wobble!" } else if ride.was_too_soon { "Not yet!" } else { none }
 }

@@ -1,0 +1,38 @@
+/* The columns are in proportion to their times, so the needle is over whichever window is open. */
+.meter {
+  position: relative;
+  display: grid;
+  grid-template-columns: minmax(0, 1.6fr) repeat(3, minmax(0, 1fr));
+  gap: 0;
+  align-items: stretch;
+  width: 100%;
+  height: 5.5rem;
+  padding: 0;
+  overflow: hidden;
+  color: #fff;
+  background: var(--ink);
+  border: 4px solid var(--ink);
+  border-radius: 18px;
+  cursor: pointer;
+  touch-action: manipulation;
+  user-select: none;
+  -webkit-user-select: none;
+}
+
+.lead-in, .window { display: grid; place-content: center; text-align: center; line-height: 1.1; }
+small, b { z-index: 1; }
+small { font-size: 0.8rem; font-weight: 700; letter-spacing: 0.04em; color: inherit; text-transform: uppercase; }
+b { font-size: 2.1rem; font-weight: 800; }
+
+.window { color: var(--press); background: color-mix(in srgb, var(--press) 20%, var(--ink)); }
+.window.lit { color: var(--ink); background: var(--press); }
+.window.chosen { box-shadow: inset 0 0 0 4px #fff; }
+.window.late { border-radius: 0 14px 14px 0; }
+
+.needle {
+  position: absolute;
+  inset-block: 0;
+  width: 6px;
+  translate: -50%;
+  background: #fff;
+}
