@@ -4,6 +4,7 @@
 
 :root {
   --ink: #232741;
+  --good: #14934a;
   --radius: 12px;
   --font-sans: ui-rounded, "Nunito", "Trebuchet MS", system-ui, sans-serif;
   --font-heading: var(--font-sans);
@@ -50,6 +51,26 @@
   user-select: none;
   -webkit-user-select: none;
   -webkit-tap-highlight-color: transparent;
+}
+
+.replay-sign {
+  position: absolute;
+  inset: 0;
+  display: grid;
+  place-content: start center;
+  padding-top: 4.2rem;
+  box-shadow: inset 0 0 5rem #232741aa;
+}
+
+.replay-sign span {
+  display: flex;
+  gap: 0.5rem;
+  align-items: center;
+  padding: 0.3rem 0.9rem;
+  font-weight: 800;
+  color: #fff;
+  background: var(--ink);
+  border-radius: 2rem;
 }
 
 .deck {

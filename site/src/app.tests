@@ -96,3 +96,45 @@ test "the map has the same stones and gaps as the creek" {
   expect tab.count(css(".map .stone")) == 4 and tab.count(css(".map .spot.water")) == 5
   expect tab.texts(css(".map text")) == ["2", "2", "2", "2", "2"]
 }
+
+pub fn wait_for_replay(tab: BrowserTab) {
+  expect becomes_true(20s, () => tab.is_visible("Try from here"))
+}
+
+test "a splash is followed by a replay of the last chance, which can be tried again" {
+  tab = open_tab("/")
+  bounce(tab, [:late, :late, :square, :late])
+  expect becomes_true(2s, () => tab.is_visible("Splash!"))
+  expect child_spot(tab) == 4.0
+
+  wait_for_replay(tab)
+  expect tab.texts(css(".coach h2")) == ["Last chance: 1 bounce before the splash"]
+  expect tab.texts(css(".coach p"))
+    == ["You bounced 3, into open water. Square (2) would have kept a way home."]
+  expect tab.count(css(".pin .tick")) == 1 and tab.count(css(".target.square .tick")) == 1
+
+  // The child lands on the first stone, and then goes in at 4 while the ghost reaches 3.
+  wait(2s)
+  expect child_spot(tab) == 1.0
+  wait(2600ms)
+  expect child_spot(tab) == 4.0 and tab.count(css(".phantom [transform^='translate(150.0 ']")) == 1
+
+  tab.press("space")
+  expect not tab.is_visible("Try from here") and tab.texts(css(".stride")) == ["2"]
+  bounce(tab, [:square])
+  wait(1200ms)
+  expect child_spot(tab) == 3.0
+}
+
+test "pressing Space all through the splash doesn't skip the replay" {
+  tab = open_tab("/")
+  bounce(tab, [:late, :late, :late])
+  for _ in 0..16 {
+    wait(200ms)
+    tab.press("space")
+  }
+
+  wait_for_replay(tab)
+  tab.click("Start over")
+  expect child_spot(tab) == -4.0 and tab.texts(css(".stride")) == ["0"]
+}

@@ -30,3 +30,7 @@ fn advance(milliseconds: F64) {
 }
 
 pub fn push() { _ = @ride.push() }
+
+pub fn carry_on() { @ride.carry_on() }
+
+pub fn start_over() { @ride = Ride(@level.creek) }

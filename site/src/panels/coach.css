@@ -1,7 +1,7 @@
 /* It keeps one height, so that the creek doesn't jump when the words change. */
-.coach { display: grid; gap: 0.3rem; align-content: center; min-height: 8rem; }
+.coach { display: grid; gap: 0.55rem; align-content: center; min-height: 8rem; }
 
-h2 { margin: 0; font-size: 1.25rem; font-weight: 800; line-height: 1.35; }
+h2 { margin: 0 0 0.2rem; font-size: 1.25rem; font-weight: 800; line-height: 1.35; }
 p { margin: 0; font-size: 1rem; line-height: 1.4; color: var(--muted-foreground); }
 kbd { font-size: 0.8em; }
 mark { padding: 0.05em 0.4em; font-weight: 800; color: var(--ink); background: var(--press); border-radius: 0.4em; }

@@ -1,21 +1,63 @@
-// The words beside the meter, which say what to do next.
+// The words beside the meter, which say what to do next, or what went wrong.
 import ../game
+import ../rules/landing { Press }
+import ../rules/review { Cause, Review }
+import ../rules/trip { Trip }
+import ./meter { title }
 
 pub view Coach() {
-  <section class="coach" role="status">
-    if game.ride.trip.presses.is_empty() {
-      <h2>
-        "To set off, tap or press "
-        <kbd>"Space"</kbd>
-        " when "
-        <mark class="late">"Late"</mark>
-        " is lit"
-      </h2>
-    } else if game.shot.child.has_lunch {
-      <h2>"Got it! Now bring it home"</h2>
-    } else {
-      <h2>"Fetch the lunchbox from the far bank"</h2>
+  <section class="coach">
+    <div role="status">
+      match game.ride.phase {
+        :riding => <Advice/>
+        :splashing(_) | :rewinding(_) => <h2>"Splash!"</h2><p>"Let's see where that went wrong."</p>
+        :replaying(review) => <Verdict review={review} trip={game.ride.trip}/>
+        :home => <h2>"Home, with the lunchbox"</h2>
+      }
+    </div>
+    if game.ride.phase is :replaying(_) {
+      <div class="row">
+        <button class="primary" autofocus on.click={game.carry_on()}>"Try from here"</button>
+        <button on.click={game.start_over()}>"Start over"</button>
+      </div>
     }
-    <p>{game.level.tip}</p>
   </section>
 }
+
+view Advice() {
+  if game.ride.trip.presses.is_empty() {
+    <h2>"To set off, tap or press " <kbd>"Space"</kbd> " when " <Name press={:late}/> " is lit"</h2>
+  } else if game.shot.child.has_lunch {
+    <h2>"Got it! Now bring it home"</h2>
+  } else {
+    <h2>"Fetch the lunchbox from the far bank"</h2>
+  }
+  <p>{game.level.tip}</p>
+}
+
+view Verdict(review: Review, trip: Trip) {
+  live landing = trip.landings[review.index]
+  live bounces = (trip.presses.size - review.index).with_noun("bounce", "bounces")
+
+  <h2>"Last chance: {@bounces} before the splash"</h2>
+  <p>
+    "{what_happened(@landing.stride_after(review.mistake), review.cause)} "
+    for i, press in review.saving_presses key i {
+      if i > 0 { " or " }
+      <Name press={press}/>
+      " ({@landing.stride_after(press)})"
+    }
+    " would have kept a way home."
+  </p>
+}
+
+table what_happened(stride: Int, cause: Cause) -> Text {
+  0 | :sunken_stone => "You bounced on the spot, and the moss sank under you."
+  0 | _             => "You slowed to a stop, and lost the run-up that you needed."
+  _ | :open_water   => "You bounced {stride}, into open water."
+  _ | :sunken_stone => "You bounced {stride}, onto a stone that had sunk."
+  _ | :lost_moss    => "You bounced {stride}, and then too few stones would stay up for the rest."
+  _ | :dead_end     => "You bounced {stride}, and after that no strides fitted the gaps."
+}
+
+pub view Name(press: Press) { <mark class={press.name}>{title(press)}</mark> }

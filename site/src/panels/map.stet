@@ -19,10 +19,10 @@ pub view CreekMap(shot: Shot) {
     <svg role="img" aria-label="A map of the whole creek">
       <rect class="water" x={x(-0.5)} width="{at(@width) - at(0.0)}%" height="100%"/>
       for spot in -longest_stride..shot.landing.spots.size + longest_stride {
-        ground = shot.landing.ground_at(spot)
+        ground = shot.stones.ground_at(spot)
         <circle class="spot {ground.name}" cx={x(F64(spot))} cy="26" r="4"/>
       }
-      for gap in shot.landing.gaps() key gap.from {
+      for gap in shot.stones.gaps() key gap.from {
         <text x={x(F64(gap.from + gap.to) / 2.0)} y="52">"{gap.length()}"</text>
       }
       if not shot.child.has_lunch {

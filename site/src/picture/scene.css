@@ -1,6 +1,7 @@
 .scene { position: absolute; inset: 0; width: 100%; height: 100%; max-width: none; }
 
 .dog { transition: translate 700ms ease-in-out; }
+.phantom { opacity: 0.7; filter: grayscale(1) brightness(1.7); }
 .shadow { fill: #000; opacity: 0.2; }
 
 .callout {

@@ -5,7 +5,7 @@ import ./pose { ground_y, unit, x_of }
 import ./scenery { Backdrop, Banks }
 import ./shot { Shot }
 import ./stones { Stones }
-import ./targets { Targets }
+import ./targets { Targets, Trail }
 
 // The view box is the least that shows. A wider or a taller window shows more creek or more sky.
 pub view Scene(trip: Trip, shot: Shot, camera: F64) {
@@ -23,7 +23,7 @@ pub view Scene(trip: Trip, shot: Shot, camera: F64) {
     <Backdrop camera={camera}/>
     <g transform="translate({(-camera * unit).to_fixed(1)} 0)">
       <Banks width={trip.creek.width()}/>
-      <Stones landing={shot.landing}/>
+      <Stones landing={shot.stones}/>
       <g class="dog" style.translate="{x_of(@dog_spot)}px {ground_y}px">
         <Dog has_lunchbox={not shot.child.has_lunch}/>
       </g>
@@ -34,17 +34,19 @@ pub view Scene(trip: Trip, shot: Shot, camera: F64) {
         rx={14.0 - shot.child.lift.abs() / 20.0}
         ry="3"
       />
+      <Trail landings={shot.trail}/>
       if shot.shows_targets { <Targets shot={shot}/> }
       <clipPath id="above-water">
         <rect x="-1000" y="-1000" width="5000" height={1008.0 + ground_y}/>
       </clipPath>
+      if shot.ghost is some(ghost) { <g class="phantom"><Child pose={ghost}/></g> }
       <g clip-path="url(#above-water)"><Child class="child" pose={shot.child}/></g>
       if shot.callout is some(callout) {
         <text class="callout" x={shot.child.spot * unit} y={ground_y - shot.child.lift - 132.0}>
           {callout}
         </text>
       }
-      if shot.is_splashing { <Splash spot={shot.landing.spot}/> }
+      if shot.is_splashing { <Splash spot={shot.stones.spot}/> }
     </g>
   </svg>
 }

@@ -6,7 +6,14 @@
 .chosen .flight { stroke-dasharray: none; stroke-width: 4; }
 
 .pin { scale: 0.85; transition: scale 70ms; }
-.pin path { fill: #fff; stroke: var(--press); stroke-width: 3; stroke-linejoin: round; }
+.pin > path { fill: #fff; stroke: var(--press); stroke-width: 3; stroke-linejoin: round; }
 .pin text { fill: var(--ink); font-size: 19px; font-weight: 800; text-anchor: middle; }
 .lit .pin { scale: 1.3; }
-.lit .pin path { fill: var(--press); stroke: #fff; }
+.lit .pin > path { fill: var(--press); stroke: #fff; }
+
+.tick circle { fill: var(--good); stroke: #fff; stroke-width: 2; }
+.tick path { fill: none; stroke: #fff; stroke-width: 3; stroke-linecap: round; stroke-linejoin: round; }
+
+.trail, .cross { fill: none; stroke: #e5243f; stroke-linecap: round; }
+.trail { stroke-width: 3; stroke-dasharray: 7 8; }
+.cross { stroke: #ff5468; stroke-width: 6; }

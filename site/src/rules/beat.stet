@@ -14,6 +14,9 @@ pub fn window_at(time: F64) -> Press? {
   if time < touchdown { :early } else if time < touchdown + window { :square } else { :late }
 }
 
+pub fn middle_of(press: Press) -> F64 { touchdown + (F64(press.change) + 0.5) * window }
+
+expect Press.all.all(press => window_at(middle_of(press)) == press)
 expect [0.0, 749.0, 1500.0].all(time => window_at(time) is none)
 expect [750.0, 999.0].all(time => window_at(time) == some(:early))
 expect [1000.0, 1249.0].all(time => window_at(time) == some(:square))

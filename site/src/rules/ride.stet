@@ -35,6 +35,11 @@ pub type Ride {
 
 pub fn Ride.new(take creek: Creek) -> Ride { Ride { trip: Trip(creek) } }
 
+// Returns the review of the splash, once its replay has begun.
+pub fn Ride.replay(self) -> Review? {
+  if @phase is :replaying(review) { review } else { none }
+}
+
 // Returns the window that a press would be in now.
 pub fn Ride.open_window(self) -> Press? {
   if @phase != :riding or @trip.now().is_final() or @press is not none { return none }
