@@ -40,7 +40,7 @@
   --grass: #4f8168; --sand: #b5a08f; --shallow: #7079b8; --deep: #272f6b;
 }
 
-.game { display: grid; grid-template: minmax(11rem, 1fr) auto / minmax(0, 1fr); height: 100dvh; }
+.game { position: relative; display: grid; grid-template: minmax(11rem, 1fr) auto / minmax(0, 1fr); height: 100dvh; }
 
 .stage {
   position: relative;
@@ -52,6 +52,54 @@
   -webkit-user-select: none;
   -webkit-tap-highlight-color: transparent;
 }
+
+.top {
+  position: absolute;
+  inset: 0 0 auto;
+  z-index: 2;
+  display: flex;
+  flex-wrap: wrap;
+  gap: 0.5rem 1rem;
+  align-items: center;
+  padding: 0.75rem 1.25rem;
+  pointer-events: none;
+}
+
+.top h1 { margin: 0; font-size: 1.9rem; font-weight: 900; line-height: 1; color: var(--ink); white-space: nowrap; }
+.top h1 small { font-size: 0.55em; font-weight: 800; color: inherit; }
+.dusk .top h1 { color: #fff; }
+
+.top button {
+  color: var(--ink);
+  background: #ffffffd9;
+  border: 0;
+  border-radius: 2rem;
+  pointer-events: auto;
+}
+
+.top button:hover { background: #fff; }
+.top .level { font-size: 0.95rem; font-weight: 700; }
+.top .level b { color: #176b87; }
+
+/* A card that floats over the creek. */
+.notice {
+  position: absolute;
+  top: clamp(3.6rem, 11dvh, 9rem);
+  left: 50%;
+  z-index: 3;
+  display: grid;
+  gap: clamp(0.4rem, 2dvh, 1rem);
+  width: min(28rem, 100% - 1.5rem);
+  padding: clamp(0.7rem, 2.6dvh, 1.4rem) 1rem;
+  text-align: center;
+  background: var(--card);
+  border-radius: 20px;
+  box-shadow: 0 12px 40px #23274155;
+  translate: -50%;
+}
+
+.notice h2 { margin: 0; font-size: 1.6rem; font-weight: 900; }
+.notice .row { justify-content: center; }
 
 .replay-sign {
   position: absolute;

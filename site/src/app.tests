@@ -3,6 +3,13 @@ import ./rules/landing { Press }
 
 with test_tabs
 
+// Every frame has to be run, so a low frame rate keeps the tests quick.
+pub fn open_game() -> BrowserTab {
+  tab = open_tab("/")
+  tab.set_frame_rate(25)
+  tab
+}
+
 // Where the child is drawn, in units along the creek. The transform begins "translate(X Y)".
 pub fn child_spot(tab: BrowserTab) -> F64 {
   transform = tab.attribute(css(".child"), "transform") else panic("the child has no transform")
@@ -11,14 +18,14 @@ pub fn child_spot(tab: BrowserTab) -> F64 {
 }
 
 test "the first creek is drawn with its stones and its gaps" {
-  tab = open_tab("/")
+  tab = open_game()
   expect tab.count(css(".scene .stone")) == 4
   expect [1, 3, 5, 7].all(spot => tab.count(css(".stone[data-spot='{spot}']")) == 1)
   expect tab.texts(css(".gap text")) == ["2", "2", "2", "2", "2"]
 }
 
 test "the child waits on the bank until a late press" {
-  tab = open_tab("/")
+  tab = open_game()
   wait(4400ms)
   expect child_spot(tab) == -4.0
   tab.press("space")
@@ -36,7 +43,7 @@ pub fn bounce(tab: BrowserTab, presses: [Press]) {
 }
 
 test "the meter and the pins give the stride that each window leads to" {
-  tab = open_tab("/")
+  tab = open_game()
   expect tab.texts(css(".meter b")) == ["0", "0", "0", "1"]
   bounce(tab, [:late, :late])
   expect tab.texts(css(".meter b")) == ["2", "1", "2", "3"]
@@ -49,7 +56,7 @@ test "the meter and the pins give the stride that each window leads to" {
 }
 
 test "the needle is over the window that's lit" {
-  tab = open_tab("/")
+  tab = open_game()
   for press in Press.all {
     expect becomes_true(2s, () => tab.count(css(".window.{press.name}.lit")) == 1)
     wait(80ms)
@@ -60,7 +67,7 @@ test "the needle is over the window that's lit" {
 }
 
 test "the creek, the meter and Enter on the meter all make a press" {
-  tab = open_tab("/")
+  tab = open_game()
   wait(1350ms)
   match each("creek", "meter", "enter") {
     "creek" => tab.click(css(".scene"))
@@ -73,7 +80,7 @@ test "the creek, the meter and Enter on the meter all make a press" {
 }
 
 test "a press in midair and a landing with no press are each pointed out" {
-  tab = open_tab("/")
+  tab = open_game()
   wait(300ms)
   tab.press("space")
   expect tab.texts(css(".callout")) == ["Not yet!"]
@@ -84,7 +91,7 @@ test "a press in midair and a landing with no press are each pointed out" {
 }
 
 test "holding Space down is one press" {
-  tab = open_tab("/")
+  tab = open_game()
   tab.key_down("space")
   wait(1350ms)
   tab.key_repeat("space")
@@ -92,7 +99,7 @@ test "holding Space down is one press" {
 }
 
 test "the map has the same stones and gaps as the creek" {
-  tab = open_tab("/")
+  tab = open_game()
   expect tab.count(css(".map .stone")) == 4 and tab.count(css(".map .spot.water")) == 5
   expect tab.texts(css(".map text")) == ["2", "2", "2", "2", "2"]
 }
@@ -102,7 +109,7 @@ pub fn wait_for_replay(tab: BrowserTab) {
 }
 
 test "a splash is followed by a replay of the last chance, which can be tried again" {
-  tab = open_tab("/")
+  tab = open_game()
   bounce(tab, [:late, :late, :square, :late])
   expect becomes_true(2s, () => tab.is_visible("Splash!"))
   expect child_spot(tab) == 4.0
@@ -127,7 +134,7 @@ test "a splash is followed by a replay of the last chance, which can be tried ag
 }
 
 test "pressing Space all through the splash doesn't skip the replay" {
-  tab = open_tab("/")
+  tab = open_game()
   bounce(tab, [:late, :late, :late])
   for _ in 0..16 {
     wait(200ms)

@@ -12,7 +12,7 @@ pub view Coach() {
         :riding => <Advice/>
         :splashing(_) | :rewinding(_) => <h2>"Splash!"</h2><p>"Let's see where that went wrong."</p>
         :replaying(review) => <Verdict review={review} trip={game.ride.trip}/>
-        :home => <h2>"Home, with the lunchbox"</h2>
+        :home => <h2>"There and back again"</h2><p>"The sandwiches are only a little shaken."</p>
       }
     </div>
     if game.ride.phase is :replaying(_) {

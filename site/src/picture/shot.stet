@@ -47,8 +47,10 @@ pub fn Shot.of(ride: Ride) -> Shot {
 
 // The spot that the camera makes for. It looks ahead, so that all three targets are in view.
 pub fn Shot.focus(self) -> F64 {
-  ahead = if @shows_targets { 3.5 * F64(@landing.heading()) } else { 0.0 }
-  F64(@landing.spot) + ahead
+  if @shows_targets { return F64(@landing.spot) + 3.5 * F64(@landing.heading()) }
+
+  // At home, the child cheers beside the result and not behind it.
+  F64(@landing.spot) + if @landing.is_home() { 5.0 } else { 0.0 }
 }
 
 fn at(landing: Landing, child: Pose) -> Shot { Shot { landing, stones: landing, child } }

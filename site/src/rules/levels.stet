@@ -6,7 +6,7 @@ import ./wild { wild_creek }
 pub type LevelNumber = Int where it >= 1
 pub type Light = morning | noon | autumn | dusk
 
-pub data Level { number: LevelNumber, name: Text, tip: Text, light: Light, creek: Creek }
+pub data Level { number: LevelNumber, tip: Text, creek: Creek }
 
 data Plan { name: Text, stones: Text, tip: Text }
 
@@ -77,16 +77,14 @@ pub const named_count: Int = plans.size
 
 const wild_tip = "Nobody chose these stones, but there's a way there and back. It's been checked."
 
-pub fn Level.numbered(number: LevelNumber) -> Level {
-  light = Light.all[(number - 1) / 3 % Light.all.size]
-  plan = plans.get(number - 1) else return Level {
-    number,
-    name: "Wild Creek",
-    tip: wild_tip,
-    light,
-    creek: wild_creek(number),
-  }
+pub fn name_of(number: LevelNumber) -> Text { plans.get(number - 1)?.name else "Wild Creek" }
 
+// The day wears on every three creeks.
+pub fn light_of(number: LevelNumber) -> Light { Light.all[(number - 1) / 3 % Light.all.size] }
+
+pub fn Level.numbered(number: LevelNumber) -> Level {
+  plan = plans.get(number - 1)
+    else return Level { number, tip: wild_tip, creek: wild_creek(number) }
   creek = Creek.verified(spots_from(plan.stones)) else panic("{plan.name} has no round trip")
-  Level { number, name: plan.name, tip: plan.tip, light, creek }
+  Level { number, tip: plan.tip, creek }
 }

@@ -1,0 +1,51 @@
+// The card that greets the child at home, with the trip's stars.
+import icons { Icon }
+import ../game
+import ../rules/progress { Star, stars_of }
+import ../rules/ride { Ride }
+
+pub table star_name(star: Star) -> Str {
+  :dry    => "Dry socks"
+  :steady => "On the beat"
+  :direct => "Shortest way"
+}
+
+fn tally(ride: Ride, star: Star) -> Text {
+  match star {
+    :dry => ride.splashes.with_noun("splash", "splashes")
+    :steady => ride.wobbles.with_noun("wobble", "wobbles")
+    :direct => "{ride.trip.bounce_count()} bounces, par {ride.trip.creek.par()}"
+  }
+}
+
+pub view StarIcon(star: Star, is_won: Bool) {
+  <span
+    class="star"
+    class.won={is_won}
+    role="img"
+    aria-label="{star_name(star)}: {if is_won { "won" } else { "not won" }}"
+  >
+    <Icon name={icons.star}/>
+  </span>
+}
+
+pub view Finish() {
+  <section class="notice finish" aria-label="Result">
+    <h2>"Lunch is home!"</h2>
+    <ul>
+      for star in Star.all {
+        <li>
+          <StarIcon star={star} is_won={stars_of(game.ride).has(star)}/>
+          <b>{star_name(star)}</b>
+          <small>{tally(game.ride, star)}</small>
+        </li>
+      }
+    </ul>
+    <div class="row">
+      <button class="primary" autofocus on.click={game.open(game.level.number + 1)}>
+        "Next creek"
+      </button>
+      <button on.click={game.start_over()}>"Play again"</button>
+    </div>
+  </section>
+}

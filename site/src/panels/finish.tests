@@ -1,0 +1,53 @@
+import test_tabs { BrowserTab, becomes_true, css, role }
+import ../app { bounce, child_spot, open_game }
+import ../rules/landing { Press }
+
+with test_tabs
+
+// The strides are 1 2 2 2 2 2 3 3 4 4, which is as short as the first creek allows.
+const best_route: List<Press> = [
+  :late, :late, :square, :square, :square, :square, :late, :square, :late, :square,
+]
+
+fn wait_for_result(tab: BrowserTab) { expect becomes_true(20s, () => tab.is_visible("Next creek")) }
+
+test "a perfect trip earns three stars, which are kept, and leads to the next creek" {
+  tab = open_game()
+  bounce(tab, best_route)
+  wait_for_result(tab)
+  expect tab.texts(css(".finish small")) == ["0 splashes", "0 wobbles", "10 bounces, par 10"]
+  expect tab.count(css(".finish .star.won")) == 3
+
+  tab.press("space")
+  expect tab.has_text(css(".level"), "The Long Gap") and child_spot(tab) == -4.0
+  expect tab.texts(css(".gap text")) == ["2", "2", "3", "4", "3", "2", "2"]
+
+  tab.reload()
+  expect tab.has_text(css(".level"), "The Long Gap")
+  tab.click("Choose a creek")
+  expect tab.count(css("[data-level='1'] .star.won")) == 3
+  expect tab.has_text(css("[data-level='2']"), "Not crossed yet")
+}
+
+test "coasting all the way keeps only the socks dry" {
+  tab = open_game()
+  bounce(tab, [:late, :late])
+  wait_for_result(tab)
+  expect tab.texts(css(".finish small")) == ["0 splashes", "10 wobbles", "12 bounces, par 10"]
+  expect tab.count(css(".finish .star.won")) == 1 and tab.is_visible(role(:img, "Dry socks: won"))
+
+  tab.click("Play again")
+  expect child_spot(tab) == -4.0 and not tab.is_visible("Next creek")
+}
+
+test "any creek can be chosen, and a saved game that's been damaged starts afresh" {
+  tab = open_game()
+  tab.click("Choose a creek")
+  expect tab.count(css(".tile")) == 13
+  tab.click(css("[data-level='13']"))
+  expect tab.has_text(css(".level"), "Wild Creek") and not tab.is_visible(role(:dialog))
+
+  tab.store(:local, "pogo-progress", `{"level":0}`)
+  tab.reload()
+  expect tab.has_text(css(".level"), "First Hops")
+}

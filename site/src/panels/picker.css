@@ -1,0 +1,47 @@
+.picker { width: 52rem; max-width: calc(100vw - 1.5rem); }
+
+header { display: flex; align-items: center; justify-content: space-between; }
+h2 { margin: 0; }
+
+ol {
+  display: grid;
+  grid-template-columns: repeat(auto-fill, minmax(14rem, 1fr));
+  gap: 0.6rem;
+  margin: 1rem 0 0;
+  padding: 0;
+  list-style: none;
+}
+
+li { margin: 0; }
+
+.tile {
+  display: grid;
+  grid-template-columns: auto 1fr;
+  gap: 0.1rem 0.7rem;
+  align-items: center;
+  justify-items: start;
+  width: 100%;
+  padding: 0.5rem;
+  border: 2px solid var(--border);
+  border-radius: 14px;
+  cursor: pointer;
+}
+
+.tile:hover, .tile[aria-current="true"] { border-color: var(--primary); }
+
+.view {
+  display: grid;
+  grid-row: span 2;
+  place-items: end center;
+  width: 3.4rem;
+  height: 3.4rem;
+  font-size: 1.15rem;
+  font-weight: 800;
+  color: #fff;
+  background: linear-gradient(var(--sky), var(--haze) 32%, var(--bushes) 32% 46%, var(--deep) 46%);
+  border-radius: 9px;
+}
+
+b { align-self: end; }
+.stars { display: flex; gap: 0.15rem; align-self: start; font-size: 1.2rem; }
+small { font-size: 0.8rem; }

@@ -1,0 +1,41 @@
+// The stars that a round trip earns, and the record of them that's kept between visits.
+import json { Json }
+import ./levels { LevelNumber, named_count }
+import ./ride { Ride }
+
+pub type Star = dry | steady | direct
+Star is Json
+
+pub fn stars_of(ride: Ride) -> List<Star> {
+  Star.all.filter(star => match star {
+    :dry => ride.splashes == 0
+    :steady => ride.wobbles == 0
+    :direct => ride.trip.bounce_count() == ride.trip.creek.par()
+  })
+}
+
+// `stars` has an entry for each creek that has been finished, even with no stars.
+pub data Progress { level: LevelNumber = 1, stars: Map<Int, List<Star>> = Map() }
+Progress is Json
+
+pub fn Progress.has_star(self, number: Int, star: Star) -> Bool {
+  @stars.get(number) is some(stars) and stars.has(star)
+}
+
+// A creek's stars can be won on different trips, and a worse trip takes none away.
+pub fn Progress.record(edit self, finished: LevelNumber, won: [Star]) {
+  claim @stars.has(finished)
+  claim every number: Int, star: Star {
+    @has_star(number, star)
+      == ((old self).has_star(number, star) or (number == finished and won.has(star)))
+  }
+
+  @stars[finished] = Star.all.filter(star => won.has(star) or @has_star(finished, star))
+}
+
+// Every named creek is open from the start, and each wild one opens the next.
+pub fn Progress.last_open_level(self) -> LevelNumber {
+  var number = named_count + 1
+  while @stars.has(number) { number += 1 }
+  number
+}

@@ -1,0 +1,48 @@
+import ./landing { Press }
+import ./ride { play, ride_over, run }
+
+const best_route: List<Press> = [:late, :late, :late, :square, :square, :square]
+
+fn finished(take ride: Ride) -> List<Star> {
+  _ = run(edit ride, 1100)
+  expect ride.phase == :home
+  stars_of(ride)
+}
+
+test "a perfect trip earns all three stars" {
+  var ride = ride_over("..o..")
+  play(edit ride, best_route)
+  expect finished(ride) == [:dry, :steady, :direct]
+}
+
+test "a wobble costs only the star for keeping the beat" {
+  var ride = ride_over("..o..")
+  play(edit ride, best_route[..5])
+  _ = run(edit ride, 1500)
+  expect finished(ride) == [:dry, :direct]
+}
+
+test "an extra bounce costs only the star for the shortest way" {
+  var ride = ride_over("o.o..")
+  play(edit ride, [:late, :late, :late, :square, :square, :early, :square])
+  expect finished(ride) == [:dry, :steady]
+}
+
+test "a splash costs only the star for dry socks, since the bounces after the last chance are undone" {
+  var ride = ride_over("..o..")
+  play(edit ride, [:late, :late, :square])
+  _ = run(edit ride, 4000)
+  ride.carry_on()
+  _ = run(edit ride, 2300)
+  _ = ride.push()
+  _ = run(edit ride, 200)
+  play(edit ride, best_route[3..])
+  expect finished(ride) == [:steady, :direct]
+}
+
+test "finishing a wild creek opens the next" {
+  var progress = Progress {}
+  expect progress.last_open_level() == 13
+  progress.record(13, [])
+  expect progress.last_open_level() == 14
+}
