@@ -37,7 +37,7 @@
 .dusk {
   --sky: #4d4a94; --haze: #f7a98c; --sun: #fff2d4; --clouds: 0.22; --pane: #ffd35c;
   --far-hills: #9a76a6; --near-hills: #6c6294; --pines: #2c3a5e; --bushes: #35586a;
-  --grass: #4f8168; --sand: #b5a08f; --shallow: #7079b8; --deep: #272f6b;
+  --grass: #4f8168; --sand: #b5a08f; --shallow: #7079b8; --deep: #272f6b; --title: #fff;
 }
 
 .game { position: relative; display: grid; grid-template: minmax(11rem, 1fr) auto / minmax(0, 1fr); height: 100dvh; }
@@ -52,34 +52,6 @@
   -webkit-user-select: none;
   -webkit-tap-highlight-color: transparent;
 }
-
-.top {
-  position: absolute;
-  inset: 0 0 auto;
-  z-index: 2;
-  display: flex;
-  flex-wrap: wrap;
-  gap: 0.5rem 1rem;
-  align-items: center;
-  padding: 0.75rem 1.25rem;
-  pointer-events: none;
-}
-
-.top h1 { margin: 0; font-size: 1.9rem; font-weight: 900; line-height: 1; color: var(--ink); white-space: nowrap; }
-.top h1 small { font-size: 0.55em; font-weight: 800; color: inherit; }
-.dusk .top h1 { color: #fff; }
-
-.top button {
-  color: var(--ink);
-  background: #ffffffd9;
-  border: 0;
-  border-radius: 2rem;
-  pointer-events: auto;
-}
-
-.top button:hover { background: #fff; }
-.top .level { font-size: 0.95rem; font-weight: 700; }
-.top .level b { color: #176b87; }
 
 /* A card that floats over the creek. */
 .notice {
@@ -136,3 +108,6 @@
 @media (max-width: 44rem) and (orientation: portrait) {
   .deck { grid-template-columns: minmax(0, 1fr); gap: 0.6rem; padding: 0.6rem; }
 }
+
+dialog > header { display: flex; align-items: center; justify-content: space-between; }
+dialog > header h2 { margin: 0; font-size: 1.4rem; font-weight: 900; }

@@ -1,52 +1,58 @@
 // A child on a pogo stick crosses a creek, collects a lunchbox and comes back.
 import icons { Icon }
+import widgets/tooltips
+import ./commands
 import ./game
 import ./panels/coach { Coach }
 import ./panels/finish { Finish }
+import ./panels/help { Help }
 import ./panels/map { CreekMap }
 import ./panels/meter { Meter }
 import ./panels/picker { Picker }
+import ./panels/toolbar { Toolbar }
 import ./picture/scene { Scene }
-import ./rules/levels { light_of, name_of }
+import ./rules/levels { light_of }
 
 view Page() {
-  var is_picking = false
-
-  <main class="game {light_of(game.level.number).name}" on.keydown.space={press_space(event)}>
-    <header class="top">
-      <h1>"Pogo " <small>"Across the Creek"</small></h1>
-      <button class="level" aria-label="Choose a creek" on.click={@is_picking = true}>
-        <b>"{game.level.number}"</b>
-        <span>{name_of(game.level.number)}</span>
-        <Icon name={icons.chevron_down}/>
-      </button>
-    </header>
-    <div class="stage" on.pointerdown={if event.button == 0 { game.push() }}>
-      <Scene key={game.level.number} trip={game.ride.trip} shot={game.shot} camera={game.camera}/>
-      match game.ride.phase {
-        :rewinding(_) => <div class="replay-sign">
-          <span><Icon name={icons.rewind}/>"Rewinding"</span>
-        </div>
-        :replaying(_) => <div class="replay-sign">
-          <span><Icon name={icons.play}/>"Slow-motion replay"</span>
-        </div>
-        else => {}
-      }
-    </div>
+  <main class="game {light_of(game.level.number).name}" on.keydown={commands.press_key(event)}>
+    <Toolbar/>
+    <Stage/>
     <div class="deck">
       <CreekMap shot={game.shot}/>
       <Coach/>
-      <Meter shot={game.shot} on.push={game.push()}/>
+      <Meter shot={game.shot} on.push={game.go_on()}/>
     </div>
+    if game.is_paused { <Paused/> }
     if game.shows_result { <Finish/> }
-    if @is_picking { <Picker on.close={@is_picking = false}/> }
+    match game.dialog {
+      some(:creeks) => <Picker on.close={game.close_dialog()}/>
+      some(:help) => <Help on.close={game.close_dialog()}/>
+      none => {}
+    }
+    <tooltips.Tooltips/>
   </main>
 }
 
-// While the child is bouncing, Space belongs to the pogo stick, whichever button has the focus.
-fn press_space(event: KeyEvent) {
-  is_asking = game.shows_result or game.ride.phase is :replaying(_)
-  if is_asking and not event.repeat { return }
-  event.prevent_default()
-  if not event.repeat { game.push() }
+view Stage() {
+  <div class="stage" on.pointerdown={if event.button == 0 { game.push() }}>
+    <Scene key={game.level.number} trip={game.ride.trip} shot={game.shot} camera={game.camera}/>
+    match game.ride.phase {
+      :rewinding(_) => <ReplaySign icon={icons.rewind} label="Rewinding"/>
+      :replaying(_) => <ReplaySign icon={icons.play} label="Slow-motion replay"/>
+      else => {}
+    }
+  </div>
+}
+
+view ReplaySign(icon: icons.Drawing, label: Str) {
+  <div class="replay-sign"><span><Icon name={icon}/>{label}</span></div>
+}
+
+view Paused() {
+  <section class="notice">
+    <h2>"Paused"</h2>
+    <div class="row">
+      <button class="primary" autofocus on.click={game.toggle_pause()}>"Resume"</button>
+    </div>
+  </section>
 }

@@ -4,6 +4,7 @@ import ./picture/shot { Shot }
 import ./rules/levels { Level, LevelNumber }
 import ./rules/progress { Progress, stars_of }
 import ./rules/ride { Ride }
+import ./settings
 
 // A slow frame counts as no more than this many milliseconds, so a stutter can't skip a window.
 const longest_frame = 50.0
@@ -14,22 +15,38 @@ const camera_lag = 480.0
 // The result waits this long, so that a press meant for the last landing doesn't dismiss it.
 const cheering_time = 900.0
 
+pub type Dialog = creeks | help
+
 live saved = storage.slot("pogo-progress", Progress {})
 pub live progress = @saved.value
 
 pub var level = Level.numbered(@progress.level)
 pub var ride = Ride(@level.creek)
 pub var camera = Shot.of(@ride).focus()
+pub var is_paused = false
+pub var dialog: Dialog? = none
 
 pub live shot = Shot.of(@ride)
 pub live shows_result = @ride.phase == :home and @ride.clock >= cheering_time
 
+// Whether the game is waiting for the player to press one of its buttons.
+pub live is_asking = @is_paused or @shows_result or @ride.phase is :replaying(_)
+
 task play {
+  run while not @is_paused and @dialog is none
+
   var last_frame = await Window.next_frame()
   loop {
     now = await Window.next_frame()
-    advance((now - last_frame).clamp(0.0, longest_frame))
+    advance((now - last_frame).clamp(0.0, longest_frame) * settings.speed_of(settings.pace))
     last_frame = now
+  }
+}
+
+task pause_when_away {
+  loop {
+    await Window.wait_for(["blur", "visibilitychange"])
+    if @ride.is_under_way() { @is_paused = true }
   }
 }
 
@@ -50,8 +67,43 @@ pub fn open(number: LevelNumber) {
   @saved.change(it => it.level = number)
 }
 
-pub fn push() { _ = @ride.push() }
+pub fn push() {
+  if not @is_paused { _ = @ride.push() }
+}
 
-pub fn carry_on() { @ride.carry_on() }
+// The game can be played with one button, which does whatever comes next.
+pub fn go_on() {
+  if @is_paused {
+    toggle_pause()
+  } else if @shows_result {
+    open(@level.number + 1)
+  } else if @ride.phase is :replaying(_) {
+    carry_on()
+  } else {
+    push()
+  }
+}
 
-pub fn start_over() { @ride = Ride(@level.creek) }
+pub fn carry_on() {
+  @ride.carry_on()
+  @is_paused = false
+}
+
+pub fn start_over() {
+  @ride = Ride(@level.creek)
+  @is_paused = false
+}
+
+pub fn toggle_pause() {
+  if @ride.phase == :home { return }
+  if @is_paused { @ride.resume() }
+  @is_paused = not @is_paused
+}
+
+// A trip that's under way stays paused once the dialog has closed, until the player is ready.
+pub fn show(wanted: Dialog) {
+  if @ride.is_under_way() { @is_paused = true }
+  @dialog = wanted
+}
+
+pub fn close_dialog() { @dialog = none }

@@ -17,7 +17,9 @@ pub view Coach() {
     </div>
     if game.ride.phase is :replaying(_) {
       <div class="row">
-        <button class="primary" autofocus on.click={game.carry_on()}>"Try from here"</button>
+        <button class="primary" autofocus={not game.is_paused} on.click={game.carry_on()}>
+          "Try from here"
+        </button>
         <button on.click={game.start_over()}>"Start over"</button>
       </div>
     }

@@ -42,9 +42,7 @@ pub view Finish() {
       }
     </ul>
     <div class="row">
-      <button class="primary" autofocus on.click={game.open(game.level.number + 1)}>
-        "Next creek"
-      </button>
+      <button class="primary" autofocus on.click={game.go_on()}>"Next creek"</button>
       <button on.click={game.start_over()}>"Play again"</button>
     </div>
   </section>

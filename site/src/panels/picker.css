@@ -1,8 +1,5 @@
 .picker { width: 52rem; max-width: calc(100vw - 1.5rem); }
 
-header { display: flex; align-items: center; justify-content: space-between; }
-h2 { margin: 0; }
-
 ol {
   display: grid;
   grid-template-columns: repeat(auto-fill, minmax(14rem, 1fr));

@@ -35,11 +35,6 @@ pub type Ride {
 
 pub fn Ride.new(take creek: Creek) -> Ride { Ride { trip: Trip(creek) } }
 
-// Returns the review of the splash, once its replay has begun.
-pub fn Ride.replay(self) -> Review? {
-  if @phase is :replaying(review) { review } else { none }
-}
-
 // Returns the window that a press would be in now.
 pub fn Ride.open_window(self) -> Press? {
   if @phase != :riding or @trip.now().is_final() or @press is not none { return none }
@@ -71,6 +66,14 @@ pub fn Ride.advance(edit self, milliseconds: F64) -> List<Cue> {
 
   []
 }
+
+// After a pause, the bounce is taken again from take-off, so that no window opens without warning.
+pub fn Ride.resume(edit self) {
+  if @phase == :riding { @clock = 0.0 }
+}
+
+// Whether looking away now could cost the player something.
+pub fn Ride.is_under_way(self) -> Bool { @phase == :riding and not @trip.presses.is_empty() }
 
 // Takes the trip up again from the point of no return. It does nothing except during a replay.
 pub fn Ride.carry_on(edit self) {

@@ -1,0 +1,85 @@
+import test_tabs { css, role, wait }
+import ./app { bounce, child_spot, open_game, wait_for_replay }
+
+with test_tabs
+
+test "a pause holds the child still, ignores presses, and then takes the bounce again" {
+  tab = open_game()
+  bounce(tab, [:late, :late])
+  wait(1100ms)
+  tab.press("p")
+  tab.click(css(".map"))
+  tab.click(css(".scene"))
+  wait(10s)
+  expect tab.is_visible("Paused") and child_spot(tab) == -1.0
+  expect tab.count(css(".window.chosen")) == 0
+
+  tab.press("space")
+  expect not tab.is_visible("Paused") and child_spot(tab) < -2.8
+}
+
+test "the meter also resumes, and carries on from a replay" {
+  tab = open_game()
+  bounce(tab, [:late, :late, :late])
+  wait_for_replay(tab)
+  tab.press("p")
+  tab.click("Bounce")
+  expect not tab.is_visible("Paused") and tab.is_visible("Try from here")
+  tab.press("space")
+  expect not tab.is_visible("Try from here")
+}
+
+test "leaving the tab pauses a trip that's under way, but not a wait on the bank" {
+  tab = open_game()
+  tab.hide()
+  tab.show()
+  expect not tab.is_visible("Paused")
+  bounce(tab, [:late])
+  tab.hide()
+  tab.show()
+  expect tab.is_visible("Paused")
+}
+
+test "reading the help in midstream doesn't cost a splash" {
+  tab = open_game()
+  bounce(tab, [:late, :late, :square])
+  tab.press("?")
+  expect tab.is_visible(role(:dialog, "How to play"))
+  wait(10s)
+  tab.press("escape")
+  expect tab.is_visible("Paused") and child_spot(tab) < 0.0
+  tab.press("space")
+  expect not tab.is_visible("Paused") and not tab.is_visible(role(:dialog))
+}
+
+test "Space still bounces after a click on the toolbar, and the pace is kept" {
+  tab = open_game()
+  tab.click("Gentle pace")
+  tab.click("Back to the start")
+
+  // At 0.65 of the usual speed, the late window is open from 1.92 to 2.31 seconds.
+  wait(2100ms)
+  tab.press("space")
+  expect tab.count(css(".window.late.chosen")) == 1
+
+  tab.reload()
+  expect tab.attribute("Gentle pace", "aria-pressed") == "true"
+}
+
+test "a replay can be paused, and left by starting over" {
+  tab = open_game()
+  bounce(tab, [:late, :late, :late])
+  wait_for_replay(tab)
+  tab.press("p")
+  tab.press("p")
+  expect tab.is_focused("Try from here")
+  tab.press("p")
+  tab.press("r")
+  expect not tab.is_visible("Paused") and not tab.is_visible("Try from here")
+  expect child_spot(tab) == -4.0
+}
+
+test "nothing that a person might do at random breaks the page" {
+  set_time_limit(120s)
+  open_game().run_random_steps(60)
+}

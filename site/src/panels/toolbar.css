@@ -1,0 +1,39 @@
+header {
+  position: absolute;
+  inset: 0 0 auto;
+  z-index: 4;
+  display: flex;
+  flex-wrap: wrap;
+  gap: 0.5rem 0.7rem;
+  align-items: center;
+  padding: 0.75rem 1.25rem;
+  pointer-events: none;
+}
+
+h1 { margin: 0; font-size: 1.9rem; font-weight: 900; line-height: 1; color: var(--title, var(--ink)); }
+h1 small { font-size: 0.55em; font-weight: 800; color: inherit; }
+
+.level, .tools { background: #fff; border-radius: 2rem; box-shadow: 0 2px 8px #23274126; pointer-events: auto; }
+.level { height: 2.5rem; padding-inline: 0.9rem; font-size: 0.95rem; font-weight: 700; color: var(--ink); border: 0; }
+.level b { color: #176b87; }
+
+.tools { display: flex; padding: 2px; }
+.paces { margin-inline-start: auto; }
+.icon { width: 2.25rem; height: 2.25rem; color: var(--ink); background: none; border: 0; border-radius: 50%; }
+.icon :global(svg) { width: 1.2rem; height: 1.2rem; }
+.icon:hover { background: #23274118; }
+.icon[aria-pressed="true"] { color: #fff; background: var(--ink); }
+
+/* A narrow window has the title and the creek on one row, and the buttons on the next. */
+@media (max-width: 52rem) and (orientation: portrait) {
+  header { display: grid; grid-template-columns: auto auto; justify-content: space-between; padding: 0.6rem; }
+  h1 small { display: block; font-size: 0.42em; }
+  .level, .tools { justify-self: end; }
+  .paces { justify-self: start; margin: 0; }
+}
+
+@media (max-width: 52rem) and (orientation: landscape), (max-height: 30rem) {
+  header { padding: 0.4rem 0.6rem; }
+  h1 { font-size: 1.3rem; }
+  h1 small { display: none; }
+}

@@ -1,0 +1,45 @@
+// The title and the buttons that float in the sky.
+import icons { Icon }
+import ../game
+import ../rules/levels { name_of }
+import ../settings { Pace }
+
+pub view Toolbar() {
+  <header>
+    <h1>"Pogo " <small>"Across the Creek"</small></h1>
+    <button class="level" aria-label="Choose a creek" on.click={game.show(:creeks)}>
+      <b>"{game.level.number}"</b>
+      <span>{name_of(game.level.number)}</span>
+      <Icon name={icons.chevron_down}/>
+    </button>
+    <div class="tools paces" role="group" aria-label="Pace">
+      <PaceButton pace={:gentle} label="Gentle pace" icon={icons.turtle}/>
+      <PaceButton pace={:usual} label="Usual pace" icon={icons.footprints}/>
+      <PaceButton pace={:quick} label="Quick pace" icon={icons.rabbit}/>
+    </div>
+    <div class="tools">
+      <Tool
+        label="Pause"
+        icon={icons.pause}
+        aria-pressed={game.is_paused}
+        disabled={game.ride.phase == :home}
+        on.click={game.toggle_pause()}
+      />
+      <Tool label="Back to the start" icon={icons.rotate_ccw} on.click={game.start_over()}/>
+      <Tool label="How to play" icon={icons.circle_question_mark} on.click={game.show(:help)}/>
+    </div>
+  </header>
+}
+
+view PaceButton(pace: Pace, label: Str, icon: icons.Drawing) {
+  <Tool
+    label={label}
+    icon={icon}
+    aria-pressed={settings.pace == pace}
+    on.click={settings.set_pace(pace)}
+  />
+}
+
+view Tool(label: Str, icon: icons.Drawing, ...button) {
+  <button class="icon" aria-label={label} data-tip={label} ...><Icon name={icon}/></button>
+}
