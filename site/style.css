@@ -111,3 +111,9 @@
 
 dialog > header { display: flex; align-items: center; justify-content: space-between; }
 dialog > header h2 { margin: 0; font-size: 1.4rem; font-weight: 900; }
+
+@media (max-height: 30rem) {
+  .game { grid-template-rows: minmax(8rem, 1fr) auto; }
+  .deck { grid-template-columns: minmax(0, 1fr) 38%; gap: 0.2rem 1rem; padding: 0.3rem 0.6rem; }
+  .replay-sign { place-content: end start; padding: 0.4rem; }
+}

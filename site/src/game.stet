@@ -84,8 +84,8 @@ pub fn go_on() {
   }
 }
 
-pub fn carry_on() {
-  @ride.carry_on()
+pub fn carry_on(is_guided: Bool = false) {
+  @ride.carry_on(is_guided: is_guided)
   @is_paused = false
 }
 

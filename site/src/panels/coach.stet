@@ -9,7 +9,8 @@ pub view Coach() {
   <section class="coach">
     <div role="status">
       match game.ride.phase {
-        :riding => <Advice/>
+        :riding if game.ride.strides_ahead().is_empty() => <Advice/>
+        :riding => <Guide strides={game.ride.strides_ahead()}/>
         :splashing(_) | :rewinding(_) => <h2>"Splash!"</h2><p>"Let's see where that went wrong."</p>
         :replaying(review) => <Verdict review={review} trip={game.ride.trip}/>
         :home => <h2>"There and back again"</h2><p>"The sandwiches are only a little shaken."</p>
@@ -20,6 +21,7 @@ pub view Coach() {
         <button class="primary" autofocus={not game.is_paused} on.click={game.carry_on()}>
           "Try from here"
         </button>
+        <button on.click={game.carry_on(is_guided: true)}>"Show me the way"</button>
         <button on.click={game.start_over()}>"Start over"</button>
       </div>
     }
@@ -35,6 +37,11 @@ view Advice() {
     <h2>"Fetch the lunchbox from the far bank"</h2>
   }
   <p>{game.level.tip}</p>
+}
+
+view Guide(strides: [Int]) {
+  <h2>"Follow the green ticks"</h2>
+  <p>"The strides from here to home: {strides.map(stride => "{stride}").join(", ")}"</p>
 }
 
 view Verdict(review: Review, trip: Trip) {
@@ -58,7 +65,7 @@ table what_happened(stride: Int, cause: Cause) -> Text {
   0 | _             => "You slowed to a stop, and lost the run-up that you needed."
   _ | :open_water   => "You bounced {stride}, into open water."
   _ | :sunken_stone => "You bounced {stride}, onto a stone that had sunk."
-  _ | :lost_moss    => "You bounced {stride}, and then too few stones would stay up for the rest."
+  _ | :lost_moss    => "You bounced {stride}, and the moss that sank left no way back."
   _ | :dead_end     => "You bounced {stride}, and after that no strides fitted the gaps."
 }
 

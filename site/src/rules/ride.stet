@@ -1,7 +1,7 @@
 // A trip as it's played in time: the beat, the presses, the splash and its replay.
 import ./beat
 import ./creek { Creek }
-import ./landing { Press }
+import ./landing { Landing, Press }
 import ./review { Review }
 import ./trip { Trip }
 
@@ -31,6 +31,9 @@ pub type Ride {
   pub readonly wobbles: Int = 0,
   pub readonly splashes: Int = 0,
   is_easing_in: Bool = false,
+
+  // The way home, if the player asked for it after the latest splash.
+  guide: List<Landing> = [],
 }
 
 pub fn Ride.new(take creek: Creek) -> Ride { Ride { trip: Trip(creek) } }
@@ -76,11 +79,18 @@ pub fn Ride.resume(edit self) {
 pub fn Ride.is_under_way(self) -> Bool { @phase == :riding and not @trip.presses.is_empty() }
 
 // Takes the trip up again from the point of no return. It does nothing except during a replay.
-pub fn Ride.carry_on(edit self) {
-  if @phase is not :replaying(_) { return }
+pub fn Ride.carry_on(edit self, is_guided: Bool = false) {
+  :replaying(review) = @phase else return
+  @guide = if is_guided { review.way_home } else { [] }
   @trip.rewind()
   @begin(:riding)
   @is_easing_in = true
+}
+
+// Returns the guide's strides from here to home. It's empty if the child has strayed from it.
+pub fn Ride.strides_ahead(self) -> List<Int> {
+  here = @guide.find(@trip.now()) else return []
+  @guide[here + 1..].map(landing => Int(landing.stride))
 }
 
 fn Ride.keep_bouncing(edit self, before: F64) -> List<Cue> {

@@ -1,0 +1,73 @@
+import test_tabs { BrowserTab, becomes_true, css }
+import ../app { bounce, open_game, wait_for_replay }
+import ../rules/landing { Press }
+
+with test_tabs
+
+pub fn open_creek(number: Int) -> BrowserTab {
+  tab = open_game()
+  tab.click("Choose a creek")
+  tab.click(css("[data-level='{number}']"))
+  tab
+}
+
+// Soft Spots has mossy stones at 2, 3, 6, 7, 10 and 11, and its far bank is at 14. This trip lands
+// on 2, 6, 10 and 14, and then keeps its stride of 4 and comes down on sunken 10.
+const straight_back: List<Press> = [:late, :late, :late, :late, :square, :square, :square]
+
+test "a used stone sinks, in the creek and on the map, and its two gaps become one" {
+  tab = open_creek(5)
+  expect tab.texts(css(".gap text")) == ["3", "1", "3", "1", "3", "1", "3"]
+  bounce(tab, straight_back[..3])
+  expect tab.count(css(".sunken")) == 0
+  bounce(tab, [:late])
+  expect tab.count(css(".sunken[data-spot='2']")) == 1 and tab.count(css(".map .sunken")) == 1
+  expect tab.texts(css(".gap text")) == ["4", "3", "1", "3", "1", "3"]
+  expect tab.texts(css(".map text")) == ["4", "3", "1", "3", "1", "3"]
+}
+
+test "the replay leaves sunk the stones that had sunk, and the guide avoids them" {
+  tab = open_creek(5)
+  bounce(tab, straight_back)
+  wait_for_replay(tab)
+  expect tab.texts(css(".coach p"))
+    == ["You bounced 4, onto a stone that had sunk. Early (3) would have kept a way home."]
+  expect tab.count(css(".scene .sunken")) == 3
+
+  tab.click("Show me the way")
+  expect tab.texts(css(".coach p")) == ["The strides from here to home: 3, 4, 4, 4"]
+  for press in [Press.early, :late, :square, :square] {
+    expect tab.count(css(".pin .tick")) == 1 and tab.count(css(".target.{press.name} .tick")) == 1
+    bounce(tab, [press])
+  }
+
+  expect becomes_true(5s, () => tab.is_visible("Lunch is home!"))
+  expect tab.texts(css(".finish small")) == ["1 splash", "0 wobbles", "10 bounces, par 10"]
+}
+
+test "the ticks go once the child strays from the guide" {
+  tab = open_creek(5)
+  bounce(tab, straight_back)
+  wait_for_replay(tab)
+  tab.click("Show me the way")
+  bounce(tab, [:early, :square])
+  expect tab.count(css(".pin .tick")) == 0 and not tab.is_visible("Follow the green ticks")
+}
+
+test "a trip that splashes on the way back may have been lost on the way out" {
+  // The landings in the creek are 2, 6 and 11 going out, and then 10 and sunken 6 coming back.
+  tab = open_creek(5)
+  bounce(tab, [:late, :late, :late, :late, :late, :early, :late, :early])
+  wait_for_replay(tab)
+  expect tab.texts(css(".coach h2")) == ["Last chance: 4 bounces before the splash"]
+  expect tab.texts(css(".coach p")) == [
+    "You bounced 5, and the moss that sank left no way back. Square (4) would have kept a way home.",
+  ]
+  expect tab.count(css("path.trail[d*='Q']")) == 4
+
+  // The child is back on the way to 6 with no lunchbox, and only the stone at 2 is still under.
+  tab.click("Try from here")
+  expect tab.count(css(".scene .sunken")) == 1 and tab.count(css(".sunken[data-spot='2']")) == 1
+  expect tab.count(css(".dog .lunchbox")) == 1 and tab.count(css(".child .lunchbox")) == 0
+  expect tab.count(css(".pin .tick")) == 0
+}
