@@ -12,9 +12,16 @@ import ./panels/picker { Picker }
 import ./panels/toolbar { Toolbar }
 import ./picture/scene { Scene }
 import ./rules/levels { light_of }
+import ./sounds { Speaker, WebAudio }
+
+with Speaker = WebAudio {}
 
 view Page() {
-  <main class="game {light_of(game.level.number).name}" on.keydown={commands.press_key(event)}>
+  <main
+    class="game {light_of(game.level.number).name}"
+    on.click={Speaker.wake()}
+    on.keydown={commands.press_key(event)}
+  >
     <Toolbar/>
     <Stage/>
     <div class="deck">

@@ -1,7 +1,8 @@
 import test_tabs { BrowserTab, becomes_true, css, open_tab, wait }
 import ./rules/landing { Press }
+import ./sounds { Silence }
 
-with test_tabs
+with test_tabs, Speaker = Silence {}
 
 // Every frame has to be run, so a low frame rate keeps the tests quick.
 pub fn open_game() -> BrowserTab {

@@ -1,25 +1,30 @@
 // What the keyboard does.
 import widgets/shortcuts { Command }
 import ./game
+import ./settings
+import ./sounds { Speaker }
 
-pub type Action = pause | start_over | choose_creek | help
+pub type Action = pause | start_over | choose_creek | mute | help
 
 pub live commands = [
   Command { id: Action.pause, label: "Pause or resume", keys: "p" },
   Command { id: Action.start_over, label: "Start over", keys: "r" },
   Command { id: Action.choose_creek, label: "Choose a creek", keys: "c" },
+  Command { id: Action.mute, label: "Turn the sound off or on", keys: "m" },
   Command { id: Action.help, label: "How to play", keys: "?" },
 ]
 
 var listener = shortcuts.Listener()
 
 pub fn press_key(event: KeyEvent) {
+  Speaker.wake()
   if event.key == " " { return press_space(event) }
   if event.repeat { return }
   match @listener.press(event, @commands) else return {
     :pause => game.toggle_pause()
     :start_over => game.start_over()
     :choose_creek => game.show(:creeks)
+    :mute => settings.toggle_sound()
     :help => game.show(:help)
   }
 }

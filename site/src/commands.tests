@@ -1,7 +1,8 @@
 import test_tabs { css, role, wait }
 import ./app { bounce, child_spot, open_game, wait_for_replay }
+import ./sounds { Silence }
 
-with test_tabs
+with test_tabs, Speaker = Silence {}
 
 test "a pause holds the child still, ignores presses, and then takes the bounce again" {
   tab = open_game()

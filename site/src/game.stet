@@ -3,8 +3,9 @@ import storage
 import ./picture/shot { Shot }
 import ./rules/levels { Level, LevelNumber }
 import ./rules/progress { Progress, stars_of }
-import ./rules/ride { Ride }
+import ./rules/ride { Cue, Ride }
 import ./settings
+import ./sounds { Speaker }
 
 // A slow frame counts as no more than this many milliseconds, so a stutter can't skip a window.
 const longest_frame = 50.0
@@ -51,8 +52,13 @@ task pause_when_away {
 }
 
 fn advance(milliseconds: F64) {
-  if @ride.advance(milliseconds).has(:came_home) { record_finish() }
+  for cue in @ride.advance(milliseconds) { react_to(cue) }
   @camera += (@shot.focus() - @camera) * (1.0 - (-milliseconds / camera_lag).exp())
+}
+
+fn react_to(cue: Cue) {
+  if cue == :came_home { record_finish() }
+  if not settings.is_muted { Speaker.play(cue) }
 }
 
 fn record_finish() {
@@ -68,7 +74,8 @@ pub fn open(number: LevelNumber) {
 }
 
 pub fn push() {
-  if not @is_paused { _ = @ride.push() }
+  if @is_paused { return }
+  if @ride.push() is some(press) { react_to(:pressed(press)) }
 }
 
 // The game can be played with one button, which does whatever comes next.

@@ -5,14 +5,17 @@ import storage
 pub type Pace = gentle | usual | quick
 Pace is Json
 
-data Settings { pace: Pace = :usual }
+data Settings { pace: Pace = :usual, is_muted: Bool = false }
 Settings is Json
 
 live saved = storage.slot("pogo-settings", Settings {})
 
 pub live pace = @saved.value.pace
+pub live is_muted = @saved.value.is_muted
 
 pub fn set_pace(chosen: Pace) { @saved.change(it => it.pace = chosen) }
+
+pub fn toggle_sound() { @saved.change(it => it.is_muted = not it.is_muted) }
 
 pub table speed_of(chosen: Pace) -> F64 {
   :gentle => 0.65

@@ -1,8 +1,9 @@
 import test_tabs { BrowserTab, becomes_true, css }
 import ../app { bounce, open_game, wait_for_replay }
 import ../rules/landing { Press }
+import ../sounds { Silence, Speaker }
 
-with test_tabs
+with test_tabs, Speaker = Silence {}
 
 pub fn open_creek(number: Int) -> BrowserTab {
   tab = open_game()

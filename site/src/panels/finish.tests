@@ -1,8 +1,9 @@
 import test_tabs { BrowserTab, becomes_true, css, role }
 import ../app { bounce, child_spot, open_game }
 import ../rules/landing { Press }
+import ../sounds { Silence, Speaker }
 
-with test_tabs
+with test_tabs, Speaker = Silence {}
 
 // The strides are 1 2 2 2 2 2 3 3 4 4, which is as short as the first creek allows.
 const best_route: List<Press> = [

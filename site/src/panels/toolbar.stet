@@ -26,6 +26,11 @@ pub view Toolbar() {
         on.click={game.toggle_pause()}
       />
       <Tool label="Back to the start" icon={icons.rotate_ccw} on.click={game.start_over()}/>
+      <Tool
+        label={if settings.is_muted { "Turn the sound on" } else { "Turn the sound off" }}
+        icon={if settings.is_muted { icons.volume_x } else { icons.volume_2 }}
+        on.click={settings.toggle_sound()}
+      />
       <Tool label="How to play" icon={icons.circle_question_mark} on.click={game.show(:help)}/>
     </div>
   </header>

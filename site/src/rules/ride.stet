@@ -14,7 +14,13 @@ const slow_motion = 0.6
 pub type Phase = riding | splashing(Review) | rewinding(Review) | replaying(Review) | home
 
 // Something that has just happened, and can be heard.
-pub type Cue = window_opened(Press) | took_off(stride: Int) | got_lunch | splashed | came_home
+pub type Cue =
+  | window_opened(Press)
+  | pressed(Press)
+  | took_off(stride: Int)
+  | got_lunch
+  | splashed
+  | came_home
 
 // A bounce begins at take-off, so `trip.now()` is the landing that the child is falling toward.
 pub type Ride {
