@@ -24,7 +24,7 @@
 
 .noon {
   --sky: #56b4f0; --haze: #d9f3ff; --sun: #fffbe0; --clouds: 0.95; --pane: #bfe6f5;
-  --far-hills: #9cc6dd; --near-hills: #7cbd8b; --pines: #2c7553; --bushes: #469a4e;
+  --far-hills: #8fc9cf; --near-hills: #7cbd8b; --pines: #2c7553; --bushes: #469a4e;
   --grass: #7fc452; --sand: #f0dca6; --shallow: #46b3dc; --deep: #1565a5;
 }
 
@@ -37,7 +37,8 @@
 .dusk {
   --sky: #4d4a94; --haze: #f7a98c; --sun: #fff2d4; --clouds: 0.22; --pane: #ffd35c;
   --far-hills: #9a76a6; --near-hills: #6c6294; --pines: #2c3a5e; --bushes: #35586a;
-  --grass: #4f8168; --sand: #b5a08f; --shallow: #7079b8; --deep: #272f6b; --title: #fff;
+  --grass: #4f8168; --sand: #b5a08f; --shallow: #7079b8; --deep: #272f6b; 
+  --title: #fff; --fireflies: inline;
 }
 
 .game { position: relative; display: grid; grid-template: minmax(11rem, 1fr) auto / minmax(0, 1fr); height: 100dvh; }
@@ -77,8 +78,8 @@
   position: absolute;
   inset: 0;
   display: grid;
-  place-content: start center;
-  padding-top: 4.2rem;
+  place-content: end center;
+  padding: 0.4rem;
   box-shadow: inset 0 0 5rem #232741aa;
 }
 
@@ -109,11 +110,17 @@
   .deck { grid-template-columns: minmax(0, 1fr); gap: 0.6rem; padding: 0.6rem; }
 }
 
+/* In a tall window the toolbar has two rows, and there's sky to spare beneath them. */
+@media (max-width: 52rem) and (orientation: portrait) {
+  .notice { top: 7.2rem; }
+  .replay-sign { place-content: start center; padding-top: 7.2rem; }
+}
+
 dialog > header { display: flex; align-items: center; justify-content: space-between; }
 dialog > header h2 { margin: 0; font-size: 1.4rem; font-weight: 900; }
 
 @media (max-height: 30rem) {
   .game { grid-template-rows: minmax(8rem, 1fr) auto; }
   .deck { grid-template-columns: minmax(0, 1fr) 38%; gap: 0.2rem 1rem; padding: 0.3rem 0.6rem; }
-  .replay-sign { place-content: end start; padding: 0.4rem; }
+  .replay-sign { justify-content: start; font-size: 0.75rem; }
 }

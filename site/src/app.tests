@@ -7,7 +7,7 @@ with test_tabs, Speaker = Silence {}
 // Every frame has to be run, so a low frame rate keeps the tests quick.
 pub fn open_game() -> BrowserTab {
   tab = open_tab("/")
-  tab.set_frame_rate(25)
+  tab.set_frame_rate(20)
   tab
 }
 
@@ -145,4 +145,12 @@ test "pressing Space all through the splash doesn't skip the replay" {
   wait_for_replay(tab)
   tab.click("Start over")
   expect child_spot(tab) == -4.0 and tab.texts(css(".stride")) == ["0"]
+}
+
+test "the game fits a phone, either way up" {
+  (width, height) = each((360, 640), (740, 360))
+  tab = open_game()
+  tab.resize(width, height)
+  meter = tab.bounding_box("Bounce")
+  expect not tab.overflows_horizontally(css("html")) and meter.y + meter.height <= F64(height)
 }

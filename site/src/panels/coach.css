@@ -7,7 +7,7 @@ kbd { font-size: 0.8em; }
 mark { padding: 0.05em 0.4em; font-weight: 800; color: var(--ink); background: var(--press); border-radius: 0.4em; }
 
 @media (max-width: 60rem), (max-height: 30rem) {
-  h2 { font-size: 1.05rem; }
+  h2 { font-size: 1rem; }
   p { font-size: 0.9rem; }
   .row { gap: 0.35rem; }
   button { padding-inline: 0.6rem; font-size: 0.85rem; }

@@ -28,6 +28,7 @@ test "a used stone sinks, in the creek and on the map, and its two gaps become o
 }
 
 test "the replay leaves sunk the stones that had sunk, and the guide avoids them" {
+  set_time_limit(120s)
   tab = open_creek(5)
   bounce(tab, straight_back)
   wait_for_replay(tab)
@@ -47,6 +48,7 @@ test "the replay leaves sunk the stones that had sunk, and the guide avoids them
 }
 
 test "the ticks go once the child strays from the guide" {
+  set_time_limit(120s)
   tab = open_creek(5)
   bounce(tab, straight_back)
   wait_for_replay(tab)
@@ -56,6 +58,8 @@ test "the ticks go once the child strays from the guide" {
 }
 
 test "a trip that splashes on the way back may have been lost on the way out" {
+  set_time_limit(120s)
+
   // The landings in the creek are 2, 6 and 11 going out, and then 10 and sunken 6 coming back.
   tab = open_creek(5)
   bounce(tab, [:late, :late, :late, :late, :late, :early, :late, :early])

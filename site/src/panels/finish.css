@@ -5,6 +5,7 @@
 
 ul { display: grid; grid-template-columns: repeat(3, 1fr); gap: 0.6rem; margin: 0; padding: 0; list-style: none; }
 li { display: grid; align-content: start; justify-items: center; margin: 0; }
+li b { font-size: min(1em, 3.3vw); }
 li .star { font-size: clamp(1.6rem, 7dvh, 3.2rem); }
 li:nth-child(2) .star { animation-delay: 150ms; }
 li:nth-child(3) .star { animation-delay: 300ms; }

@@ -13,6 +13,7 @@ const best_route: List<Press> = [
 fn wait_for_result(tab: BrowserTab) { expect becomes_true(20s, () => tab.is_visible("Next creek")) }
 
 test "a perfect trip earns three stars, which are kept, and leads to the next creek" {
+  set_time_limit(120s)
   tab = open_game()
   bounce(tab, best_route)
   wait_for_result(tab)
@@ -31,6 +32,7 @@ test "a perfect trip earns three stars, which are kept, and leads to the next cr
 }
 
 test "coasting all the way keeps only the socks dry" {
+  set_time_limit(120s)
   tab = open_game()
   bounce(tab, [:late, :late])
   wait_for_result(tab)

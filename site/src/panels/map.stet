@@ -28,8 +28,8 @@ pub view CreekMap(shot: Shot) {
       if not shot.child.has_lunch {
         <svg x={x(@width + 2.0)} y="38"><Lunchbox/></svg>
       }
-      <svg x={x(shot.child.spot)} y={(19.0 - shot.child.lift / 18.0).clamp(11.0, 26.0)}>
-        <g transform="scale({0.62 * F64(shot.child.heading)} 0.62)">
+      <svg x={x(shot.child.spot)} y={(14.0 - shot.child.lift / 40.0).clamp(10.0, 26.0)}>
+        <g transform="scale({0.55 * F64(shot.child.heading)} 0.55)">
           <Head mood={shot.child.mood} flick={0.0}/>
         </g>
       </svg>

@@ -36,3 +36,7 @@ b { font-size: 2.1rem; font-weight: 800; }
   translate: -50%;
   background: #fff;
 }
+
+@media (max-width: 60rem), (max-height: 30rem) {
+  small { font-size: 0.68rem; letter-spacing: 0; }
+}

@@ -35,7 +35,7 @@ pub view Meter(shot: Shot, on.push) {
       <span class="window {press.name}" class.lit={is_lit} class.chosen={is_lit and shot.is_chosen}>
         <small>{title(press)}</small>
         <b>
-          if shot.shows_targets { "{shot.landing.stride_after(press)}" } else { "·" }
+          if shot.shows_targets { "{shot.landing.stride_after(press)}" } else { "–" }
         </b>
       </span>
     }

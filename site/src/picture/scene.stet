@@ -11,7 +11,7 @@ import ./targets { Targets, Trail }
 pub view Scene(trip: Trip, shot: Shot, camera: F64) {
   // The dog runs to meet the child, wherever they come down on the far bank.
   live pickup = trip.landings.first_where(landing => landing.has_lunch)
-  live dog_spot = 1 + (@pickup?.spot else trip.creek.width() + 1)
+  live dog_spot = 1 + (@pickup?.spot else trip.creek.width())
 
   <svg
     class="scene"

@@ -28,8 +28,16 @@
 .trunk { fill: #7a5234; }
 .apples { stroke: #e5484d; stroke-width: 11; }
 
+.duck { fill: #fffaf0; }
+.beak { fill: #f59e2b; }
+.fireflies { display: var(--fireflies, none); fill: #fff6a8; stroke: #fff6a844; stroke-width: 7; }
+
 @media (prefers-reduced-motion: no-preference) {
   .glints { animation: drift 5s ease-in-out infinite alternate; }
+  .ducks { animation: drift 7s ease-in-out infinite alternate-reverse; }
+  .fireflies circle { animation: glimmer 2.6s ease-in-out infinite alternate; }
+  .fireflies circle:nth-child(2n) { animation-duration: 3.7s; animation-delay: -2s; }
 }
 
 @keyframes drift { to { translate: 22px 3px; } }
+@keyframes glimmer { to { translate: 9px -12px; opacity: 0.1; } }

@@ -48,7 +48,8 @@ const bushes: Text = humps(4, 70, 24.0)
 const water_glints: Text = glints(5)
 
 const clouds: List<(Int, Int)> = [
-  (-980, 70), (-620, 110), (-300, 60), (-90, -130), (130, 95), (260, -40), (560, 55), (900, 110),
+  (-980, 110), (-640, 135), (-330, 105), (-110, -110), (130, 115), (270, -10), (590, 100),
+  (900, 130),
 ]
 
 // Farther layers slide by more slowly.
@@ -78,6 +79,10 @@ pub view Backdrop(camera: F64) {
 
 pub view Banks(width: Int) {
   <g transform="translate(0 {horizon})"><path class="glints" d={water_glints}/></g>
+  <g transform="translate({x_of(width) * 0.62} {horizon + 16.0})"><Ducks/></g>
+  <g class="fireflies">
+    for x in -400..2800 by 97 { <circle cx={x} cy={170 + (x * x) % 83} r="2.5"/> }
+  </g>
   <g transform="translate({x_of(-1)} {ground_y})">
     <Bank/>
     <g transform="translate(-330 -42)"><Cottage/></g>
@@ -131,4 +136,18 @@ view AppleTree() {
     d="M -44 -66 a 32 32 0 0 1 -16 -58 a 40 40 0 0 1 66 -36 a 36 36 0 0 1 54 38 a 31 31 0 0 1 -14 56 z"
   />
   <path class="apples" d="M -42 -98 h 0 M -12 -134 h 0 M 6 -90 h 0 M 36 -126 h 0 M 48 -90 h 0"/>
+}
+
+view Ducks() {
+  <g class="ducks">
+    for i, size in [1.0, 0.55, 0.55] key i {
+      <g transform="translate({i * 22} 0) scale({size})">
+        <path class="beak" d="M -11 -15 l -7 2 l 7 2 z"/>
+        <path
+          class="duck"
+          d="M -11 -9 a 5.5 5.5 0 1 1 8 1 q 9 1 16 -4 q 0 10 -7 12 h -15 q -5 -4 -2 -9 z"
+        />
+      </g>
+    }
+  </g>
 }

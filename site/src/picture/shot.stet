@@ -47,7 +47,8 @@ pub fn Shot.of(ride: Ride) -> Shot {
 
 // The spot that the camera makes for. It looks ahead, so that all three targets are in view.
 pub fn Shot.focus(self) -> F64 {
-  if @shows_targets { return F64(@landing.spot) + 3.5 * F64(@landing.heading()) }
+  ahead = if @landing.stride == 0 { 5.5 } else { 3.5 }
+  if @shows_targets { return F64(@landing.spot) + ahead * F64(@landing.heading()) }
 
   // At home, the child cheers beside the result and not behind it.
   F64(@landing.spot) + if @landing.is_home() { 5.0 } else { 0.0 }

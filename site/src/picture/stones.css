@@ -13,3 +13,8 @@
 
 .gap path { fill: none; stroke: #fff; stroke-opacity: 0.45; stroke-width: 1.5; stroke-linejoin: round; }
 .gap text { fill: #fff; font-size: 18px; font-weight: 700; text-anchor: middle; }
+
+/* The picture is drawn small on a phone, so its numbers are drawn large. */
+@media (max-width: 34rem), (max-height: 30rem) {
+  .gap text { font-size: 25px; }
+}

@@ -17,3 +17,8 @@
 .trail, .cross { fill: none; stroke: #e5243f; stroke-linecap: round; }
 .trail { stroke-width: 3; stroke-dasharray: 7 8; }
 .cross { stroke: #ff5468; stroke-width: 6; }
+
+@media (max-width: 34rem), (max-height: 30rem) {
+  .pin { scale: 1.25; }
+  .lit .pin { scale: 1.75; }
+}

@@ -14,7 +14,7 @@ const plans: List<Plan> = [
   Plan {
     name: "First Hops",
     stones: ".o.o.o.o.",
-    tip: "Press late twice to reach a stride of 2, and then press squarely all the way.",
+    tip: "Fetch the lunchbox and come back. Press late twice for a stride of 2, then squarely.",
   },
   Plan {
     name: "The Long Gap",
