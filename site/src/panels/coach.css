@@ -3,6 +3,7 @@
 
 h2 { margin: 0 0 0.2rem; font-size: 1.25rem; font-weight: 800; line-height: 1.35; }
 p { margin: 0; font-size: 1rem; line-height: 1.4; color: var(--muted-foreground); }
+.tally { font-size: 0.85rem; font-weight: 700; color: var(--primary-text); }
 kbd { font-size: 0.8em; }
 mark { padding: 0.05em 0.4em; font-weight: 800; color: var(--ink); background: var(--press); border-radius: 0.4em; }
 

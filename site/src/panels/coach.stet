@@ -16,6 +16,11 @@ pub view Coach() {
         :home => <h2>"There and back again"</h2><p>"The sandwiches are only a little shaken."</p>
       }
     </div>
+    if game.ride.phase == :riding {
+      <small class="tally">
+        "{game.ride.trip.bounce_count().with_noun("bounce", "bounces")} so far · par {game.level.creek.par()}"
+      </small>
+    }
     if game.ride.phase is :replaying(_) {
       <div class="row">
         <button class="primary" autofocus={not game.is_paused} on.click={game.carry_on()}>

@@ -19,6 +19,7 @@ const straight_back: List<Press> = [:late, :late, :late, :late, :square, :square
 test "a used stone sinks, in the creek and on the map, and its two gaps become one" {
   tab = open_creek(5)
   expect tab.texts(css(".gap text")) == ["3", "1", "3", "1", "3", "1", "3"]
+  expect tab.texts(css(".tally")) == ["0 bounces so far · par 10"]
   bounce(tab, straight_back[..3])
   expect tab.count(css(".sunken")) == 0
   bounce(tab, [:late])
@@ -72,6 +73,7 @@ test "a trip that splashes on the way back may have been lost on the way out" {
 
   // The child is back on the way to 6 with no lunchbox, and only the stone at 2 is still under.
   tab.click("Try from here")
+  expect tab.texts(css(".tally")) == ["4 bounces so far · par 10"]
   expect tab.count(css(".scene .sunken")) == 1 and tab.count(css(".sunken[data-spot='2']")) == 1
   expect tab.count(css(".dog .lunchbox")) == 1 and tab.count(css(".child .lunchbox")) == 0
   expect tab.count(css(".pin .tick")) == 0
