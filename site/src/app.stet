@@ -19,7 +19,7 @@ with Speaker = WebAudio {}
 view Page() {
   <main
     class="game {light_of(game.level.number).name}"
-    on.click={Speaker.wake()}
+    on.pointerup={Speaker.wake()}
     on.keydown={commands.press_key(event)}
   >
     <Toolbar/>

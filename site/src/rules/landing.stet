@@ -43,7 +43,11 @@ pub fn Landing.ground_at(self, spot: Int) -> Ground {
   if 0 <= spot < @spots.size { @spots[spot] } else { :bank }
 }
 
-pub fn Landing.is_splash(self) -> Bool { not @ground_at(@spot).can_bear_weight }
+pub fn Landing.is_splash(self) -> Bool {
+  claim result == (0 <= @spot < @spots.size and @spots[@spot] is :water | :sunken)
+
+  not @ground_at(@spot).can_bear_weight
+}
 
 pub fn Landing.is_home(self) -> Bool { @has_lunch and @spot < 0 }
 
@@ -64,9 +68,11 @@ pub fn Landing.bounce(self, press: Press) -> Landing {
   claim never panics
   claim if @is_final() { identical(result, self) }
 
-  // A stride changes by at most one, and it's exactly how far the child travels.
+  // A stride changes by at most one, and it's exactly how far the child travels, out or back.
   claim (result.stride - @stride).abs() <= 1
-  claim if not @is_final() { (result.spot - @spot).abs() == result.stride }
+  claim if not @is_final() {
+    result.spot == if @has_lunch { @spot - result.stride } else { @spot + result.stride }
+  }
 
   // Early shortens it, square keeps it and late lengthens it, as far as the spring allows.
   claim if not @is_final() {
@@ -89,7 +95,7 @@ pub fn Landing.bounce(self, press: Press) -> Landing {
 
   if @is_final() { return self }
 
-  var spots = @spots
+  var spots = copy @spots
   if @ground_at(@spot) == :moss { spots[@spot] = :sunken }
   stride = @stride_after(press)
   spot = @spot + @heading() * stride

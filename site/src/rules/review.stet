@@ -31,6 +31,10 @@ pub fn Review.of(trip: Trip) -> Review? {
     }
   }
 
+  claim if result is some(review) {
+    review.way_home == follow(trip.landings[review.index], trip.last_chance().way_home)
+  }
+
   // The replay never blames a press that would have worked, and always has a better one to offer.
   claim if result is some(review) {
     not review.saving_presses.has(review.mistake) and not review.saving_presses.is_empty()

@@ -86,6 +86,9 @@ proof fn resting_never_helps(from: Landing, route: [Press]) {
 
 // Returns the landings that these presses lead to, beginning with `from` itself.
 pub fn follow(from: Landing, route: [Press]) -> List<Landing> {
+  claim result.size == route.size + 1 and result[0] == from
+  claim every i, press in route { result[i + 1] == result[i].bounce(press) }
+
   var landings: List<Landing> = [from]
   for i, press in route { landings.push(landings[i].bounce(press)) }
   landings
