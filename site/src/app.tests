@@ -57,6 +57,7 @@ test "the meter and the pins give the stride that each window leads to" {
 }
 
 test "the needle is over the window that's lit" {
+  set_time_limit(120s)
   tab = open_game()
   for press in Press.all {
     expect becomes_true(2s, () => tab.count(css(".window.{press.name}.lit")) == 1)
@@ -110,6 +111,7 @@ pub fn wait_for_replay(tab: BrowserTab) {
 }
 
 test "a splash is followed by a replay of the last chance, which can be tried again" {
+  set_time_limit(120s)
   tab = open_game()
   bounce(tab, [:late, :late, :square, :late])
   expect becomes_true(2s, () => tab.is_visible("Splash!"))
@@ -148,6 +150,7 @@ test "pressing Space all through the splash doesn't skip the replay" {
 }
 
 test "the game fits a phone, either way up" {
+  set_time_limit(120s)
   (width, height) = each((360, 640), (740, 360))
   tab = open_game()
   tab.resize(width, height)

@@ -67,6 +67,14 @@ test "Space still bounces after a click on the toolbar, and the pace is kept" {
   expect tab.attribute("Gentle pace", "aria-pressed") == "true"
 }
 
+test "at the quick pace, the late window is open from 0.86 to 1.03 seconds" {
+  tab = open_game()
+  tab.click("Quick pace")
+  tab.press("r")
+  wait(960ms)
+  expect tab.count(css(".window.late.lit")) == 1
+}
+
 test "a replay can be paused, and left by starting over" {
   tab = open_game()
   bounce(tab, [:late, :late, :late])
