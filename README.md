@@ -56,6 +56,7 @@ These hold for every creek and every series of presses. The claims are in site/s
 ## What's only tested
 
 - The timing: which window a press falls in, wobbles, paces and pauses.
+- That the buttons and keys call the proved rules as they should.
 - The reason that a replay gives for a splash, the guide's ticks, the gaps' numbers, and which stars
   a trip earns.
 - That each named layout is accepted, and that the maker of wild creeks finishes. That's tried up to
