@@ -54,3 +54,17 @@ test "any creek can be chosen, and a saved game that's been damaged starts afres
   tab.reload()
   expect tab.has_text(css(".level"), "First Hops")
 }
+
+test "choosing a creek in a second tab neither disturbs the first nor loses its stars" {
+  set_time_limit(120s)
+  (first, second) = (open_game(), open_game())
+  second.click("Choose a creek")
+  bounce(first, best_route)
+  wait_for_result(first)
+  second.click(css("[data-level='7']"))
+  expect first.has_text(css(".level"), "First Hops")
+
+  first.reload()
+  first.click("Choose a creek")
+  expect first.count(css("[data-level='1'] .star.won")) == 3
+}
