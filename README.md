@@ -32,7 +32,8 @@ setting are kept in the browser. P pauses, R starts over, C lists the creeks, M 
 - The first landing on the far bank collects the lunchbox and turns the child round, at the same
   stride. The first landing on the near bank after that ends the trip.
 - Trying again from a replay undoes the later bounces, and raises only the stones that they sank.
-- Leaving the window or opening a dialog pauses a trip. Resuming takes that bounce again.
+- Leaving the window or opening a dialog pauses a trip. Resuming takes that bounce again. A press
+  that was made before the pause stays chosen, since only the first press of a landing counts.
 - A creek's stars can be won on different trips.
 
 ## What's proved

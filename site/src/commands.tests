@@ -19,6 +19,22 @@ test "a pause holds the child still, ignores presses, and then takes the bounce 
   expect not tab.is_visible("Paused") and child_spot(tab) < -2.8
 }
 
+test "a press that was made just before a pause stays chosen" {
+  tab = open_game()
+  bounce(tab, [:late, :late])
+  wait(850ms)
+  tab.press("space")
+  tab.press("p")
+  tab.press("p")
+  expect child_spot(tab) == -3.0 and tab.count(css(".window.early.chosen")) == 1
+
+  // This would have been a late press, for a stride of 3.
+  wait(1350ms)
+  tab.press("space")
+  wait(300ms)
+  expect tab.texts(css(".stride")) == ["1"]
+}
+
 test "the meter also resumes, and carries on from a replay" {
   tab = open_game()
   bounce(tab, [:late, :late, :late])

@@ -77,7 +77,13 @@ pub fn Ride.advance(edit self, milliseconds: F64) -> List<Cue> {
 }
 
 // After a pause, the bounce is taken again from take-off, so that no window opens without warning.
+// A press that was made before the pause stays chosen, since it's still that landing's first.
 pub fn Ride.resume(edit self) {
+  claim identical(self, Ride {
+    ..old self,
+    clock: if @phase == :riding { 0.0 } else { old @clock },
+  })
+
   if @phase == :riding { @clock = 0.0 }
 }
 

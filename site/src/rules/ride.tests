@@ -45,6 +45,27 @@ test "only the first press of a landing counts" {
   expect ride.trip.now().stride == 0
 }
 
+test "a press that was made before a pause stays chosen, and no later one replaces it" {
+  var ride = ride_over("..o..")
+  play(edit ride, [:late])
+  _ = run(edit ride, 1300)
+  expect ride.push() == some(:late)
+  ride.resume()
+
+  expect run(edit ride, 1100) == []
+  expect ride.push() is none and ride.trip.now().stride == 1
+  expect run(edit ride, 400) == [:took_off(2)]
+  expect ride.wobbles == 0
+}
+
+test "a pause before any press gives all three windows again" {
+  var ride = ride_over("..o..")
+  _ = run(edit ride, 1400)
+  ride.resume()
+  expect run(edit ride, 1500)
+    == [:window_opened(:early), :window_opened(:square), :window_opened(:late), :took_off(0)]
+}
+
 test "no press keeps the stride, and is a wobble unless the child is waiting" {
   var ride = ride_over("..o..")
   _ = run(edit ride, 3000)
