@@ -57,6 +57,16 @@ test "leaving the tab pauses a trip that's under way, but not a wait on the bank
   expect tab.is_visible("Paused")
 }
 
+test "leaving the tab between the first late press and take-off pauses the trip too" {
+  tab = open_game()
+  wait(1350ms)
+  tab.press("space")
+  tab.hide()
+  tab.show()
+  wait(10s)
+  expect tab.is_visible("Paused") and child_spot(tab) == -4.0
+}
+
 test "reading the help in midstream doesn't cost a splash" {
   tab = open_game()
   bounce(tab, [:late, :late, :square])

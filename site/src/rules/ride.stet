@@ -87,8 +87,11 @@ pub fn Ride.resume(edit self) {
   if @phase == :riding { @clock = 0.0 }
 }
 
-// Whether looking away now could cost the player something.
-pub fn Ride.is_under_way(self) -> Bool { @phase == :riding and not @trip.presses.is_empty() }
+// Whether looking away now could cost the player something. A trip begins with its first late
+// press, a moment before the child takes off.
+pub fn Ride.is_under_way(self) -> Bool {
+  @phase == :riding and (not @trip.presses.is_empty() or @press == some(:late))
+}
 
 // Takes the trip up again from the point of no return. It does nothing except during a replay.
 pub fn Ride.carry_on(edit self, is_guided: Bool = false) {
