@@ -34,8 +34,13 @@ pub type Landing {
   claim -longest_stride <= @spot < @spots.size + longest_stride
   claim if @spot >= @spots.size { @has_lunch }
 
+// Whether the child is on the near bank, at rest and without the lunchbox.
+pub spec fn Landing.is_start(self) -> Bool { @spot < 0 and @stride == 0 and not @has_lunch }
+
 // Every trip begins with the child bouncing on the spot.
 pub fn Landing.first(take spots: List<Ground>) -> Landing {
+  claim result.is_start() and result.spots == spots
+
   Landing { spots, spot: start_spot, stride: 0, has_lunch: false }
 }
 

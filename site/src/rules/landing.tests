@@ -4,6 +4,11 @@ fn after(drawing: Str, presses: [Press]) -> Landing {
   landing
 }
 
+test "a trip starts four units up the near bank, at rest and without the lunchbox" {
+  start = after(each("", "o", "m.o"), [])
+  expect (start.spot, start.stride, start.has_lunch, start.is_final()) == (-4, 0, false, false)
+}
+
 test "the child bounces on the spot until a late press" {
   waiting = after("o", [:square, :early])
   expect (waiting.spot, waiting.stride) == (-4, 0)

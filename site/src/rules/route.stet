@@ -84,6 +84,24 @@ proof fn resting_never_helps(from: Landing, route: [Press]) {
   if route.size > 0 { resting_never_helps(from.bounce(route[0]), route[1..]) }
 }
 
+// Whether these presses lead from each of these landings to the next.
+pub spec fn is_path(stops: [Landing], route: [Press]) -> Bool {
+  stops.size == route.size + 1
+    and every i, press in route { stops[i + 1] == stops[i].bounce(press) }
+}
+
+pub proof fn ends_at_home(stops: [Landing], route: [Press]) {
+  require is_path(stops, route)
+  claim gets_home(stops[0], route) == stops[route.size].is_home()
+  claim if gets_home(stops[0], route) {
+    every stop in stops { not stop.is_splash() }
+  }
+
+  decreases route.size
+
+  if route.size > 0 { ends_at_home(stops[1..], route[1..]) }
+}
+
 // Returns the landings that these presses lead to, beginning with `from` itself.
 pub fn follow(from: Landing, route: [Press]) -> List<Landing> {
   claim result.size == route.size + 1 and result[0] == from
