@@ -22,6 +22,21 @@ test "a wild creek is the same each time, and differs from the next" {
   expect Level.numbered(13).creek != Level.numbered(14).creek
 }
 
+// Stars are kept by number, so a number has to go on meaning the same stones.
+test "the wild creeks are the ones that players already know" {
+  for (number, stones) in [
+    (13, "..o.o.m..m.o...m.m..m.m.m.m"),
+    (14, "o.m...o....o...o..m.om...mo...mo.."),
+    (15, "..m.mm...mm...oo...mm.m.m.mm.m.mo."),
+    (60, "..o.o.mo.mo..mm..m.mm.m..o...om"),
+    (500, "o.o...o....o...o..o.m.mm...o..mom.mom"),
+    (1889, "..o.o.m..m.o.o.m..m.m...m.m..o.m.m.o"),
+    (4191, ".mm.om.o.mm.m.m.oo.m.om...mm.m.m.mm"),
+  ] {
+    expect Level.numbered(number).creek.start.spots == spots_from(stones)
+  }
+}
+
 test "a wild creek has moss, and a gap that takes a run-up" {
   number = each(13..60)
   start = Level.numbered(number).creek.start

@@ -52,3 +52,40 @@ test "the search agrees with a plain one on any small creek" (spots: [Spot; 12],
   grounds = creek.map(spot => Ground.from_name(spot.name) else panic("each spot is a ground"))
   expect shortest_route(Landing.first(grounds))?.size == fewest_bounces(creek)
 }
+
+// Tries every route that has no rest in it. Of two equally short ones, it takes the one that's
+// first to press squarely, or else late.
+fn try_every_route(from: Landing) -> List<Press>? {
+  if from.is_home() { return [] }
+  if from.is_splash() { return none }
+  var best: List<Press>? = none
+  for press in [Press.square, :late, :early] {
+    if from.stride_after(press) == 0 { continue }
+    rest = try_every_route(from.bounce(press)) else continue
+    if best is some(route) and route.size <= rest.size + 1 { continue }
+    best = [press] + rest
+  }
+
+  best
+}
+
+test "from any landing, the search picks the route that trying them all would" (
+  spots: [Spot; 9],
+  width: u8,
+  presses: [Press; 9],
+) {
+  grounds = spots[..width % 10].map(spot => Ground.from_name(spot.name) else panic("it's a ground"))
+  for landing in follow(Landing.first(grounds), [Press.late, :late] + presses.list()) {
+    expect shortest_route(landing) == try_every_route(landing)
+  }
+}
+
+test "it does so at each landing of a long creek's round trip, and one press away from each" {
+  first =
+    start(each("..mo..mm..mm..mm..om.o.m..o...mm.m...o....", ".mm.om.o.mm.m.m.oo.m.om...mm.m.m.mm"))
+  for landing in follow(first, shortest_route(first) else panic("it has a round trip")) {
+    for press in Press.all {
+      expect shortest_route(landing.bounce(press)) == try_every_route(landing.bounce(press))
+    }
+  }
+}
