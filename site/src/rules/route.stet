@@ -1,5 +1,7 @@
 // Finding the way home from any landing, with the stones as they stand there.
-import ./landing { Landing, Press, longest_stride }
+import ./landing { Landing, Press }
+import ./leg { Stop, leads_to }
+import ./search { is_homecoming, search_from }
 
 // Whether making these presses, one at each landing, brings the lunchbox home.
 pub spec fn gets_home(from: Landing, route: [Press]) -> Bool {
@@ -22,11 +24,14 @@ pub fn shortest_route(from: Landing) -> List<Press>? {
     if gets_home(from, route) { result is some(best) and best.size <= route.size }
   }
 
-  decreases (distance_left(from), 1)
-
   if from.is_home() { return [] }
-  if from.is_splash() { return none }
-  best = shorter(shorter(route_by(from, :square), route_by(from, :late)), route_by(from, :early))
+  best = search_from(from)
+  prove every found: List<Press>, to: Stop {
+    if leads_to(from, found, to) and to.spot < 0 { gets_home(from, found) }
+  } by {
+    leading_home(from, found, to)
+  }
+
   prove every route: List<Press> {
     if gets_home(from, route) { best is some(found) and found.size <= route.size }
   } by {
@@ -36,52 +41,40 @@ pub fn shortest_route(from: Landing) -> List<Press>? {
   best
 }
 
-// Returns the shortest route that begins with this press. Bouncing on the spot is left out, since
-// the search would never end, and `resting_never_helps` shows that no way home is lost by that.
-fn route_by(from: Landing, press: Press) -> List<Press>? {
-  proved require not from.is_final()
-  claim if result is some(best) { gets_home(from, best) }
-  claim every rest: List<Press> {
-    if from.stride_after(press) > 0 and gets_home(from.bounce(press), rest) {
-      result is some(best) and best.size <= rest.size + 1
-    }
-  }
-
-  decreases (distance_left(from), 0)
-
-  if from.stride_after(press) == 0 { return none }
-  [press] + try shortest_route(from.bounce(press))
-}
-
-fn shorter(take a: List<Press>?, take b: List<Press>?) -> List<Press>? {
-  first = a else return b
-  second = b else return first
-  if second.size < first.size { second } else { first }
-}
-
-spec fn distance_left(from: Landing) -> Int {
-  reach = from.spots.size + longest_stride
-  longest_stride + if from.has_lunch { from.spot } else { 2 * reach - from.spot }
-}
-
-// Returns the same route with any rest at its start left out.
-spec fn without_rest(from: Landing, route: [Press]) -> [Press] {
+proof fn leading_home(from: Landing, route: [Press], to: Stop) {
+  require leads_to(from, route, to) and to.spot < 0
+  claim gets_home(from, route)
   decreases route.size
 
-  if route.size == 0 or from.stride_after(route[0]) > 0 { return route }
-  later = without_rest(from.bounce(route[0]), route[1..])
+  if route.size > 0 { leading_home(from.bounce(route[0]), route[1..], to) }
+}
+
+// Returns the same route with its rests left out. Where it slowed from 1 to a stop and set off
+// again, it keeps its stride instead.
+spec fn without_rests(from: Landing, route: [Press]) -> [Press] {
+  claim result.size <= route.size
+  decreases route.size
+
+  if from.is_final() or route.size == 0 { return [] }
+  later = without_rests(from.bounce(route[0]), route[1..])
+  if from.stride_after(route[0]) > 0 { return [route[0]] + later }
   if from.stride == 1 and later.size > 0 { [Press.square] + later[1..] } else { later }
 }
 
-proof fn resting_never_helps(from: Landing, route: [Press]) {
-  spec brisk = without_rest(from, route)
-  claim if gets_home(from, route) and not from.is_final() {
-    0 < brisk.size <= route.size and from.stride_after(brisk[0]) > 0 and gets_home(from, brisk)
-  }
-
+spec fn end_of(from: Landing, route: [Press]) -> Stop {
   decreases route.size
 
-  if route.size > 0 { resting_never_helps(from.bounce(route[0]), route[1..]) }
+  if from.is_final() or route.size == 0 { return Stop.at(from) }
+  end_of(from.bounce(route[0]), route[1..])
+}
+
+proof fn resting_never_helps(from: Landing, route: [Press]) {
+  require gets_home(from, route)
+  claim leads_to(from, without_rests(from, route), end_of(from, route))
+  claim from.is_home() or is_homecoming(end_of(from, route))
+  decreases route.size
+
+  if not from.is_final() { resting_never_helps(from.bounce(route[0]), route[1..]) }
 }
 
 // Whether these presses lead from each of these landings to the next.

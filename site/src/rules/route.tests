@@ -18,6 +18,11 @@ test "a second mossy stone makes the way back" {
 
 test "a gap can be too wide for the run-up" { expect stops("...o..") is none }
 
+// The strides are 1 2 3 4 5 6 6 6 6 6 out to spot 41, and then seven of 6 back to -1.
+test "a long row of stones is no trouble, whether they sink or not" {
+  expect shortest_route(start(each("o", "m").repeat(40)))?.size == 17
+}
+
 type Spot = water | stone | moss
 
 // A breadth-first search of every position, rests included, written from the brief alone.
