@@ -9,7 +9,10 @@ pub fn Stop.at(landing: Landing) -> Stop { Stop { spot: landing.spot, stride: la
 
 // Whether these presses bring the child to this stop, dry, with the lunchbox and without a rest.
 pub spec fn leads_to(from: Landing, route: [Press], to: Stop) -> Bool {
-  claim if result { from.ground_at(to.spot).can_bear_weight }
+  claim if result {
+    from.ground_at(to.spot).can_bear_weight and route.size <= from.distance_left()
+  }
+
   claim if result and route.size > 0 {
     to.stride > 0 and if from.has_lunch { to.spot < from.spot }
   }

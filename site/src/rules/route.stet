@@ -1,4 +1,5 @@
 // Finding the way home from any landing, with the stones as they stand there.
+import cost
 import ./landing { Landing, Press }
 import ./leg { Stop, leads_to }
 import ./search { is_homecoming, search_from }
@@ -23,6 +24,9 @@ pub fn shortest_route(from: Landing) -> List<Press>? {
   claim every route: List<Press> {
     if gets_home(from, route) { result is some(best) and best.size <= route.size }
   }
+
+  // However the stones lie, the work grows no faster than the square of the creek's width.
+  claim cost.steps() <= 14_000 * (from.spots.size + 12) * (from.spots.size + 12)
 
   if from.is_home() { return [] }
   best = search_from(from)

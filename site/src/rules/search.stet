@@ -4,17 +4,20 @@
 // such histories. So a route is built from both of its ends, always at the end that's nearer to the
 // near bank. Whatever has sunk is then behind both ends, where the rest of the route can't go, so
 // each pair of ends has one answer, which is worked out once.
+import cost
 import ./landing { Landing, Press, Stride, longest_stride }
 import ./leg {
-  Stop, add_last_press, are_alike, drop_last_press, last_take_off, leads_to, steps_back,
-  stones_behind_never_matter,
+  Stop, add_last_press, drop_last_press, leads_to, steps_back, stones_behind_never_matter,
 }
 
 // The ends of the part of a route that's still to be found.
 data Leg { from: Stop, to: Stop }
 
+fn leg_of(from: Landing, to: Stop) -> Leg { Leg { from: Stop.at(from), to } }
+
 type Search { start: ProofOnly<Landing>, known: Map<Leg, List<Press>?> = Map() }
   claim every leg, answer in @known { is_answer(@start, leg, answer) }
+  claim every leg, _ in @known { is_possible(@start, leg) }
   claim every method { @start == old @start }
 
 // Whether a bounce from the creek can end here, on the near bank.
@@ -22,7 +25,7 @@ pub spec fn is_homecoming(stop: Stop) -> Bool { -stop.stride <= stop.spot < 0 }
 
 // Returns the best of the routes that end with a bounce onto the near bank.
 pub fn search_from(start: Landing) -> List<Press>? {
-  claim terminates
+  claim cost.steps() <= 690 * start.reach() * steps_per_leg(start)
   claim if result is some(best) {
     any to: Stop { to.spot < 0 and leads_to(start, best, to) }
   }
@@ -34,6 +37,7 @@ pub fn search_from(start: Landing) -> List<Press>? {
   var search = Search { start: proof_only(start) }, best: List<Press>? = none
   for stride in 1..longest_stride + 1 {
     invariant search.start == start
+    invariant cost.steps() <= search.known.size * steps_per_leg(start) + 30 * stride * start.reach()
     invariant if best is some(found) {
       any to: Stop { to.spot < 0 and leads_to(start, found, to) }
     }
@@ -44,6 +48,9 @@ pub fn search_from(start: Landing) -> List<Press>? {
 
     for spot in -stride..0 {
       invariant search.start == start
+      invariant cost.steps()
+        <= search.known.size * steps_per_leg(start)
+          + (30 * stride + 4 * (spot + stride) + 1) * start.reach()
       invariant if best is some(found) {
         any to: Stop { to.spot < 0 and leads_to(start, found, to) }
       }
@@ -58,14 +65,17 @@ pub fn search_from(start: Landing) -> List<Press>? {
     }
   }
 
+  proof legs_are_few(start, search.known.keys())
   best
 }
 
 fn Search.route(edit self, from: Landing, to: Stop) -> List<Press>? {
-  proved require to.spot + to.stride >= 0 or to.stride == 0
+  proved require are_close(@start, leg_of(from, to)) and from.reach() == @start.reach()
   proved require if from.ground_at(to.spot).can_bear_weight { is_reached(@start, from, to) }
   claim is_best(result, from, to)
-  decreases (distance_left(from, to), 1)
+  claim @has_only_added(old self, distance_left(@start, leg_of(from, to)))
+  claim cost.steps() <= @steps_since(old self) + @start.reach()
+  decreases (distance_left(@start, leg_of(from, to)), 1)
 
   if from.is_splash() or not from.ground_at(to.spot).can_bear_weight { return none }
   if from.has_lunch and from.spot <= to.spot {
@@ -74,7 +84,7 @@ fn Search.route(edit self, from: Landing, to: Stop) -> List<Press>? {
 
   if to.stride == 0 { return none }
 
-  leg = Leg { from: Stop.at(from), to }
+  leg = leg_of(from, to)
   if @known.get(leg) is some(answer) { return answer }
   best = if from.spot <= to.spot { @by_first_press(from, to) } else { @by_last_press(from, to) }
   proof answers_every_alike(@start, from, to, best)
@@ -83,14 +93,18 @@ fn Search.route(edit self, from: Landing, to: Stop) -> List<Press>? {
 }
 
 fn Search.by_first_press(edit self, from: Landing, to: Stop) -> List<Press>? {
-  proved require to.spot + to.stride >= 0 and is_reached(@start, from, to)
+  proved require are_close(@start, leg_of(from, to)) and is_reached(@start, from, to)
   proved require not from.is_splash() and not from.has_lunch and from.spot <= to.spot
   claim is_best(result, from, to)
-  decreases (distance_left(from, to), 0)
+  claim @has_only_added(old self, distance_left(@start, leg_of(from, to)) - 1)
+  claim cost.steps() <= @steps_since(old self) + 16 * @start.reach()
+  decreases (distance_left(@start, leg_of(from, to)), 0)
 
   var best: List<Press>? = none
   for done, press in Press.all {
     invariant @start == old @start
+      and @has_only_added(old self, distance_left(@start, leg_of(from, to)) - 1)
+    invariant cost.steps() <= @steps_since(old self) + (5 * done + 1) * @start.reach()
     invariant if best is some(found) { leads_to(from, found, to) }
     invariant every route: List<Press> {
       if leads_to(from, route, to) and Press.all[..done].has(route[0]) {
@@ -107,14 +121,18 @@ fn Search.by_first_press(edit self, from: Landing, to: Stop) -> List<Press>? {
 }
 
 fn Search.by_last_press(edit self, from: Landing, to: Stop) -> List<Press>? {
-  proved require to.spot + to.stride >= 0 and is_reached(@start, from, to)
+  proved require are_close(@start, leg_of(from, to)) and is_reached(@start, from, to)
   proved require to.stride > 0 and from.ground_at(to.spot).can_bear_weight and to.spot < from.spot
   claim is_best(result, from, to)
-  decreases (distance_left(from, to), 0)
+  claim @has_only_added(old self, distance_left(@start, leg_of(from, to)) - 1)
+  claim cost.steps() <= @steps_since(old self) + 16 * @start.reach()
+  decreases (distance_left(@start, leg_of(from, to)), 0)
 
   var best: List<Press>? = none
   for done, press in Press.all {
     invariant @start == old @start
+      and @has_only_added(old self, distance_left(@start, leg_of(from, to)) - 1)
+    invariant cost.steps() <= @steps_since(old self) + (5 * done + 1) * @start.reach()
     invariant if best is some(found) { leads_to(from, found, to) }
     invariant every route: List<Press>, before: Stop, last: Press {
       if leads_to(from, route, before)
@@ -143,6 +161,7 @@ fn Search.by_last_press(edit self, from: Landing, to: Stop) -> List<Press>? {
 // Of two equally short routes, the better is the first to keep its stride, or else to lengthen it.
 fn better(take a: List<Press>?, take b: List<Press>?) -> List<Press>? {
   claim result == a or result == b
+  claim cost.steps() <= (a?.size else 0) + 8
   claim if a is some(first) { is_within(result, first.size) }
   claim if b is some(second) { is_within(result, second.size) }
 
@@ -166,6 +185,9 @@ table rank(press: Press) -> Int {
   :late   => 1
   :early  => 2
 }
+
+// The rest of this file is for the proofs: first that the answers are right, and then that there
+// are few of them.
 
 pub spec fn is_within(answer: List<Press>?, size: Int) -> Bool {
   answer is some(route) and route.size <= size
@@ -200,7 +222,7 @@ spec fn is_answer(start: Landing, leg: Leg, answer: List<Press>?) -> Bool {
 
 proof fn answers_every_alike(start: Landing, from: Landing, to: Stop, answer: List<Press>?) {
   require is_reached(start, from, to) and is_best(answer, from, to)
-  claim is_answer(start, Leg { from: Stop.at(from), to }, answer)
+  claim is_answer(start, leg_of(from, to), answer)
 
   prove every other: Landing {
     if Stop.at(other) == Stop.at(from) and is_reached(start, other, to) {
@@ -216,7 +238,48 @@ proof fn answers_every_alike(start: Landing, from: Landing, to: Stop, answer: Li
   }
 }
 
-spec fn distance_left(from: Landing, to: Stop) -> Int {
-  reach = from.spots.size + 2 * longest_stride
-  reach - from.spot + max(reach - to.spot, 0)
+// This falls with each press that's added at either end.
+spec fn distance_left(start: Landing, leg: Leg) -> Int {
+  2 * start.reach() - leg.from.spot - leg.to.spot
+}
+
+// Whether all the legs that have been worked out since then had no more than this distance left.
+spec fn Search.has_only_added(self, then: Search, distance: Int) -> Bool {
+  @known.size >= then.known.size and every leg, _ in @known {
+    then.known.has(leg) or distance_left(@start, leg) <= distance
+  }
+}
+
+// Working out one leg copies and compares a few routes and rows of stones.
+spec fn steps_per_leg(start: Landing) -> Int { 20 * start.reach() }
+
+spec fn Search.steps_since(self, then: Search) -> Int {
+  (@known.size - then.known.size) * steps_per_leg(@start)
+}
+
+// Since the nearer end is the one that moves, the two stay within a bounce of each other, once the
+// first has left the start.
+spec fn are_close(start: Landing, leg: Leg) -> Bool {
+  gap = leg.from.spot - leg.to.spot
+  leg.to.spot >= -leg.to.stride
+    and gap >= -longest_stride
+    and (gap <= longest_stride or leg.from == Stop.at(start))
+}
+
+spec fn is_possible(start: Landing, leg: Leg) -> Bool {
+  are_close(start, leg) and leg.to.spot < start.spots.size + longest_stride
+}
+
+// Gives each leg its own number, from 14 gaps and 7 strides at each end: 686 for each spot.
+spec fn slot_of(leg: Leg) -> Int {
+  gap = min(leg.from.spot - leg.to.spot, longest_stride + 1)
+  (((leg.to.spot + longest_stride) * 14 + gap + longest_stride) * 7 + leg.from.stride) * 7
+    + leg.to.stride
+}
+
+proof fn legs_are_few(start: Landing, legs: [Leg]) {
+  require legs.all_distinct(leg => leg) and every leg in legs { is_possible(start, leg) }
+  claim legs.size <= 686 * start.reach()
+
+  pigeonhole_in_range(legs, leg => slot_of(leg), 0, 686 * start.reach())
 }
