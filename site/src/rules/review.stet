@@ -40,6 +40,11 @@ pub fn Review.of(trip: Trip) -> Review? {
     not review.saving_presses.has(review.mistake) and not review.saving_presses.is_empty()
   }
 
+  // The work is limited by the creek's width, however long the player took.
+  claim terminates
+  claim shortest_route.calls.size <= 4 * (trip.creek.width() + 13)
+  claim before shortest_route(from) { from.spots.size == trip.creek.width() }
+
   if not trip.now().is_splash() { return none }
   chance = trip.last_chance()
   landing = trip.landings[chance.index]

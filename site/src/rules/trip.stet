@@ -13,6 +13,18 @@ pub type Trip {
   claim every i, press in @presses { @landings[i + 1] == @landings[i].bounce(press) }
   claim every i in 1..@landings.size { (@landings[i].stride - @landings[i - 1].stride).abs() <= 1 }
 
+  // Nothing follows a splash or a homecoming, and no amount of dawdling makes the record long.
+  claim every i in 0..@presses.size { not @landings[i].is_final() }
+  claim every landing in @landings { landing.spots.size == @creek.width() }
+  claim every i, landing in @landings { i + room_left(landing) <= 4 * @creek.start.reach() }
+
+// At most this many more landings can be recorded: one on each spot, and one rest after each.
+spec fn room_left(landing: Landing) -> Int {
+  claim result >= 0
+
+  if landing.is_final() { 0 } else { 2 * landing.distance_left() + min(landing.stride, 1) }
+}
+
 // The point of no return: the last landing of a trip from which there was a way home.
 pub data LastChance { index: Int, way_home: List<Press> }
 
@@ -42,6 +54,8 @@ pub fn Trip.last_chance(self) -> LastChance {
   claim 0 <= result.index < @landings.size
   claim gets_home(@landings[result.index], result.way_home)
   claim every later in result.index + 1..@landings.size { is_doomed(@landings[later]) }
+  claim terminates
+  claim shortest_route.calls.size <= @presses.size
 
   for index in reverse 1..@landings.size {
     if shortest_route(@landings[index]) is some(way_home) { return LastChance { index, way_home } }
@@ -54,6 +68,8 @@ pub fn Trip.last_chance(self) -> LastChance {
 pub fn Trip.rewind(edit self) {
   claim @landings == (old @landings)[..=(old self).last_chance().index]
   claim not is_doomed(@now())
+  claim terminates
+  claim shortest_route.calls.size <= 4 * (@creek.width() + 12)
 
   index = @last_chance().index
   @landings.truncate(index + 1)
