@@ -1,6 +1,7 @@
 // The creeks, by number. The first twelve were chosen by hand, and the rest are made up.
 import ./creek { Creek }
 import ./landing { spots_from }
+import ./route { shortest_route }
 import ./wild { wild_creek }
 
 pub type LevelNumber = Int where it >= 1
@@ -83,6 +84,9 @@ pub fn name_of(number: LevelNumber) -> Text { plans.get(number - 1)?.name else "
 pub fn light_of(number: LevelNumber) -> Light { Light.all[(number - 1) / 3 % Light.all.size] }
 
 pub fn Level.numbered(number: LevelNumber) -> Level {
+  claim terminates
+  claim result.number == number and shortest_route.calls.size <= 3_050
+
   plan = plans.get(number - 1)
     else return Level { number, tip: wild_tip, creek: wild_creek(number) }
   creek = Creek.verified(spots_from(plan.stones)) else panic("{plan.name} has no round trip")

@@ -1,5 +1,5 @@
 import ./landing { Press }
-import ./route { follow, shortest_route }
+import ./route { follow }
 
 test "each named creek has a round trip, whose length was worked out by another program" {
   pars = List.filled_by(named_count, i => Level.numbered(i + 1).creek.par())

@@ -1,4 +1,6 @@
+import tasks
 import ./trip { trip_over }
+import ./wild { within }
 
 fn review_of(drawing: Str, presses: [Press]) -> Review {
   Review.of(trip_over(drawing, presses)) else panic("the trip didn't end in a splash")
@@ -33,10 +35,11 @@ test "a trip can be lost on the way out, by sinking what the way back needs" {
   expect review.saving_presses == [:late]
 }
 
-test "a splash is reviewed in a wide creek that's full of stones" {
+test "a splash is soon reviewed, even in a wide creek that's full of stones" {
   // The child hops out over all 40 stones, sinking each, and turns back onto the last of them. A
   // stride of 6 clears five sunken stones, so the one at 5 had to be left standing.
-  review = review_of("m".repeat(40), [Press.late, :late, :early] + List.filled(41, Press.square))
+  presses = [Press.late, :late, :early] + List.filled(41, Press.square)
+  review = tasks.isolated(limits: within(25ms), () => review_of("m".repeat(40), presses))
   expect (review.way_home[0].spot, review.cause) == (4, :lost_moss)
   expect review.saving_presses == [:late]
 }

@@ -20,7 +20,7 @@ pub spec fn is_doomed(from: Landing) -> Bool {
 // Returns a route with as few bounces as any, or none if there's no way home.
 pub fn shortest_route(from: Landing) -> List<Press>? {
   claim terminates
-  claim if result is some(best) { gets_home(from, best) }
+  claim if result is some(best) { gets_home(from, best) and best.size <= from.distance_left() }
   claim every route: List<Press> {
     if gets_home(from, route) { result is some(best) and best.size <= route.size }
   }
@@ -103,6 +103,7 @@ pub proof fn ends_at_home(stops: [Landing], route: [Press]) {
 pub fn follow(from: Landing, route: [Press]) -> List<Landing> {
   claim result.size == route.size + 1 and result[0] == from
   claim every i, press in route { result[i + 1] == result[i].bounce(press) }
+  claim every landing in result { landing.spots.size == from.spots.size }
 
   var landings: List<Landing> = [from]
   for i, press in route { landings.push(landings[i].bounce(press)) }

@@ -1,4 +1,6 @@
+import tasks
 import ./landing { Ground, spots_from }
+import ./wild { within }
 
 fn start(drawing: Str) -> Landing { Landing.first(spots_from(drawing)) }
 
@@ -20,7 +22,8 @@ test "a gap can be too wide for the run-up" { expect stops("...o..") is none }
 
 // The strides are 1 2 3 4 5 6 6 6 6 6 out to spot 41, and then seven of 6 back to -1.
 test "a long row of stones is no trouble, whether they sink or not" {
-  expect shortest_route(start(each("o", "m").repeat(40)))?.size == 17
+  first = start(each("o", "m").repeat(40))
+  expect tasks.isolated(limits: within(10ms), () => shortest_route(first))?.size == 17
 }
 
 type Spot = water | stone | moss
