@@ -1,12 +1,18 @@
 // A creek that can be played. The only way to make one is to find its round trip.
 import ./landing { Ground, Landing, Press }
-import ./route { ends_at_home, gets_home, is_doomed, is_path, shortest_route }
+import ./route { bounces_in, ends_at_home, gets_home, is_doomed, is_path, shortest_route }
 
 pub type Creek { pub readonly start: Landing, pub readonly round_trip: List<Press> }
   claim @start == Landing.first(@start.spots) and @start.is_start()
   claim gets_home(@start, @round_trip)
   claim every other: List<Press> {
     if gets_home(@start, other) { @round_trip.size <= other.size }
+  }
+
+  // The same holds when rests are free, as they are for the player.
+  claim bounces_in(@start, @round_trip) == @round_trip.size
+  claim every other: List<Press> {
+    if gets_home(@start, other) { @round_trip.size <= bounces_in(@start, other) }
   }
 
 // Returns none if nobody could fetch the lunchbox over these stones.

@@ -1,12 +1,26 @@
 // The stars that a round trip earns, and the record of them that's kept between visits.
 import json { Json }
 import ./levels { LevelNumber, named_count }
+import ./landing { Press }
 import ./ride { Ride }
+import ./route { bounces_in, gets_home }
 
 pub type Star = dry | steady | direct
 Star is Json
 
 pub fn stars_of(ride: Ride) -> List<Star> {
+  claim result.has(:dry) == (ride.splashes == 0) and result.has(:steady) == (ride.wobbles == 0)
+
+  // A finished trip took the shortest way just when no round trip at all has fewer bounces.
+  spec start = ride.trip.creek.start
+  claim if ride.trip.now().is_home() {
+    result.has(:direct) == every other: List<Press> {
+      if gets_home(start, other) {
+        bounces_in(start, ride.trip.presses) <= bounces_in(start, other)
+      }
+    }
+  }
+
   Star.all.filter(star => match star {
     :dry => ride.splashes == 0
     :steady => ride.wobbles == 0

@@ -28,6 +28,14 @@ test "an extra bounce costs only the star for the shortest way" {
   expect finished(ride) == [:dry, :steady]
 }
 
+test "rests along the way don't cost the star for the shortest way" {
+  // The strides are 0 1 0 0 1 2 3 4, and par is for 1 1 2 3 4.
+  var ride = ride_over("o..")
+  play(edit ride, [:square, :late, :early, :square, :late, :late, :late, :late])
+  expect (ride.trip.bounce_count(), ride.trip.creek.par()) == (5, 5)
+  expect finished(ride) == [:dry, :steady, :direct]
+}
+
 test "a splash costs only the star for dry socks, since the bounces after the last chance are undone" {
   var ride = ride_over("..o..")
   play(edit ride, [:late, :late, :square])

@@ -17,6 +17,16 @@ pub spec fn is_doomed(from: Landing) -> Bool {
   every route: List<Press> { not gets_home(from, route) }
 }
 
+// How many of these presses move the child. A rest on the spot is free.
+pub spec fn bounces_in(from: Landing, route: [Press]) -> Int {
+  claim 0 <= result <= route.size
+  decreases route.size
+
+  if from.is_final() or route.size == 0 { return 0 }
+  next = from.bounce(route[0])
+  bounces_in(next, route[1..]) + if next.spot == from.spot { 0 } else { 1 }
+}
+
 // Returns a route with as few bounces as any, or none if there's no way home.
 pub fn shortest_route(from: Landing) -> List<Press>? {
   claim terminates
@@ -25,19 +35,31 @@ pub fn shortest_route(from: Landing) -> List<Press>? {
     if gets_home(from, route) { result is some(best) and best.size <= route.size }
   }
 
+  // It has no rests, and resting along the way never saves a bounce.
+  claim if result is some(best) { bounces_in(from, best) == best.size }
+  claim every route: List<Press> {
+    if gets_home(from, route) {
+      result is some(best) and best.size <= bounces_in(from, route)
+    }
+  }
+
   // However the stones lie, the work grows no faster than the square of the creek's width.
   claim cost.steps() <= 14_000 * (from.spots.size + 12) * (from.spots.size + 12)
 
   if from.is_home() { return [] }
   best = search_from(from)
   prove every found: List<Press>, to: Stop {
-    if leads_to(from, found, to) and to.spot < 0 { gets_home(from, found) }
+    if leads_to(from, found, to) and to.spot < 0 {
+      gets_home(from, found) and bounces_in(from, found) == found.size
+    }
   } by {
     leading_home(from, found, to)
   }
 
   prove every route: List<Press> {
-    if gets_home(from, route) { best is some(found) and found.size <= route.size }
+    if gets_home(from, route) {
+      best is some(found) and found.size <= bounces_in(from, route)
+    }
   } by {
     resting_never_helps(from, route)
   }
@@ -47,7 +69,7 @@ pub fn shortest_route(from: Landing) -> List<Press>? {
 
 proof fn leading_home(from: Landing, route: [Press], to: Stop) {
   require leads_to(from, route, to) and to.spot < 0
-  claim gets_home(from, route)
+  claim gets_home(from, route) and bounces_in(from, route) == route.size
   decreases route.size
 
   if route.size > 0 { leading_home(from.bounce(route[0]), route[1..], to) }
@@ -56,7 +78,7 @@ proof fn leading_home(from: Landing, route: [Press], to: Stop) {
 // Returns the same route with its rests left out. Where it slowed from 1 to a stop and set off
 // again, it keeps its stride instead.
 spec fn without_rests(from: Landing, route: [Press]) -> [Press] {
-  claim result.size <= route.size
+  claim result.size == bounces_in(from, route)
   decreases route.size
 
   if from.is_final() or route.size == 0 { return [] }
@@ -97,6 +119,14 @@ pub proof fn ends_at_home(stops: [Landing], route: [Press]) {
   decreases route.size
 
   if route.size > 0 { ends_at_home(stops[1..], route[1..]) }
+}
+
+pub proof fn counts_the_strides(stops: [Landing], route: [Press]) {
+  require is_path(stops, route) and every i in 0..route.size { not stops[i].is_final() }
+  claim bounces_in(stops[0], route) == stops[1..].count(stop => stop.stride > 0)
+  decreases route.size
+
+  if route.size > 0 { counts_the_strides(stops[1..], route[1..]) }
 }
 
 // Returns the landings that these presses lead to, beginning with `from` itself.

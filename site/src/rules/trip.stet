@@ -1,7 +1,9 @@
 // One attempt at a creek, with every landing that it has made.
 import ./creek { Creek }
 import ./landing { Landing, Press }
-import ./route { gets_home, is_doomed, shortest_route }
+import ./route {
+  bounces_in, counts_the_strides, ends_at_home, gets_home, is_doomed, shortest_route,
+}
 
 // `presses[i]` was made at `landings[i]`, and led to the landing after it.
 pub type Trip {
@@ -36,12 +38,24 @@ pub fn Trip.now(self) -> read Landing { @landings[@presses.size] }
 pub fn Trip.previous(self) -> read Landing { @landings[max(@presses.size - 1, 0)] }
 
 // Bouncing on the spot is free.
-pub fn Trip.bounce_count(self) -> Int { @landings.count(landing => landing.stride > 0) }
+pub fn Trip.bounce_count(self) -> Int {
+  claim result == bounces_in(@creek.start, @presses)
+
+  // Par can't be beaten, with rests or without, and the creek's own round trip makes it exactly.
+  claim if @now().is_home() { result >= @creek.par() }
+  claim if @presses == @creek.round_trip { @now().is_home() and result == @creek.par() }
+
+  proof counts_the_strides(@landings, @presses)
+  proof ends_at_home(@landings, @presses)
+  @landings.count(landing => landing.stride > 0)
+}
 
 // A bounce that changes nothing isn't recorded, so a child who waits on the bank leaves no history.
 pub fn Trip.bounce(edit self, press: Press) {
   claim @now() == (old self).now().bounce(press)
   claim @landings[..(old @landings).size] == old @landings
+  claim @creek == old @creek
+  claim @presses == if @now() == (old self).now() { old @presses } else { old @presses + [press] }
 
   next = @now().bounce(press)
   if next == @now() { return }
