@@ -3,7 +3,7 @@ import ./beat
 import ./creek { Creek }
 import ./landing { Landing, Press }
 import ./review { Review }
-import ./trip { Trip }
+import ./trip { Trip, has_bounced }
 
 pub const splash_time = 1300.0
 pub const rewind_time = 1100.0
@@ -12,6 +12,14 @@ pub const rewind_time = 1100.0
 const slow_motion = 0.6
 
 pub type Phase = riding | splashing(Review) | rewinding(Review) | replaying(Review) | home
+
+spec fn Phase.fits(self, trip: Trip) -> Bool {
+  match self {
+    :riding => true
+    :splashing(review) | :rewinding(review) | :replaying(review) => Review.of(trip) == review
+    :home => trip.now().is_home()
+  }
+}
 
 // Something that has just happened, and can be heard.
 pub type Cue =
@@ -41,8 +49,30 @@ pub type Ride {
   // The way home, if the player asked for it after the latest splash.
   guide: List<Landing> = [],
 }
+  // The review that's shown is always that of the trip in hand, and a trip ends only at home.
+  claim @phase.fits(@trip)
 
-pub fn Ride.new(take creek: Creek) -> Ride { Ride { trip: Trip(creek) } }
+  // The child never bounces on from a splash or from home, and no press is kept for either.
+  claim if @trip.now().is_final() { @press is none }
+  claim if @phase == :riding {
+    0.0 <= @clock < if @trip.now().is_final() { beat.touchdown } else { beat.length }
+  }
+
+  // Only a take-off or trying again changes the trip, and only a push or a take-off the press.
+  claim every pub method { @trip.creek == old @trip.creek }
+  claim every pub method except [advance, carry_on] { @trip == old @trip and @phase == old @phase }
+  claim every pub method except [advance, push] { @press == old @press }
+  claim every pub method except [advance] {
+    @wobbles == old @wobbles and @splashes == old @splashes
+  }
+
+pub fn Ride.new(take creek: Creek) -> Ride {
+  claim result.trip.creek == creek and result.trip.landings == [creek.start]
+  claim result.phase == :riding and result.press is none and result.clock == 0.0
+  claim result.wobbles == 0 and result.splashes == 0
+
+  Ride { trip: Trip(creek) }
+}
 
 // Returns the window that a press would be in now.
 pub fn Ride.open_window(self) -> Press? {
@@ -52,6 +82,12 @@ pub fn Ride.open_window(self) -> Press? {
 
 // Returns the window that the press was in, or none if it didn't count.
 pub fn Ride.push(edit self) -> Press? {
+  // A landing's first press in a window is kept, and nothing else counts.
+  spec is_first = old @press is none and old @phase == :riding and not (old @trip).now().is_final()
+  claim result == if is_first { beat.window_at(old @clock) } else { none }
+  claim @press == if result is none { old @press } else { result }
+  claim identical(self, Ride { ..old self, press: @press, was_too_soon: @was_too_soon })
+
   window = @open_window()
   if window is not none { @press = window }
   @was_too_soon = @press is none and not @trip.now().is_final()
@@ -62,15 +98,41 @@ pub fn Ride.push(edit self) -> Press? {
 pub fn Ride.advance(edit self, milliseconds: F64) -> List<Cue> {
   require 0.0 <= milliseconds < beat.window
 
-  before = @clock
-  is_slow = @is_easing_in or @phase is :replaying(_)
-  @clock += if is_slow { milliseconds * slow_motion } else { milliseconds }
+  // The child takes off when the last window closes, and at no other time.
+  spec time = old @clock + (old self).scaled(milliseconds)
+  spec takes_off = old @phase == :riding and time >= beat.length
+  claim result.any(cue => cue is :took_off(_)) == takes_off
 
+  // That's one bounce, by the press that was kept, and the next landing begins with none.
+  claim if takes_off {
+    has_bounced(old @trip, old @press else :square, @trip) and @press is none
+  } else {
+    @trip == old @trip and @press == old @press
+  }
+
+  spec wobbles = takes_off and old @press is none and (old @trip).now().stride > 0
+  claim @wobbles == old @wobbles + if wobbles { 1 } else { 0 }
+
+  // The trip ends, once, at the moment when the child comes down in the water or at home.
+  spec touches_down = old @phase == :riding and old @clock < beat.touchdown <= time
+  spec splashes = touches_down and (old @trip).now().is_splash()
+  claim @splashes == old @splashes + if splashes { 1 } else { 0 }
+  claim if old @phase == :riding {
+    (@phase is :splashing(_)) == splashes
+  } else {
+    @phase != :riding
+  }
+
+  claim result.has(:came_home) == (touches_down and (old @trip).now().is_home())
+  claim (@phase == :home) == (old @phase == :home or result.has(:came_home))
+
+  clock = @clock + @scaled(milliseconds)
   match @phase {
-    :riding => return @keep_bouncing(before)
-    :splashing(review) if @clock >= splash_time => @begin(:rewinding(review))
-    :rewinding(review) if @clock >= rewind_time => @begin(:replaying(review))
-    else => {}
+    :riding if clock >= beat.length => return [@take_off(clock - beat.length)]
+    :riding => return @keep_bouncing(clock)
+    :splashing(review) if clock >= splash_time => @begin(:rewinding(review))
+    :rewinding(review) if clock >= rewind_time => @begin(:replaying(review))
+    else => @clock = clock
   }
 
   []
@@ -90,15 +152,26 @@ pub fn Ride.resume(edit self) {
 // Whether looking away now could cost the player something. A trip begins with its first late
 // press, a moment before the child takes off.
 pub fn Ride.is_under_way(self) -> Bool {
+  claim if @phase == :riding and not result {
+    @trip.now().bounce(@press else :square) == @trip.now()
+  }
+
   @phase == :riding and (not @trip.presses.is_empty() or @press == some(:late))
 }
 
 // Takes the trip up again from the point of no return. It does nothing except during a replay.
 pub fn Ride.carry_on(edit self, is_guided: Bool = false) {
+  claim if old @phase is :replaying(review) {
+    @phase == :riding and @clock == 0.0 and @trip.landings == (old @trip).landings[..=review.index]
+  } else {
+    identical(self, old self)
+  }
+
   :replaying(review) = @phase else return
   @guide = if is_guided { review.way_home } else { [] }
   @trip.rewind()
-  @begin(:riding)
+  @phase = :riding
+  @clock = 0.0
   @is_easing_in = true
 }
 
@@ -108,39 +181,49 @@ pub fn Ride.strides_ahead(self) -> List<Int> {
   @guide[here + 1..].map(landing => Int(landing.stride))
 }
 
-fn Ride.keep_bouncing(edit self, before: F64) -> List<Cue> {
-  if @clock >= beat.length { return [@take_off()] }
+fn Ride.scaled(self, milliseconds: F64) -> F64 {
+  is_slow = @is_easing_in or @phase is :replaying(_)
+  if is_slow { milliseconds * slow_motion } else { milliseconds }
+}
 
+fn Ride.keep_bouncing(edit self, clock: F64) -> List<Cue> {
+  proved require @phase == :riding and 0.0 <= clock < beat.length
+
+  before = @clock
+  touches_down = before < beat.touchdown <= clock
+  if touches_down and @trip.now().is_final() { return [@finish()] }
+
+  @clock = clock
   var cues = List<Cue>()
   if @open_window() is some(window) and beat.window_at(before) != some(window) {
     cues.push(:window_opened(window))
   }
 
-  if before < beat.touchdown <= @clock and @touch_down() is some(cue) { cues.push(cue) }
+  if touches_down and @trip.now().has_lunch != @trip.previous().has_lunch { cues.push(:got_lunch) }
   cues
 }
 
-fn Ride.touch_down(edit self) -> Cue? {
+fn Ride.finish(edit self) -> Cue {
+  proved require @trip.now().is_final()
+
   if Review.of(@trip) is some(review) {
     @splashes += 1
     @begin(:splashing(review))
     return :splashed
   }
 
-  if @trip.now().is_home() {
-    @begin(:home)
-    return :came_home
-  }
-
-  if @trip.now().has_lunch != @trip.previous().has_lunch { :got_lunch } else { none }
+  @begin(:home)
+  :came_home
 }
 
 // With no press, the child keeps the stride but wobbles. Waiting on the spot isn't a wobble.
-fn Ride.take_off(edit self) -> Cue {
+fn Ride.take_off(edit self, clock: F64) -> Cue {
+  proved require @phase == :riding and 0.0 <= clock < beat.windows_open
+
   @is_wobbling = @press is none and @trip.now().stride > 0
   if @is_wobbling { @wobbles += 1 }
   @trip.bounce(@press else :square)
-  @clock -= beat.length
+  @clock = clock
   @press = none
   @was_too_soon = false
   @is_easing_in = false
@@ -148,6 +231,8 @@ fn Ride.take_off(edit self) -> Cue {
 }
 
 fn Ride.begin(edit self, take phase: Phase) {
+  proved require phase.fits(@trip)
+
   @phase = phase
   @clock = 0.0
   @is_wobbling = false

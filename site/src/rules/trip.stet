@@ -50,12 +50,18 @@ pub fn Trip.bounce_count(self) -> Int {
   @landings.count(landing => landing.stride > 0)
 }
 
+// Whether a trip has gone on by exactly one bounce, with this press.
+pub spec fn has_bounced(before: Trip, press: Press, after: Trip) -> Bool {
+  after.creek == before.creek
+    and after.now() == before.now().bounce(press)
+    and before.landings.is_prefix_of(after.landings)
+    and after.presses
+      == if after.now() == before.now() { before.presses } else { before.presses + [press] }
+}
+
 // A bounce that changes nothing isn't recorded, so a child who waits on the bank leaves no history.
 pub fn Trip.bounce(edit self, press: Press) {
-  claim @now() == (old self).now().bounce(press)
-  claim @landings[..(old @landings).size] == old @landings
-  claim @creek == old @creek
-  claim @presses == if @now() == (old self).now() { old @presses } else { old @presses + [press] }
+  claim has_bounced(old self, press, self)
 
   next = @now().bounce(press)
   if next == @now() { return }
@@ -81,7 +87,7 @@ pub fn Trip.last_chance(self) -> LastChance {
 // Goes back to the point of no return. Stones that sank after it come up again, and no others.
 pub fn Trip.rewind(edit self) {
   claim @landings == (old @landings)[..=(old self).last_chance().index]
-  claim not is_doomed(@now())
+  claim @creek == old @creek and not is_doomed(@now())
   claim terminates
   claim shortest_route.calls.size <= 4 * (@creek.width() + 12)
 
