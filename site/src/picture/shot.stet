@@ -58,7 +58,6 @@ fn at(landing: Landing, child: Pose) -> Shot { Shot { landing, stones: landing, 
 
 fn riding(ride: Ride) -> Shot {
   landing = ride.trip.now()
-  next_stride = ride.strides_ahead().first()
   child = Pose.bouncing(ride.trip.previous(), landing, ride.clock)
   Shot {
     ..at(landing, if ride.is_wobbling { child.wobbling(ride.clock) } else { child }),
@@ -66,7 +65,7 @@ fn riding(ride: Ride) -> Shot {
     lit: if ride.press is none { ride.open_window() } else { ride.press },
     is_chosen: ride.press is not none,
     shows_targets: not landing.is_final(),
-    ticked: Press.all.filter(press => next_stride == some(landing.stride_after(press))),
+    ticked: ride.guided_presses(),
     callout: callout_for(ride),
   }
 }

@@ -1,7 +1,7 @@
 // What a replay has to say about a splash: where the trip was lost, why, and what would have saved
 // it.
 import ./landing { Landing, Press }
-import ./route { follow, gets_home, is_doomed, shortest_route }
+import ./route { follow, gets_home, is_doomed, is_way_home, makes_a_way_home, shortest_route }
 import ./trip { Trip }
 
 pub type Cause =
@@ -35,6 +35,15 @@ pub fn Review.of(trip: Trip) -> Review? {
     review.way_home == follow(trip.landings[review.index], trip.last_chance().way_home)
   }
 
+  // The ghost and the guide set off from that landing by a saving press, and get home.
+  claim if result is some(review) {
+    is_way_home(review.way_home)
+      and review.way_home[0] == trip.landings[review.index]
+      and any press in review.saving_presses {
+        review.way_home[1] == review.way_home[0].bounce(press)
+      }
+  }
+
   // The replay never blames a press that would have worked, and always has a better one to offer.
   claim if result is some(review) {
     not review.saving_presses.has(review.mistake) and not review.saving_presses.is_empty()
@@ -48,12 +57,14 @@ pub fn Review.of(trip: Trip) -> Review? {
   if not trip.now().is_splash() { return none }
   chance = trip.last_chance()
   landing = trip.landings[chance.index]
+  way_home = follow(landing, chance.way_home)
+  proof makes_a_way_home(way_home, chance.way_home)
   Review {
     index: chance.index,
     mistake: trip.presses[chance.index],
     saving_presses: Press.all.filter(press => can_get_home(landing.bounce(press))),
     cause: cause_of(trip.landings[chance.index + 1]),
-    way_home: follow(landing, chance.way_home),
+    way_home,
   }
 }
 

@@ -3,6 +3,7 @@ import ./beat
 import ./creek { Creek }
 import ./landing { Landing, Press }
 import ./review { Review }
+import ./route { is_way_home, strides_get_home, strides_of_a_way_home }
 import ./trip { Trip, has_bounced }
 
 pub const splash_time = 1300.0
@@ -51,6 +52,7 @@ pub type Ride {
 }
   // The review that's shown is always that of the trip in hand, and a trip ends only at home.
   claim @phase.fits(@trip)
+  claim @guide.is_empty() or is_way_home(@guide)
 
   // The child never bounces on from a splash or from home, and no press is kept for either.
   claim if @trip.now().is_final() { @press is none }
@@ -62,6 +64,7 @@ pub type Ride {
   claim every pub method { @trip.creek == old @trip.creek }
   claim every pub method except [advance, carry_on] { @trip == old @trip and @phase == old @phase }
   claim every pub method except [advance, push] { @press == old @press }
+  claim every pub method except [carry_on] { @guide == old @guide }
   claim every pub method except [advance] {
     @wobbles == old @wobbles and @splashes == old @splashes
   }
@@ -167,6 +170,9 @@ pub fn Ride.carry_on(edit self, is_guided: Bool = false) {
     identical(self, old self)
   }
 
+  // The guide is there just when it's asked for.
+  claim if old @phase is :replaying(_) { @strides_ahead().is_empty() != is_guided }
+
   :replaying(review) = @phase else return
   @guide = if is_guided { review.way_home } else { [] }
   @trip.rewind()
@@ -177,8 +183,39 @@ pub fn Ride.carry_on(edit self, is_guided: Bool = false) {
 
 // Returns the guide's strides from here to home. It's empty if the child has strayed from it.
 pub fn Ride.strides_ahead(self) -> List<Int> {
+  claim result.is_empty() or strides_get_home(@trip.now(), result)
+
   here = @guide.find(@trip.now()) else return []
+  proof strides_of_a_way_home(@guide, here)
   @guide[here + 1..].map(landing => Int(landing.stride))
+}
+
+// Returns the presses that the guide ticks at this landing.
+pub fn Ride.guided_presses(self) -> List<Press> {
+  claim result.is_empty() == @strides_ahead().is_empty()
+  claim every press in result {
+    strides_get_home(@trip.now().bounce(press), @strides_ahead()[1..])
+  }
+
+  next_stride = @strides_ahead().first()
+  Press.all.filter(press => next_stride == some(@trip.now().stride_after(press)))
+}
+
+// A child who makes a ticked press is then shown the rest of the same strides.
+pub proof fn the_guide_stays(before: Ride, press: Press, after: Ride) {
+  require before.guided_presses().has(press) and has_bounced(before.trip, press, after.trip)
+  require after.guide == before.guide
+  claim after.strides_ahead() == before.strides_ahead()[1..]
+
+  guide = before.guide
+  if guide.find(before.trip.now()) is some(here) {
+    prove here + 1 < guide.size and after.trip.now() == guide[here + 1]
+    prove every earlier in 0..=here { guide[earlier] != guide[here + 1] } by {
+      strides_of_a_way_home(guide, earlier)
+    }
+
+    prove guide.find(after.trip.now()) == here + 1
+  }
 }
 
 fn Ride.scaled(self, milliseconds: F64) -> F64 {

@@ -129,6 +129,50 @@ pub proof fn counts_the_strides(stops: [Landing], route: [Press]) {
   if route.size > 0 { counts_the_strides(stops[1..], route[1..]) }
 }
 
+// Whether each of these landings is one bounce on from the one before, and the last is home.
+pub spec fn is_way_home(stops: [Landing]) -> Bool {
+  stops.size > 0 and stops[stops.size - 1].is_home() and every i in 1..stops.size {
+    not stops[i - 1].is_final()
+      and stops[i].stride > 0
+      and any press: Press { stops[i] == stops[i - 1].bounce(press) }
+  }
+}
+
+pub proof fn makes_a_way_home(stops: [Landing], route: [Press]) {
+  require is_path(stops, route) and gets_home(stops[0], route)
+  require bounces_in(stops[0], route) == route.size
+  claim is_way_home(stops)
+  decreases route.size
+
+  if route.size > 0 { makes_a_way_home(stops[1..], route[1..]) }
+}
+
+// Whether a child who takes these strides gets home with the last, whichever presses they use.
+pub spec fn strides_get_home(from: Landing, strides: [Int]) -> Bool {
+  decreases strides.size
+
+  if strides.size == 0 { return from.is_home() }
+  not from.is_final()
+    and (any press: Press { from.stride_after(press) == strides[0] })
+    and every press: Press {
+      if from.stride_after(press) == strides[0] {
+        strides_get_home(from.bounce(press), strides[1..])
+      }
+    }
+}
+
+pub proof fn strides_of_a_way_home(stops: [Landing], at: Int) {
+  require is_way_home(stops) and 0 <= at < stops.size
+  claim strides_get_home(stops[at], stops[at + 1..].map(stop => Int(stop.stride)))
+  claim every later in at + 1..stops.size {
+    stops[later].distance_left() < stops[at].distance_left()
+  }
+
+  decreases stops.size - at
+
+  if at + 1 < stops.size { strides_of_a_way_home(stops, at + 1) }
+}
+
 // Returns the landings that these presses lead to, beginning with `from` itself.
 pub fn follow(from: Landing, route: [Press]) -> List<Landing> {
   claim result.size == route.size + 1 and result[0] == from

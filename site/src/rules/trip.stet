@@ -73,6 +73,7 @@ pub fn Trip.bounce(edit self, press: Press) {
 pub fn Trip.last_chance(self) -> LastChance {
   claim 0 <= result.index < @landings.size
   claim gets_home(@landings[result.index], result.way_home)
+  claim bounces_in(@landings[result.index], result.way_home) == result.way_home.size
   claim every later in result.index + 1..@landings.size { is_doomed(@landings[later]) }
   claim terminates
   claim shortest_route.calls.size <= @presses.size
