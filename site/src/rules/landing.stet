@@ -124,6 +124,14 @@ pub fn Gap.length(self) -> Int { @to - @from }
 
 // Returns the gaps from bank to bank. When a stone sinks, the gaps on each side of it become one.
 pub fn Landing.gaps(self) -> List<Gap> {
+  claim result.size > 0 and result[0].from == -1 and result[result.size - 1].to == @spots.size
+  claim every i in 1..result.size { result[i].from == result[i - 1].to }
+  claim every gap in result {
+    gap.from < gap.to
+      and @ground_at(gap.to).can_bear_weight
+      and every spot in gap.from + 1..gap.to { not @ground_at(spot).can_bear_weight }
+  }
+
   var gaps = List<Gap>(), from = -1
   for to in 0..=@spots.size {
     if not @ground_at(to).can_bear_weight { continue }
@@ -136,6 +144,12 @@ pub fn Landing.gaps(self) -> List<Gap> {
 
 // The same landing in a creek where no stone has ever been mossy.
 pub fn Landing.without_moss(self) -> Landing {
+  claim result.spot == @spot and result.stride == @stride and result.has_lunch == @has_lunch
+  claim result.spots.size == @spots.size
+  claim every spot, ground in result.spots {
+    ground is not :moss | :sunken and (ground == :water) == (@spots[spot] == :water)
+  }
+
   spots = @spots.map(ground => if ground is :moss | :sunken { Ground.stone } else { ground })
   Landing { ..self, spots }
 }

@@ -10,6 +10,16 @@ pub type Cause =
   | lost_moss     // There would still have been a way home, if moss didn't sink.
   | dead_end      // The stones were the wrong distances apart for any stride within reach.
 
+spec fn Cause.is_true_of(self, doomed: Landing) -> Bool {
+  is_in_creek = 0 <= doomed.spot < doomed.spots.size
+  match self {
+    :open_water => is_in_creek and doomed.spots[doomed.spot] == :water
+    :sunken_stone => is_in_creek and doomed.spots[doomed.spot] == :sunken
+    :lost_moss => not doomed.is_splash() and not is_doomed(doomed.without_moss())
+    :dead_end => not doomed.is_splash() and is_doomed(doomed.without_moss())
+  }
+}
+
 pub data Review {
   index: Int,
   mistake: Press,
@@ -49,8 +59,12 @@ pub fn Review.of(trip: Trip) -> Review? {
     not review.saving_presses.has(review.mistake) and not review.saving_presses.is_empty()
   }
 
+  // The reason that it gives is true of the landing that the mistake led to.
+  claim if result is some(review) { review.cause.is_true_of(trip.landings[review.index + 1]) }
+
   // The work is limited by the creek's width, however long the player took.
   claim terminates
+  claim never panics except ["deep recursion"]
   claim shortest_route.calls.size <= 4 * (trip.creek.width() + 13)
   claim before shortest_route(from) { from.spots.size == trip.creek.width() }
 
