@@ -27,6 +27,8 @@ pub var camera = Shot.of(@ride).focus()
 pub var is_paused = false
 pub var dialog: Dialog? = none
 
+tested claim @ride.trip.creek == @level.creek
+
 pub live shot = Shot.of(@ride)
 pub live shows_result = @ride.phase == :home and @ride.clock >= cheering_time
 

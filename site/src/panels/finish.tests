@@ -6,11 +6,13 @@ import ../sounds { Silence, Speaker }
 with test_tabs, Speaker = Silence {}
 
 // The strides are 1 2 2 2 2 2 3 3 4 4, which is as short as the first creek allows.
-const best_route: List<Press> = [
+pub const best_route: List<Press> = [
   :late, :late, :square, :square, :square, :square, :late, :square, :late, :square,
 ]
 
-fn wait_for_result(tab: BrowserTab) { expect becomes_true(20s, () => tab.is_visible("Next creek")) }
+pub fn wait_for_result(tab: BrowserTab) {
+  expect becomes_true(20s, () => tab.is_visible("Next creek"))
+}
 
 test "a perfect trip earns three stars, which are kept, and leads to the next creek" {
   set_time_limit(120s)

@@ -49,6 +49,9 @@ pub fn Progress.record(edit self, finished: LevelNumber, won: [Star]) {
 
 // Every named creek is open from the start, and each wild one opens the next.
 pub fn Progress.last_open_level(self) -> LevelNumber {
+  claim result > named_count and not @stars.has(result)
+  claim every number in named_count + 1..result { @stars.has(number) }
+
   var number = named_count + 1
   while @stars.has(number) { number += 1 }
   number

@@ -127,6 +127,7 @@ pub fn Ride.advance(edit self, milliseconds: F64) -> List<Cue> {
   }
 
   claim result.has(:came_home) == (touches_down and (old @trip).now().is_home())
+  claim result.has(:splashed) == splashes
   claim (@phase == :home) == (old @phase == :home or result.has(:came_home))
 
   clock = @clock + @scaled(milliseconds)

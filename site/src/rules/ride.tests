@@ -83,6 +83,13 @@ test "a round trip collects the lunchbox once, and ends at home" {
   expect ride.phase == :home and ride.push() is none
 }
 
+test "the lunchbox is heard as the child comes down on the far bank" {
+  var ride = ride_over("..o..")
+  play(edit ride, [:late, :late, :late, :square])
+  expect run(edit ride, 990) == [:window_opened(:early)]
+  expect run(edit ride, 10) == [:window_opened(:square), :got_lunch]
+}
+
 test "a splash is followed by a replay, and the trip carries on from the last chance" {
   var ride = ride_over("..o..")
   play(edit ride, [:late, :late, :square])
