@@ -57,7 +57,6 @@ pub proof fn add_last_press(from: Landing, route: [Press], before: Stop, press: 
 
   if route.size > 0 {
     add_last_press(from.bounce(route[0]), route[1..], before, press, to)
-    prove (route + [press])[1..] == route[1..] + [press]
   }
 }
 
@@ -77,12 +76,5 @@ pub proof fn drop_last_press(from: Landing, route: [Press], to: Stop) {
 
   decreases route.size
 
-  if route.size > 1 {
-    drop_last_press(from.bounce(route[0]), route[1..], to)
-    prove route[..route.size - 1][1..] == route[1..][..route.size - 2]
-  } else {
-    prove steps_back(before, :early, to)
-      or steps_back(before, :square, to)
-      or steps_back(before, :late, to)
-  }
+  if route.size > 1 { drop_last_press(from.bounce(route[0]), route[1..], to) }
 }

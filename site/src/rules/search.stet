@@ -36,18 +36,12 @@ pub fn search_from(start: Landing) -> List<Press>? {
 
   var search = Search { start: proof_only(start) }, best: List<Press>? = none
   for stride in 1..longest_stride + 1 {
-    invariant search.start == start
     invariant cost.steps() <= search.known.size * steps_per_leg(start) + 30 * stride * start.reach()
     invariant if best is some(found) {
       any to: Stop { to.spot < 0 and leads_to(start, found, to) }
     }
 
-    invariant every to: Stop {
-      if is_homecoming(to) and to.stride < stride { is_unbeaten(best, start, to) }
-    }
-
     for spot in -stride..0 {
-      invariant search.start == start
       invariant cost.steps()
         <= search.known.size * steps_per_leg(start)
           + (30 * stride + 4 * (spot + stride) + 1) * start.reach()
@@ -102,8 +96,6 @@ fn Search.by_first_press(edit self, from: Landing, to: Stop) -> List<Press>? {
 
   var best: List<Press>? = none
   for done, press in Press.all {
-    invariant @start == old @start
-      and @has_only_added(old self, distance_left(@start, leg_of(from, to)) - 1)
     invariant cost.steps() <= @steps_since(old self) + (5 * done + 1) * @start.reach()
     invariant if best is some(found) { leads_to(from, found, to) }
     invariant every route: List<Press> {
@@ -130,8 +122,6 @@ fn Search.by_last_press(edit self, from: Landing, to: Stop) -> List<Press>? {
 
   var best: List<Press>? = none
   for done, press in Press.all {
-    invariant @start == old @start
-      and @has_only_added(old self, distance_left(@start, leg_of(from, to)) - 1)
     invariant cost.steps() <= @steps_since(old self) + (5 * done + 1) * @start.reach()
     invariant if best is some(found) { leads_to(from, found, to) }
     invariant every route: List<Press>, before: Stop, last: Press {
@@ -230,6 +220,8 @@ proof fn answers_every_alike(start: Landing, from: Landing, to: Stop, answer: Li
     }
   } by {
     if answer is some(route) { stones_behind_never_matter(from, other, route, to) }
+
+    // It works the other way too, so the other landing has no route that this one lacks.
     prove every route: List<Press> {
       if leads_to(other, route, to) { leads_to(from, route, to) }
     } by {
