@@ -50,7 +50,7 @@ pub type Ride {
   // The way home, if the player asked for it after the latest splash.
   guide: List<Landing> = [],
 }
-  // The review that's shown is always that of the trip in hand, and a trip ends only at home.
+  // The review that's shown is always that of the trip in hand, and a guide always leads home.
   claim @phase.fits(@trip)
   claim @guide.is_empty() or is_way_home(@guide)
 
@@ -219,6 +219,7 @@ pub proof fn the_guide_stays(before: Ride, press: Press, after: Ride) {
   }
 }
 
+// Returns how far the clock moves in this much time.
 fn Ride.scaled(self, milliseconds: F64) -> F64 {
   is_slow = @is_easing_in or @phase is :replaying(_)
   if is_slow { milliseconds * slow_motion } else { milliseconds }

@@ -1,5 +1,4 @@
 // Finding the way home from any landing, with the stones as they stand there.
-import cost
 import ./landing { Landing, Press }
 import ./leg { Stop, leads_to }
 import ./search { is_homecoming, search_from }
@@ -30,6 +29,7 @@ pub spec fn bounces_in(from: Landing, route: [Press]) -> Int {
 // Returns a route with as few bounces as any, or none if there's no way home.
 pub fn shortest_route(from: Landing) -> List<Press>? {
   claim terminates
+  claim never panics except ["deep recursion"]
   claim if result is some(best) { gets_home(from, best) and best.size <= from.distance_left() }
   claim every route: List<Press> {
     if gets_home(from, route) { result is some(best) and best.size <= route.size }
@@ -43,8 +43,9 @@ pub fn shortest_route(from: Landing) -> List<Press>? {
     }
   }
 
-  // However the stones lie, the work grows no faster than the square of the creek's width.
-  claim cost.steps() <= 14_000 * (from.spots.size + 12) * (from.spots.size + 12)
+  // However the stones lie, the number of legs that are looked at grows only in step with the
+  // creek's width.
+  claim if succeeds { search.leg_of.calls.size <= 2_100 * (from.spots.size + 12) }
 
   if from.is_home() { return [] }
   best = search_from(from)

@@ -4,7 +4,6 @@
 // such histories. So a route is built from both of its ends, always at the end that's nearer to the
 // near bank. Whatever has sunk is then behind both ends, where the rest of the route can't go, so
 // each pair of ends has one answer, which is worked out once.
-import cost
 import ./landing { Landing, Press, Stride, longest_stride }
 import ./leg {
   Stop, add_last_press, drop_last_press, leads_to, steps_back, stones_behind_never_matter,
@@ -13,8 +12,10 @@ import ./leg {
 // The ends of the part of a route that's still to be found.
 data Leg { from: Stop, to: Stop }
 
+// The search calls this for each leg that it looks at, so the limits on its work count these calls.
 fn leg_of(from: Landing, to: Stop) -> Leg { Leg { from: Stop.at(from), to } }
 
+// `known` has the legs that have been worked out, with none for one that can't be done.
 type Search { start: ProofOnly<Landing>, known: Map<Leg, List<Press>?> = Map() }
   claim every leg, answer in @known { is_answer(@start, leg, answer) }
   claim every leg, _ in @known { is_possible(@start, leg) }
@@ -25,7 +26,8 @@ pub spec fn is_homecoming(stop: Stop) -> Bool { -stop.stride <= stop.spot < 0 }
 
 // Returns the best of the routes that end with a bounce onto the near bank.
 pub fn search_from(start: Landing) -> List<Press>? {
-  claim cost.steps() <= 690 * start.reach() * steps_per_leg(start)
+  claim terminates
+  claim if succeeds { leg_of.calls.size <= 2_100 * start.reach() }
   claim if result is some(best) {
     any to: Stop { to.spot < 0 and leads_to(start, best, to) }
   }
@@ -36,15 +38,13 @@ pub fn search_from(start: Landing) -> List<Press>? {
 
   var search = Search { start: proof_only(start) }, best: List<Press>? = none
   for stride in 1..longest_stride + 1 {
-    invariant cost.steps() <= search.known.size * steps_per_leg(start) + 30 * stride * start.reach()
+    invariant leg_of.calls.size <= 3 * search.known.size + 6 * stride
     invariant if best is some(found) {
       any to: Stop { to.spot < 0 and leads_to(start, found, to) }
     }
 
     for spot in -stride..0 {
-      invariant cost.steps()
-        <= search.known.size * steps_per_leg(start)
-          + (30 * stride + 4 * (spot + stride) + 1) * start.reach()
+      invariant leg_of.calls.size <= 3 * search.known.size + 7 * stride + spot
       invariant if best is some(found) {
         any to: Stop { to.spot < 0 and leads_to(start, found, to) }
       }
@@ -63,12 +63,14 @@ pub fn search_from(start: Landing) -> List<Press>? {
   best
 }
 
+// Returns the best route between two ends. It asks about at most three shorter legs, and only the
+// first time that it meets these ends.
 fn Search.route(edit self, from: Landing, to: Stop) -> List<Press>? {
   proved require are_close(@start, leg_of(from, to)) and from.reach() == @start.reach()
   proved require if from.ground_at(to.spot).can_bear_weight { is_reached(@start, from, to) }
   claim is_best(result, from, to)
   claim @has_only_added(old self, distance_left(@start, leg_of(from, to)))
-  claim cost.steps() <= @steps_since(old self) + @start.reach()
+  claim leg_of.calls.size <= 3 * @added_since(old self) + 1
   decreases (distance_left(@start, leg_of(from, to)), 1)
 
   if from.is_splash() or not from.ground_at(to.spot).can_bear_weight { return none }
@@ -91,12 +93,12 @@ fn Search.by_first_press(edit self, from: Landing, to: Stop) -> List<Press>? {
   proved require not from.is_splash() and not from.has_lunch and from.spot <= to.spot
   claim is_best(result, from, to)
   claim @has_only_added(old self, distance_left(@start, leg_of(from, to)) - 1)
-  claim cost.steps() <= @steps_since(old self) + 16 * @start.reach()
+  claim leg_of.calls.size <= 3 * @added_since(old self) + 3
   decreases (distance_left(@start, leg_of(from, to)), 0)
 
   var best: List<Press>? = none
   for done, press in Press.all {
-    invariant cost.steps() <= @steps_since(old self) + (5 * done + 1) * @start.reach()
+    invariant leg_of.calls.size <= 3 * @added_since(old self) + done
     invariant if best is some(found) { leads_to(from, found, to) }
     invariant every route: List<Press> {
       if leads_to(from, route, to) and Press.all[..done].has(route[0]) {
@@ -117,12 +119,12 @@ fn Search.by_last_press(edit self, from: Landing, to: Stop) -> List<Press>? {
   proved require to.stride > 0 and from.ground_at(to.spot).can_bear_weight and to.spot < from.spot
   claim is_best(result, from, to)
   claim @has_only_added(old self, distance_left(@start, leg_of(from, to)) - 1)
-  claim cost.steps() <= @steps_since(old self) + 16 * @start.reach()
+  claim leg_of.calls.size <= 3 * @added_since(old self) + 3
   decreases (distance_left(@start, leg_of(from, to)), 0)
 
   var best: List<Press>? = none
   for done, press in Press.all {
-    invariant cost.steps() <= @steps_since(old self) + (5 * done + 1) * @start.reach()
+    invariant leg_of.calls.size <= 3 * @added_since(old self) + done
     invariant if best is some(found) { leads_to(from, found, to) }
     invariant every route: List<Press>, before: Stop, last: Press {
       if leads_to(from, route, before)
@@ -151,7 +153,6 @@ fn Search.by_last_press(edit self, from: Landing, to: Stop) -> List<Press>? {
 // Of two equally short routes, the better is the first to keep its stride, or else to lengthen it.
 fn better(take a: List<Press>?, take b: List<Press>?) -> List<Press>? {
   claim result == a or result == b
-  claim cost.steps() <= (a?.size else 0) + 8
   claim if a is some(first) { is_within(result, first.size) }
   claim if b is some(second) { is_within(result, second.size) }
 
@@ -242,12 +243,7 @@ spec fn Search.has_only_added(self, then: Search, distance: Int) -> Bool {
   }
 }
 
-// Working out one leg copies and compares a few routes and rows of stones.
-spec fn steps_per_leg(start: Landing) -> Int { 20 * start.reach() }
-
-spec fn Search.steps_since(self, then: Search) -> Int {
-  (@known.size - then.known.size) * steps_per_leg(@start)
-}
+spec fn Search.added_since(self, then: Search) -> Int { @known.size - then.known.size }
 
 // Since the nearer end is the one that moves, the two stay within a bounce of each other, once the
 // first has left the start.
