@@ -32,9 +32,12 @@ setting are kept in the browser. P pauses, R starts over, C lists the creeks, M 
 - The first landing on the far bank collects the lunchbox and turns the child round, at the same
   stride. The first landing on the near bank after that ends the trip.
 - Trying again from a replay undoes the later bounces, and raises only the stones that they sank.
-- Leaving the window or opening a dialog pauses a trip. Resuming takes that bounce again. A press
-  that was made before the pause stays chosen, since only the first press of a landing counts.
+- Leaving the window or opening a dialog pauses a trip, which begins with its first late press.
+  Resuming takes that bounce again. A press that was made before the pause stays chosen, since only
+  the first press of a landing counts.
 - A creek's stars can be won on different trips.
+- A wild creek is the trickiest of ten candidates, from at most 50 layouts. If none of those would
+  do, a spare creek stands in.
 
 ## What's proved
 
@@ -43,30 +46,66 @@ These hold for every creek and every series of presses. The claims are in site/s
 - **Every stride is a whole number, and differs from the one before by at most one.** Early, square
   and late change it as described above, and the child moves exactly that far. A bounce sinks the
   mossy stone that it leaves, and changes no other. (landing.stet, trip.stet)
-- **Every creek has a round trip.** A creek can't be made without one, and none is shorter than its
-  par. A layout is refused only if it has no round trip. (creek.stet)
-- **The search for a way home is exact.** It always ends, a route that it finds works, and if it
-  finds none then there is none. (route.stet)
+- **Every creek has a round trip.** It starts on the near bank, at rest and without the lunchbox,
+  reaches the far bank, and comes back dry. A creek can't be made without one, and a layout is
+  refused only if it has none. (creek.stet)
+- **Par can be made, and can't be beaten.** The creek's own round trip counts exactly par, and no
+  trip home counts fewer, though rests are free. (creek.stet, trip.stet)
+- **A landing makes exactly one bounce, by its first press.** The child takes off when the last
+  window closes, squarely if there was no press, and never from the water or from home. Resuming
+  puts the clock back to take-off, and keeps the press. Each wobble and each splash is counted once.
+  (ride.stet)
+- **The search for a way home is exact.** A route that it finds works, and if it finds none then
+  there is none. (route.stet)
 - **The replay's landing is the point of no return.** With the stones that had sunk by then, there's
   a way home from it, and from no later landing of the trip. Trying again goes back to just that
-  landing. (trip.stet)
-- **The replay's advice is right.** It lists exactly the presses that keep a way home. There's always
-  at least one, and the one that the player made is never among them. (review.stet)
-- **Recording a trip adds its stars, and takes none away.** (progress.stet)
+  landing. (trip.stet, ride.stet)
+- **The replay's advice is right, and is about the trip in hand.** It lists exactly the presses that
+  keep a way home. There's always at least one, and the one that the player made is never among
+  them. The reason that it gives is true. (review.stet, ride.stet)
+- **The guide leads home.** It's there when it's asked for, and its strides end on the near bank with
+  the lunchbox. It ticks at least one press, and any ticked press leads to the rest of the same
+  strides. (ride.stet)
+- **A finished trip earns just the stars that it should,** and recording it adds them and takes none
+  away. Each wild creek opens once those before it are finished. (progress.stet)
+- **The gaps** run from bank to bank, between neighboring spots that bear weight. (landing.stet)
+- **Searching, reviewing a splash and opening a creek always end, within a limit.** In a creek of
+  width W, a search looks at no more than 2,100 × (W + 12) parts of routes, however the stones lie.
+  A review makes at most 4 × (W + 13) searches, however long the player took. Opening a wild creek
+  makes at most 3,050, and its width is at most 38. (route.stet, review.stet, levels.stet, wild.stet)
+
+### Where the proofs stop
+
+- They end at `Ride`, `Review`, `Level` and `Progress`. None covers game.stet, which feeds a ride its
+  time and its presses, or the views that draw it.
+- The ride's claims take the windows' times from beat.stet, and slow motion from the ride itself.
+  Both are only tested.
+- The limits on work are counts and not times, and are far above what any creek needs.
+- The ride says that its review is the one that `Review.of` returns, so `stet prove` lists it as
+  assumed that this call returns. The ride got its review from that same call.
+
+## What's checked as it runs
+
+- Each step of time is shorter than a window.
+- A named layout, or the spare one that the maker of wild creeks falls back on, has a round trip.
+  Opening it would panic otherwise, and the tests open them all.
 
 ## What's only tested
 
-- The timing: which window a press falls in, wobbles, paces and pauses.
-- That the buttons and keys call the proved rules as they should.
-- The reason that a replay gives for a splash, the guide's ticks, the gaps' numbers, and which stars
-  a trip earns.
-- That each named layout is accepted, and that the maker of wild creeks finishes. That's tried up to
-  creek 59.
+- The timing: which window a press falls in, paces, slow motion, slow frames, and when the game
+  pauses.
+- That the buttons and keys call the proved rules as they should, that the ride is over the creek
+  that was chosen, and that stars go to that creek when the child gets home.
+- The real work, in the units of `stet eval --cost`: under 10 million to search 40 stones in a row,
+  25 million to review a splash among them, and 60 million to make a wild creek from a generated seed.
+- That a wild creek has moss and a wide gap, and that seven sample ones keep their stones.
+- Which of two equally short routes the search picks. It's compared with one that tries every route,
+  and its lengths with a plain one that shares none of its code.
 - All that's drawn, written or saved. Page tests play whole trips, and read back the stones, the
   pins, the meter, the map and the replay.
-- The search is also compared with a plain one that shares none of its code, on small creeks.
 
-The tests check when a sound is asked for, but not how it sounds.
+The tests check when a sound is asked for, but not how it sounds. They check that hiding the tab
+pauses a trip, but have no way to move the focus to another window, which should pause it too.
 
 ## The code
 
