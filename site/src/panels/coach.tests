@@ -78,3 +78,36 @@ test "a trip that splashes on the way back may have been lost on the way out" {
   expect tab.count(css(".dog .lunchbox")) == 1 and tab.count(css(".child .lunchbox")) == 0
   expect tab.count(css(".pin .tick")) == 0
 }
+
+// Opens the page at a saved creek, which may be a wild one that the list doesn't offer yet.
+fn resume_at_creek(number: Int) -> BrowserTab {
+  tab = open_game()
+  tab.store(:local, "pogo-progress", "\{\"level\":{number}}")
+  tab.reload()
+  tab
+}
+
+test "the replay doesn't blame sunken moss when none has sunk" {
+  set_time_limit(120s)
+
+  // The child lands on -3, -2 and -1, and then in the water at 1, without touching a stone.
+  tab = resume_at_creek(22)
+  bounce(tab, [:late, :square, :square, :late])
+  expect becomes_true(2s, () => tab.is_visible("Splash!")) and tab.count(css(".sunken")) == 0
+  wait_for_replay(tab)
+  expect tab.texts(css(".coach p")) == [
+    "You bounced 1, and any way home needed a mossy stone twice. Late (2) would have kept a way home.",
+  ]
+}
+
+test "the replay doesn't blame sunken moss that would have been no help" {
+  set_time_limit(120s)
+
+  // The stones at 2 and 4 sink, but a stride of 2 at 4 has no way home even if both stand firm.
+  tab = open_creek(7)
+  bounce(tab, [:late, :late, :late, :early, :early])
+  wait_for_replay(tab)
+  expect tab.texts(css(".coach p")) == [
+    "You bounced 2, and any way home needed a mossy stone twice. Late (4) would have kept a way home.",
+  ]
+}
