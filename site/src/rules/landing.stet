@@ -154,6 +154,18 @@ pub fn Landing.without_moss(self) -> Landing {
   Landing { ..self, spots }
 }
 
+// The same landing with the sunken stones standing again, as mossy as they were.
+pub fn Landing.with_stones_raised(self) -> Landing {
+  claim result.spot == @spot and result.stride == @stride and result.has_lunch == @has_lunch
+  claim result.spots.size == @spots.size
+  claim every spot, ground in @spots {
+    result.spots[spot] == if ground == :sunken { :moss } else { ground }
+  }
+
+  spots = @spots.map(ground => if ground == :sunken { Ground.moss } else { ground })
+  Landing { ..self, spots }
+}
+
 // Reads a creek that's drawn with `o` for a stone, `m` for a mossy one and `.` for water.
 pub fn spots_from(drawing: Str) -> List<Ground> {
   drawing.bytes.map(mark => match mark {

@@ -7,7 +7,7 @@ import ./trip { Trip }
 pub type Cause =
   | open_water    // The next bounce came down where there had never been a stone.
   | sunken_stone  // The next bounce came down on a stone that had sunk.
-  | lost_moss     // There would still have been a way home, if moss didn't sink.
+  | lost_moss     // There would still have been a way home, with the sunken stones standing.
   | dead_end      // The stones were the wrong distances apart for any stride within reach.
 
 spec fn Cause.is_true_of(self, doomed: Landing) -> Bool {
@@ -15,7 +15,7 @@ spec fn Cause.is_true_of(self, doomed: Landing) -> Bool {
   match self {
     :open_water => is_in_creek and doomed.spots[doomed.spot] == :water
     :sunken_stone => is_in_creek and doomed.spots[doomed.spot] == :sunken
-    :lost_moss => not doomed.is_splash() and not is_doomed(doomed.without_moss())
+    :lost_moss => not doomed.is_splash() and not is_doomed(doomed.with_stones_raised())
     :dead_end => not doomed.is_splash() and is_doomed(doomed.without_moss())
   }
 }
@@ -61,6 +61,11 @@ pub fn Review.of(trip: Trip) -> Review? {
 
   // The reason that it gives is true of the landing that the mistake led to.
   claim if result is some(review) { review.cause.is_true_of(trip.landings[review.index + 1]) }
+
+  // The player is never blamed for sinking stones when none had sunk.
+  claim if result is some(review) and review.cause is :sunken_stone | :lost_moss {
+    trip.landings[review.index + 1].spots.has(:sunken)
+  }
 
   // The work is limited by the creek's width, however long the player took.
   claim terminates
