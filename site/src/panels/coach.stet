@@ -71,6 +71,7 @@ table what_happened(stride: Int, cause: Cause) -> Text {
   _ | :open_water   => "You bounced {stride}, into open water."
   _ | :sunken_stone => "You bounced {stride}, onto a stone that had sunk."
   _ | :lost_moss    => "You bounced {stride}, and the moss that sank left no way back."
+  _ | :scarce_moss  => "You bounced {stride}, and any way home needed a mossy stone twice."
   _ | :dead_end     => "You bounced {stride}, and after that no strides fitted the gaps."
 }
 

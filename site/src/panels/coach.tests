@@ -111,3 +111,17 @@ test "the replay doesn't blame sunken moss that would have been no help" {
     "You bounced 2, and any way home needed a mossy stone twice. Late (4) would have kept a way home.",
   ]
 }
+
+test "the replay says when a stride was too short, or a stop lost the run-up" {
+  set_time_limit(120s)
+  (mistake, reason) = each(
+    (Press.square, "You bounced 1, and after that no strides fitted the gaps."),
+    (Press.early, "You slowed to a stop, and lost the run-up that you needed."),
+  )
+
+  // The first stone is at 2, which only a stride of 3 from -1 can reach.
+  tab = open_creek(5)
+  bounce(tab, [:late, mistake, :late])
+  wait_for_replay(tab)
+  expect tab.texts(css(".coach p")) == ["{reason} Late (2) would have kept a way home."]
+}

@@ -8,6 +8,7 @@ pub type Cause =
   | open_water    // The next bounce came down where there had never been a stone.
   | sunken_stone  // The next bounce came down on a stone that had sunk.
   | lost_moss     // There would still have been a way home, with the sunken stones standing.
+  | scarce_moss   // Even then, any way home would have had to use a mossy stone twice.
   | dead_end      // The stones were the wrong distances apart for any stride within reach.
 
 spec fn Cause.is_true_of(self, doomed: Landing) -> Bool {
@@ -16,6 +17,9 @@ spec fn Cause.is_true_of(self, doomed: Landing) -> Bool {
     :open_water => is_in_creek and doomed.spots[doomed.spot] == :water
     :sunken_stone => is_in_creek and doomed.spots[doomed.spot] == :sunken
     :lost_moss => not doomed.is_splash() and not is_doomed(doomed.with_stones_raised())
+    :scarce_moss => not doomed.is_splash()
+      and is_doomed(doomed.with_stones_raised())
+      and not is_doomed(doomed.without_moss())
     :dead_end => not doomed.is_splash() and is_doomed(doomed.without_moss())
   }
 }
@@ -97,6 +101,8 @@ fn cause_of(doomed: Landing) -> Cause {
   match doomed.ground_at(doomed.spot) {
     :water => :open_water
     :sunken => :sunken_stone
-    else => if can_get_home(doomed.without_moss()) { :lost_moss } else { :dead_end }
+    _ if can_get_home(doomed.with_stones_raised()) => :lost_moss
+    _ if can_get_home(doomed.without_moss()) => :scarce_moss
+    else => :dead_end
   }
 }
