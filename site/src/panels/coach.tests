@@ -125,3 +125,27 @@ test "the replay says when a stride was too short, or a stop lost the run-up" {
   wait_for_replay(tab)
   expect tab.texts(css(".coach p")) == ["{reason} Late (2) would have kept a way home."]
 }
+
+test "a rest isn't one of the bounces between the last chance and the splash" {
+  set_time_limit(120s)
+
+  // The child moves to -3, which is the last chance, rests there, and then moves to -2 and 0.
+  tab = open_creek(5)
+  bounce(tab, [:late, :early] + List.filled(each(0, 2), Press.square) + [:late, :late])
+  expect tab.texts(css(".tally")) == ["3 bounces so far · par 10"]
+  wait_for_replay(tab)
+  expect tab.texts(css(".coach h2")) == ["Last chance: 2 bounces before the splash"]
+  tab.click("Try from here")
+  expect tab.texts(css(".tally")) == ["1 bounce so far · par 10"]
+}
+
+test "a rest on moss is a splash with no bounce to count" {
+  set_time_limit(120s)
+  tab = resume_at_creek(87)
+  bounce(tab, [:late, :late, :early, :early])
+  wait_for_replay(tab)
+  expect tab.texts(css(".coach h2")) == ["Last chance: just before the splash"]
+  expect tab.texts(css(".coach p")) == [
+    "You bounced on the spot, and the moss sank under you. Late (2) would have kept a way home.",
+  ]
+}
