@@ -51,7 +51,7 @@ view Guide(strides: [Int]) {
 
 view Verdict(review: Review, trip: Trip) {
   live landing = trip.landings[review.index]
-  live bounces = (trip.presses.size - review.index).with_noun("bounce", "bounces")
+  live bounces = trip.bounces_since(review.index).with_noun("bounce", "bounces")
 
   <h2>"Last chance: {@bounces} before the splash"</h2>
   <p>

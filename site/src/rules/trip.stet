@@ -50,6 +50,14 @@ pub fn Trip.bounce_count(self) -> Int {
   @landings.count(landing => landing.stride > 0)
 }
 
+// How many bounces have been made since this landing. As in the whole count, a rest isn't one.
+pub fn Trip.bounces_since(self, index: Int) -> Int {
+  require 0 <= index < @landings.size
+  claim result == bounces_in(@landings[index], @presses[index..])
+
+  @presses.size - index
+}
+
 // Whether a trip has gone on by exactly one bounce, with this press.
 pub spec fn has_bounced(before: Trip, press: Press, after: Trip) -> Bool {
   after.creek == before.creek
