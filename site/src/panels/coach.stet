@@ -51,9 +51,10 @@ view Guide(strides: [Int]) {
 
 view Verdict(review: Review, trip: Trip) {
   live landing = trip.landings[review.index]
-  live bounces = trip.bounces_since(review.index).with_noun("bounce", "bounces")
+  live bounces = trip.bounces_since(review.index)
+  live how_long = if @bounces == 0 { "just" } else { @bounces.with_noun("bounce", "bounces") }
 
-  <h2>"Last chance: {@bounces} before the splash"</h2>
+  <h2>"Last chance: {@how_long} before the splash"</h2>
   <p>
     "{what_happened(@landing.stride_after(review.mistake), review.cause)} "
     for i, press in review.saving_presses key i {

@@ -45,9 +45,8 @@ pub fn Trip.bounce_count(self) -> Int {
   claim if @now().is_home() { result >= @creek.par() }
   claim if @presses == @creek.round_trip { @now().is_home() and result == @creek.par() }
 
-  proof counts_the_strides(@landings, @presses)
   proof ends_at_home(@landings, @presses)
-  @landings.count(landing => landing.stride > 0)
+  @bounces_since(0)
 }
 
 // How many bounces have been made since this landing. As in the whole count, a rest isn't one.
@@ -55,7 +54,8 @@ pub fn Trip.bounces_since(self, index: Int) -> Int {
   require 0 <= index < @landings.size
   claim result == bounces_in(@landings[index], @presses[index..])
 
-  @presses.size - index
+  proof counts_the_strides(@landings[index..], @presses[index..])
+  @landings[index + 1..].count(landing => landing.stride > 0)
 }
 
 // Whether a trip has gone on by exactly one bounce, with this press.
