@@ -130,6 +130,18 @@ pub fn Ride.advance(edit self, milliseconds: F64) -> List<Cue> {
   claim result.has(:splashed) == splashes
   claim (@phase == :home) == (old @phase == :home or result.has(:came_home))
 
+  // The clock never stalls, and a splash goes on to its replay, which then waits for the player.
+  claim identical(
+    @clock,
+    if takes_off { time - beat.length } else if @phase == old @phase { time } else { 0.0 },
+  )
+  claim match old @phase {
+    :splashing(review) if time >= splash_time => @phase == :rewinding(review)
+    :rewinding(review) if time >= rewind_time => @phase == :replaying(review)
+    :riding => @phase is :riding | :splashing(_) | :home
+    else => @phase == old @phase
+  }
+
   clock = @clock + @scaled(milliseconds)
   match @phase {
     :riding if clock >= beat.length => return [@take_off(clock - beat.length)]
