@@ -38,7 +38,10 @@ pub fn Progress.has_star(self, number: Int, star: Star) -> Bool {
 
 // A creek's stars can be won on different trips, and a worse trip takes none away.
 pub fn Progress.record(edit self, finished: LevelNumber, won: [Star]) {
-  claim @stars.has(finished)
+  claim every number: Int {
+    @stars.has(number) == (number == finished or (old @stars).has(number))
+  }
+
   claim every number: Int, star: Star {
     @has_star(number, star)
       == ((old self).has_star(number, star) or (number == finished and won.has(star)))
