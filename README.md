@@ -9,6 +9,22 @@ in Chromium.
     stet prove          # proves the claims
     stet release        # writes the site to site/dist
 
+## Questions for the owner
+
+The brief doesn't settle these. Each says what the game does today.
+
+- **Should a press that's just too late say so?** It's in midair, so the child says "Not yet!" in
+  place of "Wobble!", and the player may press later still. It could say "Too late!" for a moment
+  after a missed landing.
+- **Should a replay have to be seen?** Space leaves it from its first frame, so a player who is still
+  tapping 2.4 seconds after the splash never sees it. It could wait first, as the result does.
+- **Should trying again forgive the wobbles of the bounces that it undoes?** They still cost the star,
+  even if they came after the trip was already lost.
+- **Should choosing the creek that's being played keep the trip?** It starts over without asking, and
+  that creek has the focus when the list opens, so C and then Space throws a trip away.
+- **Do very small screens matter?** A replay fits at 360 × 640 and at 640 × 360. At 568 × 320 the page
+  has to be scrolled to reach all of its buttons.
+
 ## How to play
 
 On each landing, three pins light up in turn. Tap the creek or the meter, or press Space, while the
@@ -59,15 +75,18 @@ These hold for every creek and every series of presses. The claims are in site/s
   there is none. (route.stet)
 - **The replay's landing is the point of no return.** With the stones that had sunk by then, there's
   a way home from it, and from no later landing of the trip. Trying again goes back to just that
-  landing. (trip.stet, ride.stet)
+  landing. Every splash goes on to its replay, which waits for the player. (trip.stet, ride.stet)
 - **The replay's advice is right, and is about the trip in hand.** It lists exactly the presses that
   keep a way home. There's always at least one, and the one that the player made is never among
-  them. The reason that it gives is true. (review.stet, ride.stet)
+  them. The reason that it picks is true, and sunken moss is blamed only if there would be a way
+  home with those stones standing. Its count of bounces leaves out rests. (review.stet, trip.stet,
+  ride.stet)
 - **The guide leads home.** It's there when it's asked for, and its strides end on the near bank with
-  the lunchbox. It ticks at least one press, and any ticked press leads to the rest of the same
-  strides. (ride.stet)
+  the lunchbox. Until the child strays from it, it ticks at least one press, and any ticked press
+  leads to the rest of the same strides. (ride.stet)
 - **A finished trip earns just the stars that it should,** and recording it adds them and takes none
-  away. Each wild creek opens once those before it are finished. (progress.stet)
+  away. A finished creek stays finished, and each wild creek opens once the wild ones before it are
+  finished. (progress.stet)
 - **The gaps** run from bank to bank, between neighboring spots that bear weight. (landing.stet)
 - **Searching, reviewing a splash and opening a creek always end, within a limit.** In a creek of
   width W, a search looks at no more than 2,100 × (W + 12) parts of routes, however the stones lie.
@@ -101,11 +120,12 @@ These hold for every creek and every series of presses. The claims are in site/s
 - That a wild creek has moss and a wide gap, and that seven sample ones keep their stones.
 - Which of two equally short routes the search picks. It's compared with one that tries every route,
   and its lengths with a plain one that shares none of its code.
-- All that's drawn, written or saved. Page tests play whole trips, and read back the stones, the
-  pins, the meter, the map and the replay.
+- All that's drawn, written or saved, including the words for the replay's reasons. Page tests play
+  whole trips, and read back the stones, the pins, the meter, the map and the replay.
 
 The tests check when a sound is asked for, but not how it sounds. They check that hiding the tab
-pauses a trip, but have no way to move the focus to another window, which should pause it too.
+pauses a trip. Losing the focus pauses it too, but no test step can cause that, so it has only been
+tried by hand.
 
 ## The code
 
