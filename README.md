@@ -9,21 +9,29 @@ in Chromium.
     stet prove          # proves the claims
     stet release        # writes the site to site/dist
 
-## Questions for the owner
+## What a player can count on
 
-The brief doesn't settle these. Each says what the game does today.
+Times are for the usual pace, and scale with it.
 
-- **Should a press that's just too late say so?** It's in midair, so the child says "Not yet!" in
-  place of "Wobble!", and the player may press later still. It could say "Too late!" for a moment
-  after a missed landing.
-- **Should a replay have to be seen?** Space leaves it from its first frame, so a player who is still
-  tapping 2.4 seconds after the splash never sees it. It could wait first, as the result does.
-- **Should trying again forgive the wobbles of the bounces that it undoes?** They still cost the star,
-  even if they came after the trip was already lost.
-- **Should choosing the creek that's being played keep the trip?** It starts over without asking, and
-  that creek has the focus when the list opens, so C and then Space throws a trip away.
-- **Do very small screens matter?** A replay fits at 360 × 640 and at 640 × 360. At 568 × 320 the page
-  has to be scrolled to reach all of its buttons.
+- **A replay gets seen.** Until it has first shown the child taking off from the last chance, which
+  takes 2.5 seconds, neither Space nor the meter leaves it, whichever button has the focus. Those
+  presses aren't kept for later. Its three buttons work at once by click, tap or Enter, and Space
+  still resumes from a pause.
+- **A press that's just too late says so.** Less than 250 ms after taking off from a landing that had
+  no press, it's "Too late!", even on the spot or on the way into the water. It counts for nothing,
+  and any wobble stands. A bounce that begins by starting, resuming or trying again follows no
+  missed landing.
+- **Choosing the creek that's being played keeps the trip,** or its replay, and only closes the list.
+  Once the child is home, it starts afresh.
+- **A miss isn't shown as a choice.** If the last chance had no press, the replay's reason begins "You
+  missed the press.", and no window or pin is shown as chosen. Later misses don't change the words.
+- **Trying again forgives the wobbles of the bounces that it undoes,** including a miss at the last
+  chance itself. Earlier wobbles stay, and so does every splash.
+- **When the replay blames the moss that sank, it marks the stones,** in the scene and on the map.
+  Raising just those would give a way home from the landing after the mistake, with none to spare.
+- **The smallest screens are 360 × 640 upright, and 568 × 320 on their side.** From those sizes up,
+  the words, the buttons and the meter fit without scrolling, the numbers can be read, the map's
+  stones and numbers stand apart, and the result leaves the cheering child in view.
 
 ## How to play
 
