@@ -149,6 +149,39 @@ test "pressing Space all through the splash doesn't skip the replay" {
   expect child_spot(tab) == -4.0 and tab.texts(css(".stride")) == ["0"]
 }
 
+// Plays three late presses on the first creek, and returns at the moment of the splash.
+pub fn splash_in(tab: BrowserTab) {
+  bounce(tab, [:late, :late, :late])
+  expect becomes_true(2s, () => tab.is_visible("Splash!"))
+}
+
+test "a player who is still tapping when the replay begins gets to see it" {
+  set_time_limit(120s)
+  is_by_key = each(true, false)
+  tab = open_game()
+  splash_in(tab)
+  for _ in 0..23 {
+    wait(200ms)
+    if is_by_key { tab.press("space") } else { tab.click("Bounce") }
+  }
+
+  // That was until 4.6 seconds after the splash, and none of those presses was kept for later.
+  wait(800ms)
+  expect tab.is_visible("Slow-motion replay")
+  if is_by_key { tab.press("space") } else { tab.click("Bounce") }
+  expect tab.texts(css(".tally")) == ["2 bounces so far · par 10"]
+}
+
+test "the replay's own buttons work at once, by a click or by Enter" {
+  set_time_limit(120s)
+  (button, bounces) = each(("Try from here", 2), ("Show me the way", 2), ("Start over", 0))
+  tab = open_game()
+  splash_in(tab)
+  wait(2600ms)
+  if each(true, false) { tab.click(button) } else { tab.press_in(button, "enter") }
+  expect tab.texts(css(".tally")) == ["{bounces} bounces so far · par 10"]
+}
+
 test "the game fits a phone, either way up" {
   set_time_limit(120s)
   (width, height) = each((360, 640), (740, 360))
