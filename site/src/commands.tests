@@ -1,5 +1,5 @@
-import test_tabs { css, role, wait }
-import ./app { bounce, child_spot, open_game, wait_for_replay }
+import test_tabs { BrowserTab, becomes_true, css, role, wait }
+import ./app { bounce, child_spot, open_game, splash_in, wait_for_replay }
 import ./sounds { Silence }
 
 with test_tabs, Speaker = Silence {}
@@ -44,6 +44,59 @@ test "the meter also resumes, and carries on from a replay" {
   expect not tab.is_visible("Paused") and tab.is_visible("Try from here")
   tab.press("space")
   expect not tab.is_visible("Try from here")
+}
+
+// The ghost appears as the child takes off from the last chance.
+fn has_shown_take_off(tab: BrowserTab) -> Bool { tab.count(css(".phantom")) == 1 }
+
+test "Space and the meter can't leave a replay until it has shown the take-off, whatever has the focus" {
+  set_time_limit(120s)
+  focused = each(
+    "Try from here",
+    "Show me the way",
+    "Start over",
+    "Bounce",
+    "Back to the start",
+    "Pause",
+    "Choose a creek",
+  )
+
+  tab = open_game()
+  splash_in(tab)
+  wait_for_replay(tab)
+  while not has_shown_take_off(tab) {
+    tab.press_in(focused, "space")
+    tab.click("Bounce")
+    tab.press_in("Bounce", "enter")
+    expect tab.is_visible("Slow-motion replay") and not tab.is_visible("Paused")
+
+    // From a pause, Space only resumes.
+    tab.press("p")
+    tab.press_in(focused, "space")
+    expect tab.is_visible("Slow-motion replay") and not tab.is_visible("Paused")
+    wait(400ms)
+  }
+
+  tab.click("Bounce")
+  expect not tab.is_visible("Slow-motion replay")
+}
+
+test "a replay is held for 2.5 seconds at the usual pace, and not again when it repeats" {
+  set_time_limit(120s)
+  (pace, held) = each(("Gentle pace", 3846ms), ("Usual pace", 2500ms), ("Quick pace", 1724ms))
+  tab = open_game()
+  splash_in(tab)
+  tab.click(pace)
+  wait_for_replay(tab)
+  wait(held - 150ms)
+  tab.press("space")
+  expect tab.is_visible("Slow-motion replay")
+
+  wait(300ms)
+  expect has_shown_take_off(tab)
+  if each(false, true) { expect becomes_true(10s, () => not has_shown_take_off(tab)) }
+  tab.press("space")
+  expect not tab.is_visible("Slow-motion replay")
 }
 
 test "leaving the tab pauses a trip that's under way, but not a wait on the bank" {
