@@ -29,8 +29,9 @@ pub fn press_key(event: KeyEvent) {
   }
 }
 
-// While the child is bouncing, Space belongs to the pogo stick, whichever button has the focus. At
-// other times that button gets it, unless the key was already down when the button appeared.
+// While the child is bouncing, and until a splash's replay has been seen, Space belongs to the
+// game, whichever button has the focus. At other times that button gets it, unless the key was
+// already down when the button appeared.
 fn press_space(event: KeyEvent) {
   if game.is_asking and not event.target_is_self and not event.repeat { return }
   event.prevent_default()

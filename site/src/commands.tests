@@ -39,6 +39,7 @@ test "the meter also resumes, and carries on from a replay" {
   tab = open_game()
   bounce(tab, [:late, :late, :late])
   wait_for_replay(tab)
+  wait(2600ms)
   tab.press("p")
   tab.click("Bounce")
   expect not tab.is_visible("Paused") and tab.is_visible("Try from here")
@@ -66,7 +67,7 @@ test "Space and the meter can't leave a replay until it has shown the take-off, 
   wait_for_replay(tab)
   while not has_shown_take_off(tab) {
     tab.press_in(focused, "space")
-    tab.click("Bounce")
+    tab.fire_event("Bounce", "pointerdown")
     tab.press_in("Bounce", "enter")
     expect tab.is_visible("Slow-motion replay") and not tab.is_visible("Paused")
 
@@ -77,7 +78,7 @@ test "Space and the meter can't leave a replay until it has shown the take-off, 
     wait(400ms)
   }
 
-  tab.click("Bounce")
+  tab.fire_event("Bounce", "pointerdown")
   expect not tab.is_visible("Slow-motion replay")
 }
 

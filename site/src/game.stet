@@ -33,7 +33,8 @@ pub live shot = Shot.of(@ride)
 pub live shows_result = @ride.phase == :home and @ride.clock >= cheering_time
 
 // Whether the game is waiting for the player to press one of its buttons.
-pub live is_asking = @is_paused or @shows_result or @ride.phase is :replaying(_)
+pub live is_asking =
+  not @ride.is_replay_unseen() and (@is_paused or @shows_result or @ride.phase is :replaying(_))
 
 task play {
   run while not @is_paused and @dialog is none
@@ -87,7 +88,8 @@ pub fn go_on() {
   } else if @shows_result {
     open(@level.number + 1)
   } else if @ride.phase is :replaying(_) {
-    carry_on()
+    // A player may still be tapping from before the splash.
+    if not @ride.is_replay_unseen() { carry_on() }
   } else {
     push()
   }

@@ -175,6 +175,15 @@ pub fn Ride.is_under_way(self) -> Bool {
   @phase == :riding and (not @trip.presses.is_empty() or @press == some(:late))
 }
 
+// Whether there has been a splash, and its replay has yet to show the take-off from the last chance.
+pub fn Ride.is_replay_unseen(self) -> Bool {
+  match @phase {
+    :splashing(_) | :rewinding(_) => true
+    :replaying(_) => @clock < beat.length
+    :riding | :home => false
+  }
+}
+
 // Takes the trip up again from the point of no return. It does nothing except during a replay.
 pub fn Ride.carry_on(edit self, is_guided: Bool = false) {
   claim if old @phase is :replaying(review) {
