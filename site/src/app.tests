@@ -92,6 +92,28 @@ test "a press in midair and a landing with no press are each pointed out" {
   expect tab.texts(css(".callout")) == ["Wobble!"] and tab.texts(css(".stride")) == ["1"]
 }
 
+test "a press just after a missed landing is too late, and a later one is too soon" {
+  (delay, callout) = each((200ms, "Too late!"), (400ms, "Not yet!"))
+  tab = open_game()
+  wait(100ms)
+  tab.press("space")
+  expect tab.texts(css(".callout")) == ["Not yet!"]
+
+  wait(1400ms + delay)
+  tab.press("space")
+  expect tab.texts(css(".callout")) == [callout]
+  wait(1500ms)
+  expect tab.texts(css(".stride")) == ["0"]
+}
+
+test "a second press just after a landing is too soon for the next" {
+  tab = open_game()
+  bounce(tab, [:late])
+  wait(100ms)
+  tab.press("space")
+  expect tab.texts(css(".callout")) == ["Not yet!"]
+}
+
 test "holding Space down is one press" {
   tab = open_game()
   tab.key_down("space")
