@@ -1,5 +1,5 @@
 import ../rules/levels { Level }
-import ../rules/ride { run }
+import ../rules/ride { land, run }
 
 type Move = press(Press) | coast | carry_on(is_guided: Bool)
 type Number = Int where 1 <= it <= 14
@@ -32,5 +32,55 @@ test "any game can be drawn, and each replay's ghost takes a ticked press" (
     shot = Shot.of(ride)
     expect shot.landing == review.way_home[0] and review.way_home.last()?.is_home() == true
     expect shot.ticked.any(press => shot.landing.bounce(press) == review.way_home[1])
+  }
+}
+
+type Turn = landing(Press?) | stray_press | resume
+
+// Tries a press at several moments of the flight that's just beginning.
+fn expect_true_callouts(ride: Ride, follows_a_miss: Bool) {
+  for delay in [0, 100, 240, 250, 400, 740] {
+    var untouched = copy ride
+    _ = run(edit untouched, delay)
+    var pressed = copy untouched
+    expect pressed.push() is none
+    expect Shot.of(pressed).callout
+      == if follows_a_miss and delay < 250 {
+        some("Too late!")
+      } else if ride.trip.now().is_final() {
+        Shot.of(untouched).callout
+      } else {
+        some("Not yet!")
+      }
+
+    // The press counts for nothing.
+    land(edit untouched, none)
+    land(edit pressed, none)
+    expect (pressed.trip, pressed.wobbles) == (untouched.trip, untouched.wobbles)
+  }
+}
+
+test "a midair press is too late just when it closely follows a landing that had no press" (
+  turns: List<Turn>,
+) {
+  set_time_limit(120s)
+  var ride = Ride(Level.numbered(1).creek), follows_a_miss = false
+  for turn in turns {
+    match turn {
+      :stray_press => _ = ride.push()
+      :resume => {
+        ride.resume()
+        follows_a_miss = false
+      }
+      :landing(press) => {
+        land(edit ride, press)
+        follows_a_miss = press is none and ride.phase == :riding
+        ride.carry_on()
+      }
+    }
+
+    if ride.phase == :home { return }
+    if turn != :stray_press { expect Shot.of(ride).callout != "Too late!" }
+    expect_true_callouts(ride, follows_a_miss)
   }
 }

@@ -21,6 +21,14 @@ pub fn play(edit ride: Ride, presses: [Press]) {
   }
 }
 
+// Plays out this bounce, with a press or without, as far as the next take-off, the replay or home.
+pub fn land(edit ride: Ride, press: Press?) {
+  while ride.phase is not :replaying(_) | :home {
+    if press is not none and ride.open_window() == press { expect ride.push() == press }
+    if ride.advance(10.0).any(cue => cue is :took_off(_)) { return }
+  }
+}
+
 test "the three windows open in order on each landing" {
   var ride = ride_over("..o..")
   expect run(edit ride, 1500)
