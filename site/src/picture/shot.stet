@@ -72,7 +72,11 @@ fn riding(ride: Ride) -> Shot {
 
 fn callout_for(ride: Ride) -> Text? {
   if ride.clock >= beat.windows_open { return none }
-  if ride.was_too_soon { "Not yet!" } else if ride.is_wobbling { "Wobble!" } else { none }
+  match ride.slip {
+    some(:too_soon) => "Not yet!"
+    some(:too_late) => "Too late!"
+    none => if ride.is_wobbling { "Wobble!" } else { none }
+  }
 }
 
 // The child flies backward, from the splash to the take-off before the last chance.

@@ -8,6 +8,9 @@ pub const touchdown = 1000.0
 pub const windows_open: F64 = touchdown - window
 pub const length: F64 = touchdown + 2.0 * window
 
+// For this long after taking off from a missed landing, a press is taken as meant for that landing.
+pub const too_late_time = 250.0
+
 // Returns the window that's open at this time, if any is.
 pub fn window_at(time: F64) -> Press? {
   if time < windows_open or time >= length { return none }

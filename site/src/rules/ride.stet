@@ -31,6 +31,9 @@ pub type Cue =
   | splashed
   | came_home
 
+// What was wrong with a press in midair.
+pub type Slip = too_soon | too_late
+
 // A bounce begins at take-off, so `trip.now()` is the landing that the child is falling toward.
 pub type Ride {
   pub readonly trip: Trip,
@@ -41,11 +44,14 @@ pub type Ride {
 
   // The press that has been made for this landing. Only the first one counts.
   pub readonly press: Press? = none,
-  pub readonly was_too_soon: Bool = false,
+  pub readonly slip: Slip? = none,
   pub readonly is_wobbling: Bool = false,
   pub readonly wobbles: Int = 0,
   pub readonly splashes: Int = 0,
   is_easing_in: Bool = false,
+
+  // Whether this bounce began by taking off from a landing that had no press.
+  follows_miss: Bool = false,
 
   // The way home, if the player asked for it after the latest splash.
   guide: List<Landing> = [],
@@ -60,6 +66,10 @@ pub type Ride {
     0.0 <= @clock < if @trip.now().is_final() { beat.touchdown } else { beat.length }
   }
 
+  // Nobody is told that they were too late unless they have just missed a landing.
+  claim if @slip == some(:too_late) { @follows_miss }
+  claim if @follows_miss { @phase == :riding }
+
   // Only a take-off or trying again changes the trip, and only a push or a take-off the press.
   claim every pub method { @trip.creek == old @trip.creek }
   claim every pub method except [advance, carry_on] { @trip == old @trip and @phase == old @phase }
@@ -72,7 +82,7 @@ pub type Ride {
 pub fn Ride.new(take creek: Creek) -> Ride {
   claim result.trip.creek == creek and result.trip.landings == [creek.start]
   claim result.phase == :riding and result.press is none and result.clock == 0.0
-  claim result.wobbles == 0 and result.splashes == 0
+  claim result.wobbles == 0 and result.splashes == 0 and not result.follows_miss
 
   Ride { trip: Trip(creek) }
 }
@@ -89,11 +99,18 @@ pub fn Ride.push(edit self) -> Press? {
   spec is_first = old @press is none and old @phase == :riding and not (old @trip).now().is_final()
   claim result == if is_first { beat.window_at(old @clock) } else { none }
   claim @press == if result is none { old @press } else { result }
-  claim identical(self, Ride { ..old self, press: @press, was_too_soon: @was_too_soon })
+  claim identical(self, Ride { ..old self, press: @press, slip: @slip })
 
   window = @open_window()
-  if window is not none { @press = window }
-  @was_too_soon = @press is none and not @trip.now().is_final()
+  if window is not none {
+    @press = window
+    @slip = none
+  } else if @follows_miss and @clock < beat.too_late_time {
+    @slip = :too_late
+  } else if @press is none and not @trip.now().is_final() {
+    @slip = :too_soon
+  }
+
   window
 }
 
@@ -112,6 +129,9 @@ pub fn Ride.advance(edit self, milliseconds: F64) -> List<Cue> {
   } else {
     @trip == old @trip and @press == old @press
   }
+
+  claim if takes_off { @follows_miss == (old @press is none) and @slip is none }
+  claim if not takes_off and @phase == :riding { @follows_miss == old @follows_miss }
 
   spec wobbles = takes_off and old @press is none and (old @trip).now().stride > 0
   claim @wobbles == old @wobbles + if wobbles { 1 } else { 0 }
@@ -160,9 +180,12 @@ pub fn Ride.resume(edit self) {
   claim identical(self, Ride {
     ..old self,
     clock: if @phase == :riding { 0.0 } else { old @clock },
+    follows_miss: false,
+    slip: @slip,
   })
 
   if @phase == :riding { @clock = 0.0 }
+  @forget_miss()
 }
 
 // Whether looking away now could cost the player something. A trip begins with its first late
@@ -175,7 +198,8 @@ pub fn Ride.is_under_way(self) -> Bool {
   @phase == :riding and (not @trip.presses.is_empty() or @press == some(:late))
 }
 
-// Whether there has been a splash, and its replay has yet to show the take-off from the last chance.
+// Whether there has been a splash, and its replay has yet to show the take-off from the last
+// chance.
 pub fn Ride.is_replay_unseen(self) -> Bool {
   match @phase {
     :splashing(_) | :rewinding(_) => true
@@ -191,6 +215,8 @@ pub fn Ride.carry_on(edit self, is_guided: Bool = false) {
   } else {
     identical(self, old self)
   }
+
+  claim not @follows_miss or identical(self, old self)
 
   // The guide is there just when it's asked for.
   claim if old @phase is :replaying(_) { @strides_ahead().is_empty() != is_guided }
@@ -282,10 +308,11 @@ fn Ride.take_off(edit self, clock: F64) -> Cue {
 
   @is_wobbling = @press is none and @trip.now().stride > 0
   if @is_wobbling { @wobbles += 1 }
+  @follows_miss = @press is none
   @trip.bounce(@press else :square)
   @clock = clock
   @press = none
-  @was_too_soon = false
+  @slip = none
   @is_easing_in = false
   :took_off(@trip.now().stride)
 }
@@ -293,7 +320,13 @@ fn Ride.take_off(edit self, clock: F64) -> Cue {
 fn Ride.begin(edit self, take phase: Phase) {
   proved require phase.fits(@trip)
 
+  @forget_miss()
   @phase = phase
   @clock = 0.0
   @is_wobbling = false
+}
+
+fn Ride.forget_miss(edit self) {
+  if @slip == some(:too_late) { @slip = none }
+  @follows_miss = false
 }

@@ -38,9 +38,9 @@ test "the three windows open in order on each landing" {
 test "a press in midair doesn't count, and doesn't use up the landing" {
   var ride = ride_over("..o..")
   _ = run(edit ride, 700)
-  expect ride.push() is none and ride.was_too_soon
+  expect ride.push() is none and ride.slip == some(:too_soon)
   _ = run(edit ride, 700)
-  expect ride.push() == some(:late) and not ride.was_too_soon
+  expect ride.push() == some(:late) and ride.slip is none
 }
 
 test "only the first press of a landing counts" {
