@@ -69,11 +69,16 @@ fn record_finish() {
   @saved.change(it => it.record(number, stars))
 }
 
-pub fn open(number: LevelNumber) {
+fn open(number: LevelNumber) {
   @level = Level.numbered(number)
   start_over()
   @camera = @shot.focus()
   @saved.change(it => it.level = number)
+}
+
+// Choosing the creek that's being played doesn't throw its trip away.
+pub fn choose(number: LevelNumber) {
+  if number != @level.number or @ride.phase == :home { open(number) }
 }
 
 pub fn push() {

@@ -14,7 +14,7 @@ pub view Picker(on.close) {
           <Tile
             number={number}
             on.choose={
-              game.open(number)
+              game.choose(number)
               on.close()
             }
           />
