@@ -1,4 +1,4 @@
-import test_tabs { BrowserTab, becomes_true, css }
+import test_tabs { BrowserTab, becomes_true, css, wait }
 import ../app { bounce, open_game, wait_for_replay }
 import ../rules/landing { Press }
 import ../sounds { Silence, Speaker }
@@ -148,4 +148,44 @@ test "a rest on moss is a splash with no bounce to count" {
   expect tab.texts(css(".coach p")) == [
     "You bounced on the spot, and the moss sank under you. Late (2) would have kept a way home.",
   ]
+}
+
+// Watches a replay through once, and returns the windows and pins that it shows as chosen.
+fn chosen_in_replay(tab: BrowserTab) -> List<Text> {
+  var chosen = Set<Text>()
+  for _ in 0..27 {
+    for part in ["window", "target"] {
+      for press in Press.all {
+        if tab.count(css(".{part}.{press.name}.chosen")) > 0 { chosen.add("{press.name} {part}") }
+      }
+    }
+
+    wait(200ms)
+  }
+
+  chosen.keys()
+}
+
+test "a missed press is called a miss in the replay, and isn't shown as a choice" {
+  set_time_limit(120s)
+  tab = open_creek(5)
+  bounce(tab, [:late, :late])
+  wait(1600ms)
+  tab.press("space")
+  expect tab.texts(css(".callout")) == ["Too late!"]
+  wait_for_replay(tab)
+  expect tab.texts(css(".coach p")) == [
+    "You missed the press. You bounced 2, into open water. Late (3) would have kept a way home.",
+  ]
+  expect chosen_in_replay(tab) == []
+}
+
+test "a square press that makes the same bounce is shown as chosen" {
+  set_time_limit(120s)
+  tab = open_creek(5)
+  bounce(tab, [:late, :late, :square])
+  wait_for_replay(tab)
+  expect tab.texts(css(".coach p"))
+    == ["You bounced 2, into open water. Late (3) would have kept a way home."]
+  expect chosen_in_replay(tab) == ["square window", "square target"]
 }
