@@ -56,7 +56,7 @@ view Verdict(review: Review, trip: Trip) {
 
   <h2>"Last chance: {@how_long} before the splash"</h2>
   <p>
-    "{what_happened(@landing.stride_after(review.mistake), review.cause)} "
+    "{what_happened(@landing.stride_after(review.mistake else :square), review.cause)} "
     for i, press in review.saving_presses key i {
       if i > 0 { " or " }
       <Name press={press}/>

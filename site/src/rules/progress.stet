@@ -16,7 +16,7 @@ pub fn stars_of(ride: Ride) -> List<Star> {
   claim if ride.trip.now().is_home() {
     result.has(:direct) == every other: List<Press> {
       if gets_home(start, other) {
-        bounces_in(start, ride.trip.presses) <= bounces_in(start, other)
+        bounces_in(start, ride.trip.route()) <= bounces_in(start, other)
       }
     }
   }

@@ -26,7 +26,9 @@ spec fn Cause.is_true_of(self, doomed: Landing) -> Bool {
 
 pub data Review {
   index: Int,
-  mistake: Press,
+
+  // This is none if the player missed the press.
+  mistake: Press?,
   saving_presses: List<Press>,
   cause: Cause,
   way_home: List<Landing>,
@@ -60,7 +62,8 @@ pub fn Review.of(trip: Trip) -> Review? {
 
   // The replay never blames a press that would have worked, and always has a better one to offer.
   claim if result is some(review) {
-    not review.saving_presses.has(review.mistake) and not review.saving_presses.is_empty()
+    not review.saving_presses.has(review.mistake else :square)
+      and not review.saving_presses.is_empty()
   }
 
   // The reason that it gives is true of the landing that the mistake led to.

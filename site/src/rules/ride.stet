@@ -123,9 +123,10 @@ pub fn Ride.advance(edit self, milliseconds: F64) -> List<Cue> {
   spec takes_off = old @phase == :riding and time >= beat.length
   claim result.any(cue => cue is :took_off(_)) == takes_off
 
-  // That's one bounce, by the press that was kept, and the next landing begins with none.
+  // That's one bounce, by the press that was kept or by none, and the next landing begins with
+  // none.
   claim if takes_off {
-    has_bounced(old @trip, old @press else :square, @trip) and @press is none
+    has_bounced(old @trip, old @press, @trip) and @press is none
   } else {
     @trip == old @trip and @press == old @press
   }
