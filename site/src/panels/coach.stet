@@ -56,6 +56,7 @@ view Verdict(review: Review, trip: Trip) {
 
   <h2>"Last chance: {@how_long} before the splash"</h2>
   <p>
+    if review.mistake is none { "You missed the press. " }
     "{what_happened(@landing.stride_after(review.mistake else :square), review.cause)} "
     for i, press in review.saving_presses key i {
       if i > 0 { " or " }

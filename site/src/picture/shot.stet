@@ -89,7 +89,7 @@ fn rewinding(trip: Trip, review: Review, fraction: F64) -> Shot {
 
 fn replaying(trip: Trip, review: Review, time: F64) -> Shot {
   landing = trip.landings[review.index]
-  is_chosen = time >= beat.middle_of(review.mistake else :square)
+  is_chosen = review.mistake is some(press) and time >= beat.middle_of(press)
   arriving = Shot {
     ..at(landing, Pose.bouncing(trip.landings[max(review.index - 1, 0)], landing, time)),
     time,

@@ -310,7 +310,7 @@ fn Ride.take_off(edit self, clock: F64) -> Cue {
   @is_wobbling = @press is none and @trip.now().stride > 0
   if @is_wobbling { @wobbles += 1 }
   @follows_miss = @press is none
-  @trip.bounce(@press else :square)
+  @trip.bounce(@press)
   @clock = clock
   @press = none
   @slip = none
