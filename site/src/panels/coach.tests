@@ -151,7 +151,7 @@ test "a rest on moss is a splash with no bounce to count" {
 }
 
 // Watches a replay through once, and returns the windows and pins that it shows as chosen.
-fn chosen_in_replay(tab: BrowserTab) -> List<Text> {
+pub fn chosen_in_replay(tab: BrowserTab) -> List<Text> {
   var chosen = Set<Text>()
   for _ in 0..27 {
     for part in ["window", "target"] {

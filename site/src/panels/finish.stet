@@ -13,7 +13,7 @@ pub table star_name(star: Star) -> Str {
 fn tally(ride: Ride, star: Star) -> Text {
   match star {
     :dry => ride.splashes.with_noun("splash", "splashes")
-    :steady => ride.wobbles.with_noun("wobble", "wobbles")
+    :steady => ride.trip.wobble_count().with_noun("wobble", "wobbles")
     :direct => "{ride.trip.bounce_count()} bounces, par {ride.trip.creek.par()}"
   }
 }

@@ -1,7 +1,8 @@
 import test_tabs { BrowserTab, becomes_true, css, role }
-import ../app { bounce, child_spot, open_game }
+import ../app { bounce, child_spot, open_game, wait_for_replay }
 import ../rules/landing { Press }
 import ../sounds { Silence, Speaker }
+import ./coach { chosen_in_replay, open_creek }
 
 with test_tabs, Speaker = Silence {}
 
@@ -43,6 +44,39 @@ test "coasting all the way keeps only the socks dry" {
 
   tab.click("Play again")
   expect child_spot(tab) == -4.0 and not tab.is_visible("Next creek")
+}
+
+test "trying again forgives a miss at the last chance, but not the ones before it" {
+  set_time_limit(120s)
+  tab = open_game()
+  bounce(tab, [:late])
+  wait_for_replay(tab)
+  expect tab.texts(css(".coach p"))[0].starts_with("You missed the press.")
+
+  tab.click(each("Try from here", "Show me the way"))
+  bounce(tab, [:late, :square, :square, :square, :late, :square, :late, :square])
+  wait_for_result(tab)
+  expect tab.texts(css(".finish small")) == ["1 splash", "2 wobbles", "11 bounces, par 10"]
+}
+
+test "misses after the last chance aren't mentioned, and don't cost the star" {
+  set_time_limit(120s)
+  tab = open_creek(5)
+  bounce(tab, [:late, :square])
+  wait_for_replay(tab)
+  expect tab.texts(css(".coach h2")) == ["Last chance: 3 bounces before the splash"]
+  expect tab.texts(css(".coach p")) == [
+    "You bounced 1, and after that no strides fitted the gaps. Late (2) would have kept a way home.",
+  ]
+  expect chosen_in_replay(tab) == ["square window", "square target"]
+
+  tab.click("Try from here")
+  bounce(tab, [:late, :late, :late, :square, :square, :early, :late, :square, :square])
+  wait_for_result(tab)
+  expect tab.texts(css(".finish small")) == ["1 splash", "0 wobbles", "10 bounces, par 10"]
+  expect ["Dry socks: not won", "On the beat: won", "Shortest way: won"].all(
+    star => tab.is_visible(role(:img, star))
+  )
 }
 
 test "any creek can be chosen, and a saved game that's been damaged starts afresh" {

@@ -1,4 +1,5 @@
 import ../rules/levels { Level }
+import ../rules/progress { stars_of }
 import ../rules/ride { land, run }
 
 type Move = press(Press) | coast | carry_on(is_guided: Bool)
@@ -56,7 +57,7 @@ fn expect_true_callouts(ride: Ride, follows_a_miss: Bool) {
     // The press counts for nothing.
     land(edit untouched, none)
     land(edit pressed, none)
-    expect (pressed.trip, pressed.wobbles) == (untouched.trip, untouched.wobbles)
+    expect (pressed.trip, stars_of(pressed)) == (untouched.trip, stars_of(untouched))
   }
 }
 

@@ -9,7 +9,8 @@ pub type Star = dry | steady | direct
 Star is Json
 
 pub fn stars_of(ride: Ride) -> List<Star> {
-  claim result.has(:dry) == (ride.splashes == 0) and result.has(:steady) == (ride.wobbles == 0)
+  claim result.has(:dry) == (ride.splashes == 0)
+  claim result.has(:steady) == every press in ride.trip.presses { press is not none }
 
   // A finished trip took the shortest way just when no round trip at all has fewer bounces.
   spec start = ride.trip.creek.start
@@ -23,7 +24,7 @@ pub fn stars_of(ride: Ride) -> List<Star> {
 
   Star.all.filter(star => match star {
     :dry => ride.splashes == 0
-    :steady => ride.wobbles == 0
+    :steady => ride.trip.wobble_count() == 0
     :direct => ride.trip.bounce_count() == ride.trip.creek.par()
   })
 }

@@ -46,7 +46,6 @@ pub type Ride {
   pub readonly press: Press? = none,
   pub readonly slip: Slip? = none,
   pub readonly is_wobbling: Bool = false,
-  pub readonly wobbles: Int = 0,
   pub readonly splashes: Int = 0,
   is_easing_in: Bool = false,
 
@@ -75,14 +74,12 @@ pub type Ride {
   claim every pub method except [advance, carry_on] { @trip == old @trip and @phase == old @phase }
   claim every pub method except [advance, push] { @press == old @press }
   claim every pub method except [carry_on] { @guide == old @guide }
-  claim every pub method except [advance] {
-    @wobbles == old @wobbles and @splashes == old @splashes
-  }
+  claim every pub method except [advance] { @splashes == old @splashes }
 
 pub fn Ride.new(take creek: Creek) -> Ride {
   claim result.trip.creek == creek and result.trip.landings == [creek.start]
   claim result.phase == :riding and result.press is none and result.clock == 0.0
-  claim result.wobbles == 0 and result.splashes == 0 and not result.follows_miss
+  claim result.trip.wobble_count() == 0 and result.splashes == 0 and not result.follows_miss
 
   Ride { trip: Trip(creek) }
 }
@@ -135,7 +132,7 @@ pub fn Ride.advance(edit self, milliseconds: F64) -> List<Cue> {
   claim if not takes_off and @phase == :riding { @follows_miss == old @follows_miss }
 
   spec wobbles = takes_off and old @press is none and (old @trip).now().stride > 0
-  claim @wobbles == old @wobbles + if wobbles { 1 } else { 0 }
+  claim @trip.wobble_count() == (old @trip).wobble_count() + if wobbles { 1 } else { 0 }
 
   // The trip ends, once, at the moment when the child comes down in the water or at home.
   spec touches_down = old @phase == :riding and old @clock < beat.touchdown <= time
@@ -217,7 +214,10 @@ pub fn Ride.carry_on(edit self, is_guided: Bool = false) {
     identical(self, old self)
   }
 
-  claim not @follows_miss or identical(self, old self)
+  // It forgives a miss at the last chance or after it, and no other.
+  claim if old @phase is :replaying(review) {
+    @trip.presses == (old @trip).presses[..review.index] and not @follows_miss
+  }
 
   // The guide is there just when it's asked for.
   claim if old @phase is :replaying(_) { @strides_ahead().is_empty() != is_guided }
@@ -308,7 +308,6 @@ fn Ride.take_off(edit self, clock: F64) -> Cue {
   proved require @phase == :riding and 0.0 <= clock < beat.windows_open
 
   @is_wobbling = @press is none and @trip.now().stride > 0
-  if @is_wobbling { @wobbles += 1 }
   @follows_miss = @press is none
   @trip.bounce(@press)
   @clock = clock

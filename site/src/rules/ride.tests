@@ -1,4 +1,5 @@
 import ./landing { spots_from }
+import ./levels { Level }
 
 pub fn ride_over(drawing: Str) -> Ride {
   Ride(Creek.verified(spots_from(drawing)) else panic("it has no round trip"))
@@ -63,7 +64,7 @@ test "a press that was made before a pause stays chosen, and no later one replac
   expect run(edit ride, 1100) == []
   expect ride.push() is none and ride.trip.now().stride == 1
   expect run(edit ride, 400) == [:took_off(2)]
-  expect ride.wobbles == 0
+  expect ride.trip.wobble_count() == 0
 }
 
 test "a pause before any press gives all three windows again" {
@@ -77,10 +78,10 @@ test "a pause before any press gives all three windows again" {
 test "no press keeps the stride, and is a wobble unless the child is waiting" {
   var ride = ride_over("..o..")
   _ = run(edit ride, 3000)
-  expect ride.wobbles == 0
+  expect ride.trip.wobble_count() == 0
   play(edit ride, [:late])
   _ = run(edit ride, 1500)
-  expect (ride.trip.now().stride, ride.wobbles, ride.is_wobbling) == (1, 1, true)
+  expect (ride.trip.now().stride, ride.trip.wobble_count(), ride.is_wobbling) == (1, 1, true)
 }
 
 test "a round trip collects the lunchbox once, and ends at home" {
@@ -113,4 +114,33 @@ test "a splash is followed by a replay, and the trip carries on from the last ch
   // The first landing is in slow motion, so its late window is open after 2.3 seconds.
   _ = run(edit ride, 2300)
   expect ride.push() == some(:late)
+}
+
+// A landing that the child took off from, and what the player did there.
+data Entry { landing: Landing, press: Press? }
+
+test "the wobbles, and the replay's mistake, agree with a diary of the bounces that still stand" (
+  presses: List<Press?>,
+) {
+  set_time_limit(120s)
+  var ride = Ride(Level.numbered(each(1, 5)).creek), diary = List<Entry>(), splashes = 0
+  for press in presses {
+    diary.push(Entry { landing: ride.trip.now(), press })
+    land(edit ride, press)
+    if ride.trip.now().is_final() { land(edit ride, none) }
+
+    if ride.phase is :replaying(review) {
+      mistake = review.mistake
+      ride.carry_on()
+      undone = diary.find_last_where(entry => entry.landing == ride.trip.now())
+        else panic("the child was never there")
+      expect mistake == diary[undone].press
+      diary.truncate(undone)
+      splashes += 1
+    }
+
+    wobbles = diary.count(entry => entry.press is none and entry.landing.stride > 0)
+    expect (ride.trip.wobble_count(), ride.splashes) == (wobbles, splashes)
+    if ride.phase == :home { return }
+  }
 }

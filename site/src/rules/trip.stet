@@ -16,6 +16,10 @@ pub type Trip {
   claim every i, press in @presses { @landings[i + 1] == @landings[i].bounce(press else :square) }
   claim every i in 1..@landings.size { (@landings[i].stride - @landings[i - 1].stride).abs() <= 1 }
 
+  // Waiting on the spot is never recorded as a miss.
+  claim every i, press in @presses { if press is none { @landings[i].stride > 0 } }
+  claim every landing in @landings { landing.stride > 0 or landing.ground_at(landing.spot) != :moss }
+
   // Nothing follows a splash or a homecoming, and no amount of dawdling makes the record long.
   claim every i in 0..@presses.size { not @landings[i].is_final() }
   claim every landing in @landings { landing.spots.size == @creek.width() }
@@ -61,6 +65,9 @@ pub fn Trip.bounces_since(self, index: Int) -> Int {
   proof counts_the_strides(@landings[index..], @route()[index..])
   @landings[index + 1..].count(landing => landing.stride > 0)
 }
+
+// A wobble is a missed press, so one goes when its bounce is undone.
+pub fn Trip.wobble_count(self) -> Int { @presses.count(press => press is none) }
 
 // Whether a trip has gone on by exactly one bounce, with this press or with none.
 pub spec fn has_bounced(before: Trip, press: Press?, after: Trip) -> Bool {
