@@ -69,10 +69,10 @@ view Verdict(review: Review, trip: Trip) {
 
 table what_happened(stride: Int, cause: Cause) -> Text {
   0 | :sunken_stone => "You bounced on the spot, and the moss sank under you."
-  0 | _             => "You slowed to a stop, and lost the run-up that you needed."
+  _ | :stopped      => "You slowed to a stop, and lost the run-up that you needed."
   _ | :open_water   => "You bounced {stride}, into open water."
   _ | :sunken_stone => "You bounced {stride}, onto a stone that had sunk."
-  _ | :lost_moss    => "You bounced {stride}, and the moss that sank left no way back."
+  _ | :lost_moss(_) => "You bounced {stride}, and the moss that sank left no way back."
   _ | :scarce_moss  => "You bounced {stride}, and any way home needed a mossy stone twice."
   _ | :dead_end     => "You bounced {stride}, and after that no strides fitted the gaps."
 }

@@ -154,15 +154,31 @@ pub fn Landing.without_moss(self) -> Landing {
   Landing { ..self, spots }
 }
 
-// The same landing with the sunken stones standing again, as mossy as they were.
-pub fn Landing.with_stones_raised(self) -> Landing {
+pub fn Landing.sunken_spots(self) -> List<Int> {
+  claim result.size <= @spots.size
+  claim every spot: Int { result.has(spot) == (@ground_at(spot) == :sunken) }
+
+  var sunken = List<Int>()
+  for spot, ground in @spots {
+    if ground == :sunken { sunken.push(spot) }
+  }
+
+  sunken
+}
+
+// The same landing with these sunken stones standing again, as mossy as they were.
+pub fn Landing.with_stones_raised(self, raised: [Int]) -> Landing {
   claim result.spot == @spot and result.stride == @stride and result.has_lunch == @has_lunch
   claim result.spots.size == @spots.size
   claim every spot, ground in @spots {
-    result.spots[spot] == if ground == :sunken { :moss } else { ground }
+    result.spots[spot] == if ground == :sunken and raised.has(spot) { :moss } else { ground }
   }
 
-  spots = @spots.map(ground => if ground == :sunken { Ground.moss } else { ground })
+  var spots = copy @spots
+  for spot, ground in @spots {
+    if ground == :sunken and raised.has(spot) { spots[spot] = :moss }
+  }
+
   Landing { ..self, spots }
 }
 

@@ -104,6 +104,28 @@ proof fn resting_never_helps(from: Landing, route: [Press]) {
   if not from.is_final() { resting_never_helps(from.bounce(route[0]), route[1..]) }
 }
 
+// Whether two landings are the same, except that stones which have sunk in one may stand in the
+// other.
+pub spec fn has_more_standing(more: Landing, fewer: Landing) -> Bool {
+  more.spot == fewer.spot
+    and more.stride == fewer.stride
+    and more.has_lunch == fewer.has_lunch
+    and more.spots.size == fewer.spots.size
+    and every spot, ground in fewer.spots {
+      more.spots[spot] == ground or (ground == :sunken and more.spots[spot] == :moss)
+    }
+}
+
+pub proof fn raising_never_hurts(more: Landing, fewer: Landing, route: [Press]) {
+  require has_more_standing(more, fewer) and gets_home(fewer, route)
+  claim gets_home(more, route)
+  decreases route.size
+
+  if not fewer.is_final() {
+    raising_never_hurts(more.bounce(route[0]), fewer.bounce(route[0]), route[1..])
+  }
+}
+
 // Whether these presses lead from each of these landings to the next.
 pub spec fn is_path(stops: [Landing], route: [Press]) -> Bool {
   stops.size == route.size + 1

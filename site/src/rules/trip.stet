@@ -17,8 +17,12 @@ pub type Trip {
   claim every i in 1..@landings.size { (@landings[i].stride - @landings[i - 1].stride).abs() <= 1 }
 
   // Waiting on the spot is never recorded as a miss.
-  claim every i, press in @presses { if press is none { @landings[i].stride > 0 } }
-  claim every landing in @landings { landing.stride > 0 or landing.ground_at(landing.spot) != :moss }
+  claim every i, press in @presses {
+    if press is none { @landings[i].stride > 0 }
+  }
+  claim every landing in @landings {
+    landing.stride > 0 or landing.ground_at(landing.spot) != :moss
+  }
 
   // Nothing follows a splash or a homecoming, and no amount of dawdling makes the record long.
   claim every i in 0..@presses.size { not @landings[i].is_final() }
