@@ -68,6 +68,18 @@ test "the needle is over the window that's lit" {
   }
 }
 
+test "the needle never covers the stride's number" {
+  set_time_limit(120s)
+  (width, height) = each((1280, 800), (360, 640), (568, 320))
+  tab = open_game()
+  tab.resize(width, height)
+  expect becomes_true(1s, () => tab.count(css(".needle")) == 1)
+  while tab.count(css(".needle")) == 1 {
+    expect not tab.bounding_box(css(".needle")).overlaps(tab.bounding_box(css(".stride")))
+    wait(50ms)
+  }
+}
+
 test "the creek, the meter and Enter on the meter all make a press" {
   tab = open_game()
   wait(1350ms)
