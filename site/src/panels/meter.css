@@ -19,7 +19,7 @@
   -webkit-user-select: none;
 }
 
-.lead-in, .window { display: grid; place-content: center; text-align: center; line-height: 1.1; }
+.lead-in, .window { display: grid; place-content: center; padding-bottom: 0.7rem; text-align: center; line-height: 1.1; }
 small, b { z-index: 1; }
 small { font-size: 0.8rem; font-weight: 700; letter-spacing: 0.04em; color: inherit; text-transform: uppercase; }
 b { font-size: 2.1rem; font-weight: 800; }
@@ -36,6 +36,9 @@ b { font-size: 2.1rem; font-weight: 800; }
   translate: -50%;
   background: #fff;
 }
+
+/* On its way to the windows, it passes beneath the stride's number, which is white too. */
+.needle.coming { top: 76%; }
 
 @media (max-width: 60rem), (max-height: 30rem) {
   small { font-size: 0.68rem; letter-spacing: 0; }
