@@ -80,7 +80,7 @@ test "a trip that splashes on the way back may have been lost on the way out" {
 }
 
 // Opens the page at a saved creek, which may be a wild one that the list doesn't offer yet.
-fn resume_at_creek(number: Int) -> BrowserTab {
+pub fn resume_at_creek(number: Int) -> BrowserTab {
   tab = open_game()
   tab.store(:local, "pogo-progress", "\{\"level\":{number}}")
   tab.reload()
