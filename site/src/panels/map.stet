@@ -2,15 +2,29 @@
 // without stretching its stones or its numbers.
 import ../picture/figures { Head, Lunchbox }
 import ../picture/shot { Shot }
-import ../rules/landing { Landing, longest_stride }
+import ../rules/landing { Gap, Landing, longest_stride }
 
 // How far across the map a spot is, as a percentage. Each bank is as deep as a bounce can reach.
 fn across(landing: Landing, spot: F64) -> F64 {
   100.0 * (spot + F64(longest_stride) + 0.6) / (F64(landing.spots.size + 2 * longest_stride) + 0.2)
 }
 
+// Returns the gaps whose numbers go on a second line when the map is narrow. That keeps the numbers
+// on each line at least two spots apart.
+fn crowded(gaps: [Gap]) -> List<Gap> {
+  var lowered = List<Gap>()
+  for i in 1..gaps.size {
+    is_close = gaps[i - 1].length() + gaps[i].length() < 4
+    if is_close and not lowered.has(gaps[i - 1]) { lowered.push(gaps[i]) }
+  }
+
+  lowered
+}
+
 pub view CreekMap(shot: Shot) {
   live width = F64(shot.landing.spots.size)
+  live gaps = shot.stones.gaps()
+  live lowered = crowded(@gaps)
 
   fn at(spot: F64) -> F64 { across(shot.landing, spot) }
   fn x(spot: F64) -> Text { "{at(spot).to_fixed(2)}%" }
@@ -20,10 +34,12 @@ pub view CreekMap(shot: Shot) {
       <rect class="water" x={x(-0.5)} width="{at(@width) - at(0.0)}%" height="100%"/>
       for spot in -longest_stride..shot.landing.spots.size + longest_stride {
         ground = shot.stones.ground_at(spot)
-        <circle class="spot {ground.name}" cx={x(F64(spot))} cy="26" r="4"/>
+        <ellipse class="spot {ground.name}" cx={x(F64(spot))} cy="26" rx="2" ry="4"/>
       }
-      for gap in shot.stones.gaps() key gap.from {
-        <text x={x(F64(gap.from + gap.to) / 2.0)} y="52">"{gap.length()}"</text>
+      for gap in @gaps key gap.from {
+        <text class.lowered={@lowered.has(gap)} x={x(F64(gap.from + gap.to) / 2.0)} y="52">
+          "{gap.length()}"
+        </text>
       }
       if not shot.child.has_lunch {
         <svg x={x(@width + 2.0)} y="38"><Lunchbox/></svg>
