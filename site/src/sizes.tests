@@ -1,0 +1,68 @@
+// What can be seen and read on each size of screen, from the smallest that README.md supports.
+import test_tabs { BoundingBox, BrowserTab, css, wait }
+import ./app { bounce, wait_for_replay }
+import ./panels/coach { open_creek }
+import ./rules/landing { Press }
+import ./sounds { Silence, Speaker }
+
+with test_tabs, Speaker = Silence {}
+
+// These are phones either way up, the windows just past each change of layout, and a laptop.
+const sizes: List<(Int, Int)> = [
+  (360, 640), (390, 800), (568, 320), (640, 360), (740, 360), (932, 430), (568, 500), (705, 481),
+  (768, 1024), (1280, 800),
+]
+
+fn is_within(inner: BoundingBox, outer: BoundingBox) -> Bool {
+  outer.x <= inner.x
+    and inner.x + inner.width <= outer.x + outer.width + 0.5
+    and outer.y <= inner.y
+    and inner.y + inner.height <= outer.y + outer.height + 0.5
+}
+
+// Resizes the window, and expects every part to be in it, and none to cover another.
+fn expect_to_fit(tab: BrowserTab, width: Int, height: Int, parts: Str) {
+  tab.resize(width, height)
+  window = BoundingBox { x: 0.0, y: 0.0, width: F64(width), height: F64(height) }
+  boxes = tab.bounding_boxes(css(parts))
+  for i, box in boxes {
+    expect is_within(box, window) and not boxes[..i].any(other => other.overlaps(box))
+  }
+}
+
+const game_parts = "button, .map, .coach h2, .coach p, .coach small"
+
+test "a replay's words, its buttons and the meter fit without scrolling" {
+  set_time_limit(120s)
+
+  // The second has two saving presses, which makes its words longer.
+  (creek, presses) = each(
+    (5, List.filled(5, Press.late) + [:early, :late, :early]),
+    (7, List.filled(5, Press.late) + [:early, :early, :early, :late, :late]),
+  )
+
+  tab = open_creek(creek)
+  bounce(tab, presses)
+  wait_for_replay(tab)
+  for (width, height) in sizes { expect_to_fit(tab, width, height, game_parts) }
+}
+
+test "a trip fits too, with numbers that can be read and labels that stand apart" {
+  set_time_limit(120s)
+  tab = open_creek(each(6, 12))
+  bounce(tab, [:late, :late])
+  wait(200ms)
+  tab.press("space")
+  for (width, height) in sizes {
+    expect_to_fit(tab, width, height, game_parts)
+
+    // A line of 12px type is 14px high.
+    numbers = tab.bounding_boxes(css(".pin text, .gap text, .callout"))
+    expect numbers.all(number => number.height >= 14.0)
+
+    labels = tab.bounding_boxes(css(".meter small"))
+    for i in 1..labels.size {
+      expect labels[i].x - labels[i - 1].x - labels[i - 1].width >= 4.0
+    }
+  }
+}
