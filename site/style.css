@@ -45,6 +45,7 @@
 
 .stage {
   position: relative;
+  container-type: size;
   overflow: hidden;
   background: linear-gradient(var(--sky), var(--haze) 72%);
   cursor: pointer;
@@ -96,7 +97,7 @@
 
 .deck {
   display: grid;
-  grid-template-columns: minmax(0, 1fr) minmax(0, 28rem);
+  grid-template-columns: minmax(0, 1fr) min(28rem, 45%);
   gap: 0.9rem 2rem;
   align-items: center;
   width: min(100%, 76rem);
@@ -104,7 +105,7 @@
   padding: 0.9rem 1.25rem;
 }
 
-.deck > :first-child { grid-column: 1 / -1; }
+.deck > .map { grid-column: 1 / -1; }
 
 @media (max-width: 44rem) and (orientation: portrait) {
   .deck { grid-template-columns: minmax(0, 1fr); gap: 0.6rem; padding: 0.6rem; }
@@ -119,8 +120,32 @@
 dialog > header { display: flex; align-items: center; justify-content: space-between; }
 dialog > header h2 { margin: 0; font-size: 1.4rem; font-weight: 900; }
 
-@media (max-height: 30rem) {
-  .game { grid-template-rows: minmax(8rem, 1fr) auto; }
-  .deck { grid-template-columns: minmax(0, 1fr) 38%; gap: 0.2rem 1rem; padding: 0.3rem 0.6rem; }
-  .replay-sign { justify-content: start; font-size: 0.75rem; }
+/* A phone on its side has no height to spare, so the words go beside the creek and not beneath it. */
+@media (orientation: landscape) and ((max-width: 44rem) or (max-height: 30rem)) {
+  .game {
+    grid-template:
+      ".     stage" 2.75rem
+      "words stage" minmax(6rem, 1fr)
+      "words map" auto
+      "words meter" auto
+      / clamp(13.75rem, 36vw, 24rem) minmax(0, 1fr);
+    row-gap: 0.25rem;
+    padding-bottom: 0.25rem;
+    background: linear-gradient(var(--sky) 2.75rem, transparent 0);
+  }
+
+  .stage { grid-area: stage; background: linear-gradient(var(--sky) 2.75rem, var(--haze) 72%); }
+  .deck { display: contents; }
+  .deck > .map { grid-area: map; margin-inline-end: 0.25rem; }
+  .deck > .coach { grid-area: words; padding-inline: 0.5rem; }
+  .deck > .meter { grid-area: meter; width: calc(100% - 0.25rem); }
+  .notice { grid-area: stage; top: 3.25rem; }
+}
+
+/* Beneath a low picture, the sign has to keep clear of the gaps' numbers. */
+@media (orientation: landscape) {
+  @container (max-height: 22rem) {
+    .replay-sign { justify-content: start; padding: 0.1rem; font-size: 0.7rem; }
+    .replay-sign span { padding: 0 0.6rem; }
+  }
 }

@@ -1,7 +1,6 @@
 // What can be seen and read on each size of screen, from the smallest that README.md supports.
-import test_tabs { BoundingBox, BrowserTab, css, wait }
+import test_tabs { BoundingBox, BrowserTab, css, open_blank_tab, wait }
 import ./app { bounce, wait_for_replay }
-import ./panels/coach { open_creek }
 import ./rules/landing { Press }
 import ./sounds { Silence, Speaker }
 
@@ -12,6 +11,17 @@ const sizes: List<(Int, Int)> = [
   (360, 640), (390, 800), (568, 320), (640, 360), (740, 360), (932, 430), (568, 500), (705, 481),
   (768, 1024), (1280, 800),
 ]
+
+// Buttons are larger on a touch screen, so that's the harder case.
+fn open_by_touch(creek: Int) -> BrowserTab {
+  tab = open_blank_tab()
+  tab.add_touch_screen()
+  tab.visit("/")
+  tab.set_frame_rate(20)
+  tab.tap("Choose a creek")
+  tab.tap(css("[data-level='{creek}']"))
+  tab
+}
 
 fn is_within(inner: BoundingBox, outer: BoundingBox) -> Bool {
   outer.x <= inner.x
@@ -41,7 +51,7 @@ test "a replay's words, its buttons and the meter fit without scrolling" {
     (7, List.filled(5, Press.late) + [:early, :early, :early, :late, :late]),
   )
 
-  tab = open_creek(creek)
+  tab = open_by_touch(creek)
   bounce(tab, presses)
   wait_for_replay(tab)
   for (width, height) in sizes { expect_to_fit(tab, width, height, game_parts) }
@@ -49,7 +59,7 @@ test "a replay's words, its buttons and the meter fit without scrolling" {
 
 test "a trip fits too, with numbers that can be read and labels that stand apart" {
   set_time_limit(120s)
-  tab = open_creek(each(6, 12))
+  tab = open_by_touch(each(6, 12))
   bounce(tab, [:late, :late])
   wait(200ms)
   tab.press("space")

@@ -11,10 +11,13 @@ mark { padding: 0.05em 0.4em; font-weight: 800; color: var(--ink); background: v
   h2 { font-size: 1rem; }
   p { font-size: 0.9rem; }
   .row { gap: 0.35rem; }
-  button { padding-inline: 0.6rem; font-size: 0.85rem; }
+  button { padding-inline: 0.5rem; font-size: 0.8rem; }
 }
 
-@media (max-height: 30rem) {
-  .coach { gap: 0.2rem; min-height: 6.4rem; }
+@media (orientation: landscape) and ((max-width: 44rem) or (max-height: 30rem)) {
+  .coach { gap: 0.35rem; }
+  button { flex-grow: 1; min-height: 2.25rem; padding-inline: 0.3rem; }
+  button.primary { flex-basis: 100%; }
+  h2 { font-size: 0.9rem; line-height: 1.25; }
   p { font-size: 0.8rem; line-height: 1.3; }
 }

@@ -43,3 +43,12 @@ b { font-size: 2.1rem; font-weight: 800; }
 @media (max-width: 60rem), (max-height: 30rem) {
   small { font-size: 0.68rem; letter-spacing: 0; }
 }
+
+@media (orientation: landscape) and ((max-width: 44rem) or (max-height: 30rem)) {
+  .meter { height: 3.5rem; border-width: 3px; border-radius: 14px; }
+  .window.chosen { box-shadow: inset 0 0 0 2px #fff; }
+  .window.late { border-radius: 0 11px 11px 0; }
+  .lead-in, .window { padding-bottom: 0.55rem; }
+  b { font-size: 1.3rem; }
+  .needle.coming { top: 78%; }
+}

@@ -28,12 +28,16 @@ h1 small { font-size: 0.55em; font-weight: 800; color: inherit; }
 @media (max-width: 52rem) and (orientation: portrait) {
   header { display: grid; grid-template-columns: auto auto; justify-content: space-between; padding: 0.6rem; }
   h1 small { display: block; font-size: 0.42em; }
+  .level { padding-inline: 0.6rem; font-size: min(0.95rem, 3.7vw); }
   .level, .tools { justify-self: end; }
   .paces { justify-self: start; margin: 0; }
 }
 
 @media (max-width: 52rem) and (orientation: landscape), (max-height: 30rem) {
-  header { padding: 0.4rem 0.6rem; }
+  header { gap: 0.4rem; padding: 0.25rem 0.5rem; }
+  .level { height: 2.25rem; padding-inline: 0.7rem; font-size: 0.85rem; }
+  .icon { width: 2rem; height: 2rem; }
+  button { min-height: 0; }
   h1 { font-size: 1.3rem; }
   h1 small { display: none; }
 }

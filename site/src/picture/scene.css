@@ -15,6 +15,15 @@
   text-anchor: middle;
 }
 
+@container (max-width: 38rem) or (max-height: 22rem) {
+  .callout { font-size: 29px; }
+}
+
+/* Here the toolbar is over the top of the picture, and would hide the words in a high bounce. */
+@media (orientation: landscape) and (max-height: 30rem) {
+  .callout { translate: 0 max(0px, 125px - var(--y)); }
+}
+
 .foam { fill: none; stroke: #fff; stroke-width: 4; stroke-dasharray: 14 7; stroke-linecap: round; }
 .wave { fill: none; stroke: #fff; stroke-width: 3; animation: spread 1200ms ease-out forwards; }
 .drop { fill: #e6f8ff; animation: spray 800ms cubic-bezier(0.1, 0.7, 0.4, 1) forwards; }

@@ -42,7 +42,8 @@ pub view Scene(trip: Trip, shot: Shot, camera: F64) {
       if shot.ghost is some(ghost) { <g class="phantom"><Child pose={ghost}/></g> }
       <g clip-path="url(#above-water)"><Child class="child" pose={shot.child}/></g>
       if shot.callout is some(callout) {
-        <text class="callout" x={shot.child.spot * unit} y={ground_y - shot.child.lift - 132.0}>
+        y = ground_y - shot.child.lift - 132.0
+        <text class="callout" x={shot.child.spot * unit} y={y} style.--y="{y}px">
           {callout}
         </text>
       }

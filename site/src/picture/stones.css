@@ -15,6 +15,6 @@
 .gap text { fill: #fff; font-size: 18px; font-weight: 700; text-anchor: middle; }
 
 /* The picture is drawn small on a phone, so its numbers are drawn large. */
-@media (max-width: 34rem), (max-height: 30rem) {
-  .gap text { font-size: 25px; }
+@container (max-width: 38rem) or (max-height: 22rem) {
+  .gap text { font-size: 29px; }
 }

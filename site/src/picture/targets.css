@@ -18,7 +18,7 @@
 .trail { stroke-width: 3; stroke-dasharray: 7 8; }
 .cross { stroke: #ff5468; stroke-width: 6; }
 
-@media (max-width: 34rem), (max-height: 30rem) {
-  .pin { scale: 1.25; }
-  .lit .pin { scale: 1.75; }
+@container (max-width: 38rem) or (max-height: 22rem) {
+  .pin { scale: 1.45; }
+  .lit .pin { scale: 1.85; }
 }
