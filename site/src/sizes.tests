@@ -1,6 +1,7 @@
 // What can be seen and read on each size of screen, from the smallest that README.md supports.
 import test_tabs { BoundingBox, BrowserTab, css, open_blank_tab, wait }
 import ./app { bounce, wait_for_replay }
+import ./panels/finish { best_route, wait_for_result }
 import ./rules/landing { Press }
 import ./sounds { Silence, Speaker }
 
@@ -74,5 +75,18 @@ test "a trip fits too, with numbers that can be read and labels that stand apart
     for i in 1..labels.size {
       expect labels[i].x - labels[i - 1].x - labels[i - 1].width >= 4.0
     }
+  }
+}
+
+test "the result fits, and hides neither the cheering child nor the meter" {
+  set_time_limit(120s)
+  tab = open_by_touch(1)
+  bounce(tab, best_route)
+  wait_for_result(tab)
+  wait(1s)
+  for (width, height) in sizes {
+    expect_to_fit(tab, width, height, "header button, .child, .finish, .meter")
+    card = tab.bounding_box(css(".finish"))
+    expect tab.bounding_boxes(css(".finish :is(h2, li, button)")).all(part => is_within(part, card))
   }
 }
