@@ -7,10 +7,10 @@ import ./sounds { Silence, Speaker }
 
 with test_tabs, Speaker = Silence {}
 
-// These are phones either way up, the windows just past each change of layout, and a laptop.
+// These are phones either way up, the windows just past each change of layout, and laptops.
 const sizes: List<(Int, Int)> = [
   (360, 640), (390, 800), (568, 320), (640, 360), (740, 360), (932, 430), (568, 500), (705, 481),
-  (768, 1024), (1280, 800),
+  (768, 1024), (1366, 650), (1280, 800),
 ]
 
 // Buttons are larger on a touch screen, so that's the harder case.

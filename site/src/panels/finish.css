@@ -15,3 +15,33 @@ li:nth-child(3) .star { animation-delay: 300ms; }
 }
 
 @keyframes pop { from { scale: 0; rotate: -60deg; } 70% { scale: 1.25; } }
+
+/* Where the picture is drawn smaller, the child is nearer the middle, so the card steps aside. */
+@media (width > 44rem) and ((max-width: 52rem) or (max-height: 48rem)) {
+  .notice.finish { left: min(50% + 8rem, 100% - 14.75rem); }
+}
+
+/* A small window has no room over the creek, so the card covers the words and not the child. */
+@media (max-width: 44rem) and (orientation: portrait) {
+  .notice.finish { top: auto; bottom: 6.5rem; width: calc(100% - 1.2rem); gap: 0.5rem; padding-block: 0.8rem; }
+}
+
+@media (orientation: landscape) and ((max-width: 44rem) or (max-height: 30rem)) {
+  .notice.finish {
+    grid-area: words;
+    inset: 0;
+    align-content: center;
+    width: auto;
+    padding: 0.5rem;
+    border-radius: 0;
+    box-shadow: none;
+    translate: none;
+  }
+
+  .notice.finish h2 { font-size: 1.2rem; }
+  ul { grid-template-columns: auto; justify-content: center; gap: 0.3rem; }
+  li { grid-template-columns: auto auto; column-gap: 0.6rem; place-content: start; place-items: center start; line-height: 1.25; }
+  li .star { grid-row: span 2; font-size: 1.8rem; }
+  .row { gap: 0.35rem; }
+  button { padding-inline: 0.6rem; font-size: 0.85rem; }
+}
