@@ -142,10 +142,8 @@ dialog > header h2 { margin: 0; font-size: 1.4rem; font-weight: 900; }
   .notice { grid-area: stage; top: 3.25rem; }
 }
 
-/* Beneath a low picture, the sign has to keep clear of the gaps' numbers. */
-@media (orientation: landscape) {
-  @container (max-height: 22rem) {
-    .replay-sign { justify-content: start; padding: 0.1rem; font-size: 0.7rem; }
-    .replay-sign span { padding: 0 0.6rem; }
-  }
+/* In a low picture, the sign has to keep clear of the child and of the gaps' numbers. */
+@container (max-height: 22rem) {
+  .replay-sign { place-content: end start; padding: 0.1rem; font-size: 0.7rem; }
+  .replay-sign span { padding: 0 0.6rem; }
 }

@@ -201,7 +201,7 @@ test "a player who is still tapping when the replay begins gets to see it" {
 
   // That was until 4.6 seconds after the splash, and none of those presses was kept for later.
   wait(800ms)
-  expect tab.is_visible("Slow-motion replay")
+  expect tab.is_visible("Slow-motion replay") and tab.count(css(".diamond")) == 0
   if is_by_key { tab.press("space") } else { tab.click("Bounce") }
   expect tab.texts(css(".tally")) == ["2 bounces so far · par 10"]
 }

@@ -2,6 +2,7 @@
 import test_tabs { BoundingBox, BrowserTab, css, open_blank_tab, wait }
 import ./app { bounce, wait_for_replay }
 import ./panels/finish { best_route, wait_for_result }
+import ./picture/marks { far_from_the_moss }
 import ./rules/landing { Press }
 import ./sounds { Silence, Speaker }
 
@@ -46,10 +47,12 @@ const game_parts = "button, .map, .coach h2, .coach p, .coach small"
 test "a replay's words, its buttons and the meter fit without scrolling" {
   set_time_limit(120s)
 
-  // The second has two saving presses, which makes its words longer.
+  // Each blames moss. The second has two saving presses and the third a miss, which take more
+  // words.
   (creek, presses) = each(
     (5, List.filled(5, Press.late) + [:early, :late, :early]),
     (7, List.filled(5, Press.late) + [:early, :early, :early, :late, :late]),
+    (12, far_from_the_moss),
   )
 
   tab = open_by_touch(creek)

@@ -1,5 +1,6 @@
 // The words beside the meter, which say what to do next, or what went wrong.
 import ../game
+import ../picture/marks { DiamondIcon }
 import ../rules/landing { Press }
 import ../rules/review { Cause, Review }
 import ../rules/trip { Trip }
@@ -65,6 +66,12 @@ view Verdict(review: Review, trip: Trip) {
     }
     " would have kept a way home."
   </p>
+  if review.cause is :lost_moss(stones) {
+    <small class="legend">
+      <DiamondIcon/>
+      "Raising the marked {if stones.size == 1 { "stone" } else { "stones" }} would give a way home."
+    </small>
+  }
 }
 
 table what_happened(stride: Int, cause: Cause) -> Text {

@@ -177,7 +177,7 @@ test "a missed press is called a miss in the replay, and isn't shown as a choice
   expect tab.texts(css(".coach p")) == [
     "You missed the press. You bounced 2, into open water. Late (3) would have kept a way home.",
   ]
-  expect chosen_in_replay(tab) == []
+  expect chosen_in_replay(tab) == [] and tab.count(css(".diamond")) == 0
 }
 
 test "a square press that makes the same bounce is shown as chosen" {

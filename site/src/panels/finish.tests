@@ -52,6 +52,7 @@ test "trying again forgives a miss at the last chance, but not the ones before i
   bounce(tab, [:late])
   wait_for_replay(tab)
   expect tab.texts(css(".coach p"))[0].starts_with("You missed the press.")
+  expect tab.count(css(".diamond")) == 0
 
   tab.click(each("Try from here", "Show me the way"))
   bounce(tab, [:late, :square, :square, :square, :late, :square, :late, :square])
@@ -69,6 +70,7 @@ test "misses after the last chance aren't mentioned, and don't cost the star" {
     "You bounced 1, and after that no strides fitted the gaps. Late (2) would have kept a way home.",
   ]
   expect chosen_in_replay(tab) == ["square window", "square target"]
+  expect tab.count(css(".diamond")) == 0
 
   tab.click("Try from here")
   bounce(tab, [:late, :late, :late, :square, :square, :early, :late, :square, :square])

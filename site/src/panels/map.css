@@ -24,4 +24,5 @@ text { fill: #fff; font-size: clamp(11px, 1.9cqw, 13px); font-weight: 700; text-
 @container (max-width: 44rem) {
   text { font-size: 11px; translate: 0 -8px; }
   text.lowered { translate: 0 5px; }
+  .marked g { scale: 0.28 0.75; --outline: 1; }
 }

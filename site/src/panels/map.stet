@@ -1,6 +1,7 @@
 // The whole creek from above, for planning. It's laid out in percentages, so that it fits any width
 // without stretching its stones or its numbers.
 import ../picture/figures { Head, Lunchbox }
+import ../picture/marks { Diamond }
 import ../picture/shot { Shot }
 import ../rules/landing { Gap, Landing, longest_stride }
 
@@ -49,6 +50,11 @@ pub view CreekMap(shot: Shot) {
           <Head mood={shot.child.mood} flick={0.0}/>
         </g>
       </svg>
+      for spot in shot.marked {
+        <svg class="marked" data-spot="{spot}" x={x(F64(spot))} y="26">
+          <g><Diamond half_width={12.0} half_height={13.0}/></g>
+        </svg>
+      }
     </svg>
   </div>
 }

@@ -40,7 +40,11 @@ pub view Meter(shot: Shot, on.push) {
       </span>
     }
     if shot.shows_targets and 0.0 <= @percent <= 100.0 {
-      <span class="needle" class.coming={shot.time < beat.windows_open} style.left="{@percent.round_to(1)}%"></span>
+      <span
+        class="needle"
+        class.coming={shot.time < beat.windows_open}
+        style.left="{@percent.round_to(1)}%"
+      ></span>
     }
   </button>
 }

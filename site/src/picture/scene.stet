@@ -1,6 +1,7 @@
 // The creek, seen from the side.
 import ../rules/trip { Trip }
 import ./figures { Child, Dog }
+import ./marks { Marks, Pointers }
 import ./pose { ground_y, unit, x_of }
 import ./scenery { Backdrop, Banks }
 import ./shot { Shot }
@@ -24,6 +25,7 @@ pub view Scene(trip: Trip, shot: Shot, camera: F64) {
     <g transform="translate({(-camera * unit).to_fixed(1)} 0)">
       <Banks width={trip.creek.width()}/>
       <Stones landing={shot.stones}/>
+      <Marks spots={shot.marked}/>
       <g class="dog" style.translate="{x_of(@dog_spot)}px {ground_y}px">
         <Dog has_lunchbox={not shot.child.has_lunch}/>
       </g>
@@ -43,13 +45,12 @@ pub view Scene(trip: Trip, shot: Shot, camera: F64) {
       <g clip-path="url(#above-water)"><Child class="child" pose={shot.child}/></g>
       if shot.callout is some(callout) {
         y = ground_y - shot.child.lift - 132.0
-        <text class="callout" x={shot.child.spot * unit} y={y} style.--y="{y}px">
-          {callout}
-        </text>
+        <text class="callout" x={shot.child.spot * unit} y={y} style.--y="{y}px">{callout}</text>
       }
       if shot.is_splashing { <Splash spot={shot.stones.spot}/> }
     </g>
   </svg>
+  <Pointers spots={shot.marked} camera={camera}/>
 }
 
 view Splash(spot: Int) {

@@ -6,7 +6,7 @@ import ../sounds { Silence, Speaker }
 
 with test_tabs, Speaker = Silence {}
 
-fn middles(tab: BrowserTab, selector: Str) -> List<F64> {
+pub fn middles(tab: BrowserTab, selector: Str) -> List<F64> {
   tab.bounding_boxes(css(selector)).map(box => box.x + box.width / 2.0)
 }
 

@@ -29,6 +29,9 @@ pub data Shot {
   ghost: Pose? = none,
   trail: List<Landing> = [],
 
+  // The sunken stones that the replay's words blame.
+  marked: List<Int> = [],
+
   // A word or two above the child's head.
   callout: Text? = none,
   is_splashing: Bool = false,
@@ -98,6 +101,7 @@ fn replaying(trip: Trip, review: Review, time: F64) -> Shot {
     shows_targets: true,
     ticked: review.saving_presses,
     trail: trip.landings[review.index..],
+    marked: if review.cause is :lost_moss(stones) { stones } else { [] },
   }
 
   if time < beat.length { arriving } else { leaving(arriving, review, time - beat.length) }
