@@ -29,9 +29,11 @@ Times are for the usual pace, and scale with it.
   chance itself. Earlier wobbles stay, and so does every splash.
 - **When the replay blames the moss that sank, it marks the stones,** in the scene and on the map.
   Raising just those would give a way home from the landing after the mistake, with none to spare.
+  The mark is a diamond, and the scene points toward any that are out of view.
 - **The smallest screens are 360 × 640 upright, and 568 × 320 on their side.** From those sizes up,
   the words, the buttons and the meter fit without scrolling, the numbers can be read, the map's
-  stones and numbers stand apart, and the result leaves the cheering child in view.
+  stones and numbers stand apart, and the result leaves the cheering child in view. The list of
+  creeks and the help scroll within their dialogs.
 
 ## How to play
 
@@ -51,8 +53,10 @@ setting are kept in the browser. P pauses, R starts over, C lists the creeks, M 
 - Strides go from 0 to 6. Early at 0 and late at 6 keep the stride.
 - The child starts at 0, bouncing on the spot, so there's time to plan. Those bounces aren't counted.
   It works on a bare stone too, but a mossy one sinks.
-- Only the first press of a landing counts, and one in midair is ignored. With no press the stride is
-  kept, but the child wobbles, which costs a star.
+- Only the first press of a landing counts, and one in midair is ignored. Unless that's too late, the
+  child says "Not yet!" if there's a landing still to press for. With no press the stride is kept, but
+  the child wobbles, which costs a star.
+- If the mistake was to stop, the replay blames the stop, and marks no stones.
 - The first landing on the far bank collects the lunchbox and turns the child round, at the same
   stride. The first landing on the near bank after that ends the trip.
 - Trying again from a replay undoes the later bounces, and raises only the stones that they sank.
@@ -77,8 +81,11 @@ These hold for every creek and every series of presses. The claims are in site/s
   trip home counts fewer, though rests are free. (creek.stet, trip.stet)
 - **A landing makes exactly one bounce, by its first press.** The child takes off when the last
   window closes, squarely if there was no press, and never from the water or from home. Resuming
-  puts the clock back to take-off, and keeps the press. Each wobble and each splash is counted once.
-  (ride.stet)
+  puts the clock back to take-off, and keeps the press. A press that doesn't count leaves the trip,
+  the press that was kept and the splashes as they were. Each splash is counted once. (ride.stet)
+- **The wobbles are exactly the missed presses of the bounces that still stand.** The trip records
+  each press or miss, and waiting on the spot is never one. Trying again keeps just those before the
+  last chance, and every splash. (trip.stet, ride.stet)
 - **The search for a way home is exact.** A route that it finds works, and if it finds none then
   there is none. (route.stet)
 - **The replay's landing is the point of no return.** With the stones that had sunk by then, there's
@@ -86,9 +93,12 @@ These hold for every creek and every series of presses. The claims are in site/s
   landing. Every splash goes on to its replay, which waits for the player. (trip.stet, ride.stet)
 - **The replay's advice is right, and is about the trip in hand.** It lists exactly the presses that
   keep a way home. There's always at least one, and the one that the player made is never among
-  them. The reason that it picks is true, and sunken moss is blamed only if there would be a way
-  home with those stones standing. Its count of bounces leaves out rests. (review.stet, trip.stet,
+  them. Its mistake is the press that was made at the last chance, or a miss if there was none. The
+  reason that it picks is true. Its count of bounces leaves out rests. (review.stet, trip.stet,
   ride.stet)
+- **The stones that it blames are just enough.** There's at least one, and each had sunk. Raising them
+  gives a way home from the landing after the mistake, and raising only some of them doesn't. Drawing
+  the marks is only tested. (review.stet)
 - **The guide leads home.** It's there when it's asked for, and its strides end on the near bank with
   the lunchbox. Until the child strays from it, it ticks at least one press, and any ticked press
   leads to the rest of the same strides. (ride.stet)
@@ -98,8 +108,9 @@ These hold for every creek and every series of presses. The claims are in site/s
 - **The gaps** run from bank to bank, between neighboring spots that bear weight. (landing.stet)
 - **Searching, reviewing a splash and opening a creek always end, within a limit.** In a creek of
   width W, a search looks at no more than 2,100 × (W + 12) parts of routes, however the stones lie.
-  A review makes at most 4 × (W + 13) searches, however long the player took. Opening a wild creek
-  makes at most 3,050, and its width is at most 38. (route.stet, review.stet, levels.stet, wild.stet)
+  A review makes at most 4 × (W + 13) searches, however long the player took, and W more if it
+  blames sunken moss. Opening a wild creek makes at most 3,050, and its width is at most 38.
+  (route.stet, review.stet, levels.stet, wild.stet)
 
 ### Where the proofs stop
 
@@ -119,10 +130,11 @@ These hold for every creek and every series of presses. The claims are in site/s
 
 ## What's only tested
 
-- The timing: which window a press falls in, paces, slow motion, slow frames, and when the game
-  pauses.
+- The timing: which window a press falls in, paces, slow motion, slow frames, when the game pauses,
+  how long a replay is held, and whether a midair press is too soon or too late.
 - That the buttons and keys call the proved rules as they should, that the ride is over the creek
-  that was chosen, and that stars go to that creek when the child gets home.
+  that was chosen, that choosing it again keeps the trip, and that stars go to that creek when the
+  child gets home.
 - The real work, in the units of `stet eval --cost`: under 10 million to search 40 stones in a row,
   25 million to review a splash among them, and 60 million to make a wild creek from a generated seed.
 - That a wild creek has moss and a wide gap, and that seven sample ones keep their stones.
@@ -130,6 +142,8 @@ These hold for every creek and every series of presses. The claims are in site/s
   and its lengths with a plain one that shares none of its code.
 - All that's drawn, written or saved, including the words for the replay's reasons. Page tests play
   whole trips, and read back the stones, the pins, the meter, the map and the replay.
+- What fits and can be read. The tests measure eleven sizes of window in Chromium, with whichever font
+  it finds, so a wider font could wrap differently.
 
 The tests check when a sound is asked for, but not how it sounds. They check that hiding the tab
 pauses a trip. Losing the focus pauses it too, but no test step can cause that, so it has only been
