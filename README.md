@@ -32,8 +32,10 @@ Times are for the usual pace, and scale with it.
   The mark is a diamond, and the scene points toward any that are out of view.
 - **The smallest screens are 360 × 640 upright, and 568 × 320 on their side.** From those sizes up,
   the words, the buttons and the meter fit without scrolling, the numbers can be read, the map's
-  stones and numbers stand apart, and the result leaves the cheering child in view. The list of
-  creeks and the help scroll within their dialogs.
+  stones and numbers stand apart, and the result leaves the cheering child in view. The child's head
+  stays clear of the toolbar on the highest bounce. The list of creeks, the help and the builder's
+  spots scroll within their dialogs. Those spots are at least 32 pixels each way, and the verdict
+  stays in view.
 
 ## How to play
 
@@ -47,6 +49,34 @@ gets it right. You can try again from there, with or without a guide.
 There are twelve named creeks, and then wild ones without end. Each has three stars: for no
 splashes, for no missed presses, and for the fewest bounces possible. Stars, the pace and the sound
 setting are kept in the browser. P pauses, R starts over, C lists the creeks, M mutes and ? explains.
+
+## Building, keeping and sending creeks
+
+- **The list of creeks leads to a builder,** by "Make a creek" (12 spots of water) or "Copy this
+  creek" (the one being played, with nothing sunk). Pressing a spot turns it from water to bare, to
+  mossy, to water. The width goes from 4 to 42, and spots come and go at the far end.
+- **A name** is plain text, trimmed, of at most 20 characters. A blank one becomes "My Creek".
+- **After every change there's one verdict.** It's "Par N" if there's a round trip, and only then
+  can the creek be saved. "Nobody can reach the far bank" marks the furthest stone that any presses
+  can reach, or else the near bank. "The moss leaves no way back" marks mossy stones which, made
+  bare, would give a round trip, with none to spare.
+- **The builder is a dialog like the others.** It pauses a trip, and its keys never reach the game.
+  Closing it with unsaved changes asks first.
+- **"My creeks" keeps up to 30 in the browser, oldest first.** A 31st is refused, and so are the same
+  stones as another of them. They play like any creek, but their result offers "Choose a creek". A
+  reload returns to the one being played.
+- **Stars belong to the stones that they were won on.** Renaming keeps them, and any trip. Saving
+  other stones clears both, and the builder warns of the stars beforehand. No built or linked creek
+  changes another's stars, or opens a wild creek.
+- **Deleting asks first.** Deleting the creek being played opens the numbered one last played.
+- **A link** is the page's address with `?creek=12-wwswwwswwwsw&name=Three%20Steps`, where w is water,
+  s bare and m mossy. Opening one plays it at once and saves nothing, until "Keep this creek" adds it
+  with the stars won since. If those stones are in My creeks, it opens that creek. Once another creek
+  is opened, a reload doesn't bring the link back.
+- **A link that's malformed, outside the widths or without a round trip says which,** and the game
+  opens where it would have without it.
+- **Every creek that can be played has a round trip and a true par,** even from a damaged save. One
+  damaged creek leaves the others and their stars as they were.
 
 ## What was decided where the brief is silent
 
