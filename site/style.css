@@ -44,6 +44,9 @@
 .game { position: relative; display: grid; grid-template: minmax(11rem, 1fr) auto / minmax(0, 1fr); height: 100dvh; }
 
 .stage {
+  /* The picture's scale. Its top 44 units are sky, and the rest has to stay below the toolbar. */
+  --toolbar: 3.75rem;
+  --scale: min(100cqw / 720, 100cqh / 420, (100cqh - var(--toolbar)) / 376);
   position: relative;
   container-type: size;
   overflow: hidden;
@@ -113,8 +116,13 @@
 
 /* In a tall window the toolbar has two rows, and there's sky to spare beneath them. */
 @media (max-width: 52rem) and (orientation: portrait) {
+  .stage { --toolbar: 6.9rem; }
   .notice { top: 7.2rem; }
   .replay-sign { place-content: start center; padding-top: 7.2rem; }
+}
+
+@media (max-width: 52rem) and (orientation: landscape), (max-height: 30rem) {
+  .stage { --toolbar: 2.5rem; }
 }
 
 dialog > header { display: flex; align-items: center; justify-content: space-between; }

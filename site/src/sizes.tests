@@ -93,3 +93,17 @@ test "the result fits, and hides neither the cheering child nor the meter" {
     expect tab.bounding_boxes(css(".finish :is(h2, li, button)")).all(part => is_within(part, card))
   }
 }
+
+test "at the top of the highest bounce, neither the toolbar nor a callout hides the child's head" {
+  set_time_limit(120s)
+  tab = open_by_touch(5)
+  bounce(tab, [:late, :late, :late, :late, :late, :square, :late])
+  wait(450ms)
+  tab.press("space")
+  expect tab.texts(css(".stride")) == ["6"] and tab.texts(css(".callout")) == ["Not yet!"]
+  for (width, height) in sizes {
+    expect_to_fit(tab, width, height, "header .level, header .tools, .child .helmet, .callout")
+    toolbar = tab.bounding_boxes(css("header .level, header .tools"))
+    expect toolbar.all(part => part.y + part.height <= tab.bounding_box(css(".child")).y)
+  }
+}

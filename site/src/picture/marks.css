@@ -7,7 +7,6 @@
 /* --away is in the view box's units. --beyond is how far past the edge that is, on the screen. While
    it's negative the stone is in view, and the pointer is pushed out of the picture. */
 .pointer {
-  --scale: min(100cqw / 720, 100cqh / 420);
   --beyond: calc(var(--away) * var(--scale) - 50cqw);
   --inset: clamp(-5rem, 1000 * var(--beyond), 0.25rem);
   position: absolute;

@@ -1,10 +1,13 @@
-.scene { position: absolute; inset: 0; width: 100%; height: 100%; max-width: none; }
+.scene { position: absolute; inset: auto 0 0; width: 100%; height: calc(420 * var(--scale)); max-width: none; overflow: visible; }
 
 .dog { transition: translate 700ms ease-in-out; }
 .phantom { opacity: 0.7; filter: grayscale(1) brightness(1.7); }
 .shadow { fill: #000; opacity: 0.2; }
 
+/* In a high bounce the toolbar could hide the words, so they step down and ahead of the child. */
 .callout {
+  --drop: max(0px, 76px - var(--y));
+  translate: calc(var(--heading) * min(8 * var(--drop), 105px)) var(--drop);
   fill: var(--ink);
   stroke: #fff;
   stroke-width: 5;
@@ -16,12 +19,7 @@
 }
 
 @container (max-width: 38rem) or (max-height: 22rem) {
-  .callout { font-size: 29px; }
-}
-
-/* Here the toolbar is over the top of the picture, and would hide the words in a high bounce. */
-@media (orientation: landscape) and (max-height: 30rem) {
-  .callout { translate: 0 max(0px, 125px - var(--y)); }
+  .callout { font-size: 30px; }
 }
 
 .foam { fill: none; stroke: #fff; stroke-width: 4; stroke-dasharray: 14 7; stroke-linecap: round; }

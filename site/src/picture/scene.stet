@@ -45,7 +45,15 @@ pub view Scene(trip: Trip, shot: Shot, camera: F64) {
       <g clip-path="url(#above-water)"><Child class="child" pose={shot.child}/></g>
       if shot.callout is some(callout) {
         y = ground_y - shot.child.lift - 132.0
-        <text class="callout" x={shot.child.spot * unit} y={y} style.--y="{y}px">{callout}</text>
+        <text
+          class="callout"
+          x={shot.child.spot * unit}
+          y={y}
+          style.--y="{y}px"
+          style.--heading="{shot.child.heading}"
+        >
+          {callout}
+        </text>
       }
       if shot.is_splashing { <Splash spot={shot.stones.spot}/> }
     </g>

@@ -16,5 +16,5 @@
 
 /* The picture is drawn small on a phone, so its numbers are drawn large. */
 @container (max-width: 38rem) or (max-height: 22rem) {
-  .gap text { font-size: 29px; }
+  .gap text { font-size: 30px; }
 }

@@ -20,5 +20,6 @@
 
 @container (max-width: 38rem) or (max-height: 22rem) {
   .pin { scale: 1.45; }
+  .pin text { font-size: 21px; }
   .lit .pin { scale: 1.85; }
 }
