@@ -1,0 +1,74 @@
+import unicode
+
+pub fn layout(code: Str) -> Layout {
+  Layout.read(code) catch _ { panic("it isn't a layout") }
+}
+
+pub type Spot = water | stone | moss
+
+pub fn layout_from(spots: [Spot]) -> Layout {
+  grounds = spots.map(spot => Ground.from_name(spot.name) else panic("each spot is a ground"))
+  Layout.of(grounds) else panic("it's outside the widths")
+}
+
+test "a spot turns from water to bare, to mossy, to water" {
+  var built = Layout.blank()
+  for code in ["12-wwswwwwwwwww", "12-wwmwwwwwwwww", "12-wwwwwwwwwwww"] {
+    built.turn(2)
+    expect built.code() == code
+  }
+}
+
+test "a stone that's cut off doesn't come back" {
+  var built = layout("12-wwswwwswwwsw")
+  built.resize(10)
+  expect built.code() == "10-wwswwwswww"
+  built.resize(12)
+  expect built.code() == "12-wwswwwswwwww"
+}
+
+test "a code reads back as the same stones" (spots: [Spot; 42], width: Width) {
+  built = layout_from(spots[..width])
+  expect Layout.read(built.code()) == built
+}
+
+test "a code that isn't a width, a hyphen and that many letters is malformed" {
+  code = each(
+    "12-wwswwwswww",
+    "4-wwxw",
+    "4-wwsww",
+    "4-WWSW",
+    "4wwsw",
+    "-wwsw",
+    "04-wwsw",
+    "+4-wwsw",
+    "4-ww-w",
+    "4-wwé",
+    "3-wwx",
+    "99999999999999999999-w",
+    "4",
+    "",
+  )
+
+  expect Layout.read(code) fails Flaw.malformed
+}
+
+test "a code is outside the widths below 4 and above 42" {
+  width = each(0, 3, 43, 5000)
+  expect Layout.read("{width}-{"s".repeat(width)}") fails Flaw.outside_widths
+}
+
+test "a name is trimmed and cut to 20 characters, and a blank one is My Creek" {
+  expect tidy_name("  Tom & Jo <3\n") == "Tom & Jo <3"
+  expect ["", "   ", "\u{a0}\u{3000}"].all(blank => tidy_name(blank) == "My Creek")
+  expect tidy_name("   {"W".repeat(21)}") == "W".repeat(20)
+  expect tidy_name("Nineteen characters and more") == "Nineteen characters"
+  for character in ["é", "e\u{301}", "🐸", "👩\u{200d}🚀"] {
+    expect tidy_name(character.repeat(25)) == character.repeat(20)
+  }
+}
+
+test "a tidy name has 1 to 20 characters, and stays as it is" (typed: Text) {
+  name = tidy_name(typed)
+  expect 1 <= unicode.grapheme_count(name) <= 20 and tidy_name(name) == name
+}
