@@ -8,6 +8,7 @@ import ./panels/finish { Finish }
 import ./panels/help { Help }
 import ./panels/map { CreekMap }
 import ./panels/meter { Meter }
+import ./panels/notices { BadLink }
 import ./panels/picker { Picker }
 import ./panels/toolbar { Toolbar }
 import ./picture/scene { Scene }
@@ -18,7 +19,7 @@ with Speaker = WebAudio {}
 
 view Page() {
   <main
-    class="game {light_of(game.level.number).name}"
+    class="game {light_of(game.level.id).name}"
     on.pointerup={Speaker.wake()}
     on.keydown={commands.press_key(event)}
   >
@@ -34,6 +35,7 @@ view Page() {
     match game.dialog {
       some(:creeks) => <Picker on.close={game.close_dialog()}/>
       some(:help) => <Help on.close={game.close_dialog()}/>
+      some(:bad_link(flaw)) => <BadLink flaw={flaw} on.close={game.close_dialog()}/>
       none => {}
     }
     <tooltips.Tooltips/>
@@ -42,7 +44,7 @@ view Page() {
 
 view Stage() {
   <div class="stage" on.pointerdown={if event.button == 0 { game.push() }}>
-    <Scene key={game.level.number} trip={game.ride.trip} shot={game.shot} camera={game.camera}/>
+    <Scene key={game.level.id} trip={game.ride.trip} shot={game.shot} camera={game.camera}/>
     match game.ride.phase {
       :rewinding(_) => <ReplaySign icon={icons.rewind} label="Rewinding"/>
       :replaying(_) => <ReplaySign icon={icons.play} label="Slow-motion replay"/>

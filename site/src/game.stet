@@ -1,6 +1,8 @@
 // The game's state, and all that the player can do to it.
 import storage
+import ./links
 import ./picture/shot { Shot }
+import ./rules/layout { Flaw }
 import ./rules/levels { Level, LevelNumber }
 import ./rules/progress { Progress, stars_of }
 import ./rules/ride { Cue, Ride }
@@ -16,16 +18,16 @@ const camera_lag = 480.0
 // The result waits this long, so that a press meant for the last landing doesn't dismiss it.
 const cheering_time = 900.0
 
-pub type Dialog = creeks | help
+pub type Dialog = creeks | help | bad_link(Flaw)
 
 live saved = storage.slot("pogo-progress", Progress {})
 pub live progress = @saved.value
 
-pub var level = Level.numbered(@progress.level)
+pub var level = first_level()
 pub var ride = Ride(@level.creek)
 pub var camera = Shot.of(@ride).focus()
 pub var is_paused = false
-pub var dialog: Dialog? = none
+pub var dialog: Dialog? = first_dialog()
 
 tested claim @ride.trip.creek == @level.creek
 
@@ -35,6 +37,16 @@ pub live shows_result = @ride.phase == :home and @ride.clock >= cheering_time
 // Whether the game is waiting for the player to press one of its buttons.
 pub live is_asking =
   not @ride.is_replay_unseen() and (@is_paused or @shows_result or @ride.phase is :replaying(_))
+
+fn first_level() -> Level {
+  linked = links.linked_level() catch Flaw(_) { none }
+  linked else Level.numbered(@progress.level)
+}
+
+fn first_dialog() -> Dialog? {
+  _ = links.linked_level() catch Flaw(flaw) { return :bad_link(flaw) }
+  none
+}
 
 task play {
   run while not @is_paused and @dialog is none
@@ -65,8 +77,8 @@ fn react_to(cue: Cue) {
 }
 
 fn record_finish() {
-  (number, stars) = (@level.number, stars_of(@ride))
-  @saved.change(it => it.record(number, stars))
+  stars = stars_of(@ride)
+  if @level.id is :numbered(number) { @saved.change(it => it.record(number, stars)) }
 }
 
 fn open(number: LevelNumber) {
@@ -74,11 +86,12 @@ fn open(number: LevelNumber) {
   start_over()
   @camera = @shot.focus()
   @saved.change(it => it.level = number)
+  links.forget()
 }
 
 // Choosing the creek that's being played doesn't throw its trip away.
 pub fn choose(number: LevelNumber) {
-  if number != @level.number or @ride.phase == :home { open(number) }
+  if @level.id != :numbered(number) or @ride.phase == :home { open(number) }
 }
 
 pub fn push() {
@@ -91,7 +104,7 @@ pub fn go_on() {
   if @is_paused {
     toggle_pause()
   } else if @shows_result {
-    open(@level.number + 1)
+    if @level.id is :numbered(number) { open(number + 1) } else { show(:creeks) }
   } else if @ride.phase is :replaying(_) {
     // A player may still be tapping from before the splash.
     if not @ride.is_replay_unseen() { carry_on() }
@@ -122,4 +135,7 @@ pub fn show(wanted: Dialog) {
   @dialog = wanted
 }
 
-pub fn close_dialog() { @dialog = none }
+pub fn close_dialog() {
+  if @dialog is some(:bad_link(_)) { links.forget() }
+  @dialog = none
+}

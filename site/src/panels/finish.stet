@@ -42,7 +42,9 @@ pub view Finish() {
       }
     </ul>
     <div class="row">
-      <button class="primary" autofocus on.click={game.go_on()}>"Next creek"</button>
+      <button class="primary" autofocus on.click={game.go_on()}>
+        if game.level.id is :numbered(_) { "Next creek" } else { "Choose a creek" }
+      </button>
       <button on.click={game.start_over()}>"Play again"</button>
     </div>
   </section>

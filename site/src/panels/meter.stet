@@ -17,12 +17,14 @@ pub view Meter(shot: Shot, on.push) {
   live start = beat.windows_open - lead_in
   live percent = 100.0 * (shot.time - @start) / (beat.length - @start)
 
-  // A click with no count comes from a keyboard or a screen reader, which send no pointerdown.
+  // A click with no count comes from a keyboard or a screen reader, which send no pointerdown. A
+  // finger's click is prevented, since it would land in any dialog that its push had opened.
   <button
     id="meter"
     class="meter plain"
     aria-label="Bounce"
     on.pointerdown={if event.button == 0 { on.push() }}
+    on.touchend={event.prevent_default()}
     on.click={if event.click_count == 0 { on.push() }}
   >
     <span class="lead-in">

@@ -25,10 +25,10 @@ pub view Picker(on.close) {
 }
 
 view Tile(number: LevelNumber, on.choose) {
-  live is_current = number == game.level.number
+  live is_current = game.level.id == :numbered(number)
 
   <button
-    class="tile plain {light_of(number).name}"
+    class="tile plain {light_of(:numbered(number)).name}"
     data-level="{number}"
     aria-current={if @is_current { "true" } else { "false" }}
     autofocus={@is_current}

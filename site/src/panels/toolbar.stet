@@ -1,15 +1,14 @@
 // The title and the buttons that float in the sky.
 import icons { Icon }
 import ../game
-import ../rules/levels { name_of }
 import ../settings { Pace }
 
 pub view Toolbar() {
   <header>
     <h1>"Pogo " <small>"Across the Creek"</small></h1>
     <button class="level" aria-label="Choose a creek" on.click={game.show(:creeks)}>
-      <b>"{game.level.number}"</b>
-      <span>{name_of(game.level.number)}</span>
+      if game.level.id is :numbered(number) { <b>"{number}"</b> }
+      <span>{game.level.name}</span>
       <Icon name={icons.chevron_down}/>
     </button>
     <div class="tools paces" role="group" aria-label="Pace">

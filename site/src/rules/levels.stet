@@ -1,13 +1,18 @@
-// The creeks, by number. The first twelve were chosen by hand, and the rest are made up.
+// The creeks that can be opened. Of the numbered ones, the first twelve were chosen by hand, and
+// the rest are made up. Players build the others.
 import ./creek { Creek }
 import ./landing { spots_from }
+import ./layout { Flaw, Layout, tidy_name }
 import ./route { shortest_route }
 import ./wild { wild_creek }
 
 pub type LevelNumber = Int where it >= 1
 pub type Light = morning | noon | autumn | dusk
 
-pub data Level { number: LevelNumber, tip: Text, creek: Creek }
+// A built creek is known by the code of its stones, whether it's been kept or came in a link.
+pub type LevelId = numbered(LevelNumber) | built(code: Text)
+
+pub data Level { id: LevelId, name: Text, tip: Text, creek: Creek }
 
 data Plan { name: Text, stones: Text, tip: Text }
 
@@ -78,17 +83,29 @@ pub const named_count: Int = plans.size
 
 const wild_tip = "Nobody chose these stones, but there's a way there and back. It's been checked."
 
+const built_tip = "A player laid these stones, and there's a way there and back. It's been checked."
+
 pub fn name_of(number: LevelNumber) -> Text { plans.get(number - 1)?.name else "Wild Creek" }
 
 // The day wears on every three creeks.
-pub fn light_of(number: LevelNumber) -> Light { Light.all[(number - 1) / 3 % Light.all.size] }
+pub fn light_of(id: LevelId) -> Light {
+  :numbered(number) = id else return :noon
+  Light.all[(number - 1) / 3 % Light.all.size]
+}
 
 pub fn Level.numbered(number: LevelNumber) -> Level {
   claim terminates
-  claim result.number == number and shortest_route.calls.size <= 3_050
+  claim result.id == :numbered(number) and shortest_route.calls.size <= 3_050
 
+  (id, name) = (LevelId.numbered(number), name_of(number))
   plan = plans.get(number - 1)
-    else return Level { number, tip: wild_tip, creek: wild_creek(number) }
+    else return Level { id, name, tip: wild_tip, creek: wild_creek(number) }
   creek = Creek.verified(spots_from(plan.stones)) else panic("{plan.name} has no round trip")
-  Level { number, tip: plan.tip, creek }
+  Level { id, name, tip: plan.tip, creek }
+}
+
+// Fails with a Flaw unless the code is that of a creek with a round trip.
+pub fn Level.built(code: Str, name: Str) -> Level {
+  creek = Creek.verified(Layout.read(code).spots) else fail Flaw.no_round_trip
+  Level { id: :built(code), name: tidy_name(name), tip: built_tip, creek }
 }

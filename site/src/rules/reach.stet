@@ -20,7 +20,9 @@ pub spec fn can_reach(spots: List<Ground>, spot: Int) -> Bool {
 // Returns the furthest spot that any presses can reach, which may be on either bank.
 pub fn furthest_spot(spots: List<Ground>) -> Int {
   claim can_reach(spots, result)
-  claim every spot: Int { if can_reach(spots, spot) { spot <= result } }
+  claim every spot: Int {
+    if can_reach(spots, spot) { spot <= result }
+  }
 
   start = Landing.first(spots)
   var reached = Set<(Int, Int)>(), furthest = start_spot

@@ -1,0 +1,106 @@
+import test_tabs { BrowserTab, becomes_true, css, open_blank_tab, open_tab, role, wait }
+import ./app { bounce }
+import ./panels/coach { open_creek }
+import ./rules/landing { Press }
+import ./sounds { Silence, Speaker }
+
+with test_tabs, Speaker = Silence {}
+
+pub const twin_link = "/?creek=14-wwmmwwmmwwmmww&name=Twin"
+
+pub const twin_route: List<Press> = [
+  :late, :late, :late, :late, :square, :square, :early, :late, :square, :square,
+]
+
+pub const short_link = "/?creek=4-wwsw"
+pub const short_route: List<Press> = [:late, :late, :late, :square, :square, :square]
+
+pub fn open_link(link: Str, browser: Str = "tab") -> BrowserTab {
+  tab = open_tab(link, browser: browser)
+  tab.set_frame_rate(20)
+  tab
+}
+
+pub fn finish(tab: BrowserTab, route: [Press]) {
+  bounce(tab, route)
+  expect becomes_true(20s, () => tab.is_visible("Lunch is home!"))
+}
+
+pub fn is_playing(tab: BrowserTab, name: Str, par: Int) -> Bool {
+  tab.texts(css(".level span")) == [name] and tab.has_text(css(".tally"), "par {par}")
+}
+
+pub fn all_saved(tab: BrowserTab) -> List<(Text, Text?)> {
+  tab.stored_keys(:local).map(key => (key, tab.stored(:local, key)))
+}
+
+test "a link plays at once, and neither it nor its stars are saved" {
+  set_time_limit(120s)
+  tab = open_link(twin_link)
+  expect is_playing(tab, "Twin", 10)
+  finish(tab, twin_route)
+  expect tab.count(css(".finish .star.won")) == 3 and all_saved(tab).is_empty()
+
+  expect not tab.is_visible("Next creek")
+    and tab.is_focused(css(".finish button", text: "Choose a creek"))
+  tab.press("space")
+  expect tab.has_text(css("[data-level='5']"), "Not crossed yet")
+}
+
+test "a link's name is plain text, and may be missing or too long" {
+  (query, name) = each(
+    ("", "My Creek"),
+    ("&name=%20", "My Creek"),
+    ("&name=%3Cb%3ETom%20%26%20Jo", "<b>Tom & Jo"),
+    ("&name=The%20longest%20name%20of%20them%20all", "The longest name of"),
+  )
+
+  expect is_playing(open_link(short_link + query), name, 6)
+}
+
+test "a link whose name isn't proper text still plays" {
+  expect open_link(short_link + each("&name=%", "&name=%E0%A4%A")).has_text(css(".tally"), "par 6")
+}
+
+test "a bad link says why, and the game opens where it would have" {
+  (code, reason) = each(
+    ("12-wwswwwmwwwsw", "no round trip"),
+    ("12-wwswwwswww", "malformed"),
+    ("4-wwxw", "malformed"),
+    ("", "malformed"),
+    ("3-wws", "outside the widths"),
+  )
+
+  tab = open_creek(3)
+  saved = all_saved(tab)
+  tab.visit("/?creek={code}")
+  expect tab.has_text(role(:dialog, "That link can't be played"), reason)
+  tab.press("enter")
+  expect is_playing(tab, "Run-Up", 14) and all_saved(tab) == saved
+  tab.reload()
+  expect is_playing(tab, "Run-Up", 14) and not tab.is_visible(role(:dialog))
+}
+
+test "a reload brings the link back only until another creek is opened" {
+  tab = open_creek(each(2, 3))
+  tab.visit(short_link)
+  tab.reload()
+  expect is_playing(tab, "My Creek", 6)
+  tab.click("Choose a creek")
+  tab.click(css("[data-level='2']"))
+  tab.reload()
+  expect is_playing(tab, "The Long Gap", 13) and tab.address() == "/"
+}
+
+test "a tap on the meter goes from the result to the list, and presses nothing in it" {
+  set_time_limit(120s)
+  tab = open_blank_tab()
+  tab.add_touch_screen()
+  tab.resize(360, 640)
+  tab.visit(short_link)
+  tab.set_frame_rate(20)
+  finish(tab, short_route)
+  if each(true, false) { tab.tap("Bounce") } else { tab.click("Bounce") }
+  wait(500ms)
+  expect tab.is_visible(role(:dialog, "Creeks")) and tab.texts(css(".level span")) == ["My Creek"]
+}

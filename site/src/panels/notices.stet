@@ -1,0 +1,20 @@
+// The dialogs that say why something couldn't be done.
+import widgets/dialog
+import ../rules/layout { Flaw, narrowest, widest }
+
+table reason_for(flaw: Flaw) -> Text {
+  :malformed      => "The link is malformed. Some of it may have been lost on the way."
+  :outside_widths => "Its creek is outside the widths, which go from {narrowest} to {widest} spots."
+  :no_round_trip  => "Its creek has no round trip, so nobody could bring the lunchbox home."
+}
+
+pub view BadLink(flaw: Flaw, on.close) {
+  <Notice title="That link can't be played" reason={reason_for(flaw)} on.close={on.close()}/>
+}
+
+view Notice(title: Str, reason: Str, on.close) {
+  <dialog.Dialog aria-label={title} aria-describedby="reason" on.close={on.close()}>
+    <header><h2>{title}</h2><button on.click={on.close()}>"Close"</button></header>
+    <p id="reason">{reason}</p>
+  </dialog.Dialog>
+}
