@@ -8,7 +8,7 @@ import ./panels/finish { Finish }
 import ./panels/help { Help }
 import ./panels/map { CreekMap }
 import ./panels/meter { Meter }
-import ./panels/notices { BadLink }
+import ./panels/notices { BadLink, NotKept }
 import ./panels/picker { Picker }
 import ./panels/toolbar { Toolbar }
 import ./picture/scene { Scene }
@@ -36,6 +36,7 @@ view Page() {
       some(:creeks) => <Picker on.close={game.close_dialog()}/>
       some(:help) => <Help on.close={game.close_dialog()}/>
       some(:bad_link(flaw)) => <BadLink flaw={flaw} on.close={game.close_dialog()}/>
+      some(:not_kept(refusal)) => <NotKept refusal={refusal} on.close={game.close_dialog()}/>
       none => {}
     }
     <tooltips.Tooltips/>

@@ -4,8 +4,9 @@ import ./links
 import ./picture/shot { Shot }
 import ./rules/layout { Flaw }
 import ./rules/levels { Level, LevelNumber }
-import ./rules/progress { Progress, stars_of }
+import ./rules/progress { Progress, Star, stars_of }
 import ./rules/ride { Cue, Ride }
+import ./rules/shelf { Kept, Refusal, Shelf }
 import ./settings
 import ./sounds { Speaker }
 
@@ -18,10 +19,15 @@ const camera_lag = 480.0
 // The result waits this long, so that a press meant for the last landing doesn't dismiss it.
 const cheering_time = 900.0
 
-pub type Dialog = creeks | help | bad_link(Flaw)
+pub type Dialog = creeks | help | bad_link(Flaw) | not_kept(Refusal)
 
 live saved = storage.slot("pogo-progress", Progress {})
 pub live progress = @saved.value
+
+live saved_shelf =
+  storage.slot("pogo-creeks", Shelf(), from_text: Shelf.read, on.outside_change: save_stars())
+
+pub live shelf = @saved_shelf.value
 
 pub var level = first_level()
 pub var ride = Ride(@level.creek)
@@ -29,8 +35,16 @@ pub var camera = Shot.of(@ride).focus()
 pub var is_paused = false
 pub var dialog: Dialog? = first_dialog()
 
+// The stars that a built creek has given up since it was opened, which wait here until it's kept.
+var unsaved_stars: List<Star>? = none
+
 tested claim @ride.trip.creek == @level.creek
 
+// This is none unless the creek being played is one of My creeks.
+live kept_name = if @level.id is :built(code) { @shelf.name_of(code) } else { none }
+
+pub live name = @kept_name else @level.name
+pub live can_keep = @level.id is :built(_) and @kept_name is none
 pub live shot = Shot.of(@ride)
 pub live shows_result = @ride.phase == :home and @ride.clock >= cheering_time
 
@@ -40,7 +54,13 @@ pub live is_asking =
 
 fn first_level() -> Level {
   linked = links.linked_level() catch Flaw(_) { none }
-  linked else Level.numbered(@progress.level)
+  linked else kept_level() else Level.numbered(@progress.level)
+}
+
+// Returns none if the kept creek that was being played has since been deleted or damaged.
+fn kept_level() -> Level? {
+  code = try @progress.built
+  Level.built(code, try @shelf.name_of(code)) catch Flaw(_) { none }
 }
 
 fn first_dialog() -> Dialog? {
@@ -78,20 +98,60 @@ fn react_to(cue: Cue) {
 
 fn record_finish() {
   stars = stars_of(@ride)
-  if @level.id is :numbered(number) { @saved.change(it => it.record(number, stars)) }
+  match @level.id {
+    :numbered(number) => @saved.change(it => it.record(number, stars))
+    :built(_) => {
+      earlier = @unsaved_stars else []
+      @unsaved_stars = Star.all.filter(star => stars.has(star) or earlier.has(star))
+      save_stars()
+    }
+  }
 }
 
-fn open(number: LevelNumber) {
-  @level = Level.numbered(number)
+fn save_stars() {
+  :built(code) = @level.id else return
+  stars = @unsaved_stars else return
+  if @can_keep { return }
+  @saved_shelf.change(it => it.record(code, stars))
+  @unsaved_stars = none
+}
+
+fn open(take chosen: Level) {
+  @level = chosen
+  @unsaved_stars = none
   start_over()
   @camera = @shot.focus()
-  @saved.change(it => it.level = number)
+  remember_level()
+}
+
+// After this, a reload returns to the creek that's being played.
+fn remember_level() {
+  id = @level.id
+  @saved.change(it => match id {
+    :numbered(number) => it = Progress { ..it, level: number, built: none }
+    :built(code) => it.built = copy code
+  })
+
   links.forget()
 }
 
 // Choosing the creek that's being played doesn't throw its trip away.
-pub fn choose(number: LevelNumber) {
-  if @level.id != :numbered(number) or @ride.phase == :home { open(number) }
+pub fn choose(take chosen: Level) {
+  if chosen.id != @level.id or @ride.phase == :home { open(chosen) }
+}
+
+// Adds the creek that's being played to My creeks, and returns whether there was room.
+pub fn keep() -> Bool {
+  :built(code) = @level.id else return false
+  kept = Kept { name: @level.name, code }
+  @saved_shelf.change(it => it.add(kept)) catch Refusal(refusal) {
+    show(:not_kept(refusal))
+    return false
+  }
+
+  save_stars()
+  remember_level()
+  true
 }
 
 pub fn push() {
@@ -104,7 +164,7 @@ pub fn go_on() {
   if @is_paused {
     toggle_pause()
   } else if @shows_result {
-    if @level.id is :numbered(number) { open(number + 1) } else { show(:creeks) }
+    if @level.id is :numbered(number) { open(Level.numbered(number + 1)) } else { show(:creeks) }
   } else if @ride.phase is :replaying(_) {
     // A player may still be tapping from before the splash.
     if not @ride.is_replay_unseen() { carry_on() }

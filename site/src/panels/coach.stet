@@ -4,6 +4,7 @@ import ../picture/marks { DiamondIcon }
 import ../rules/landing { Press }
 import ../rules/review { Cause, Review }
 import ../rules/trip { Trip }
+import ./keep { Keep }
 import ./meter { title }
 
 pub view Coach() {
@@ -18,9 +19,12 @@ pub view Coach() {
       }
     </div>
     if game.ride.phase == :riding {
-      <small class="tally">
-        "{game.ride.trip.bounce_count().with_noun("bounce", "bounces")} so far · par {game.level.creek.par()}"
-      </small>
+      <div class="row">
+        <small class="tally">
+          "{game.ride.trip.bounce_count().with_noun("bounce", "bounces")} so far · par {game.level.creek.par()}"
+        </small>
+        <Keep key={game.level.id} class="small"/>
+      </div>
     }
     if game.ride.phase is :replaying(_) {
       <div class="row">

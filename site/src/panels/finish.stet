@@ -3,6 +3,7 @@ import icons { Icon }
 import ../game
 import ../rules/progress { Star, stars_of }
 import ../rules/ride { Ride }
+import ./keep { Keep }
 
 pub table star_name(star: Star) -> Str {
   :dry    => "Dry socks"
@@ -46,6 +47,7 @@ pub view Finish() {
         if game.level.id is :numbered(_) { "Next creek" } else { "Choose a creek" }
       </button>
       <button on.click={game.start_over()}>"Play again"</button>
+      <Keep class="keep"/>
     </div>
   </section>
 }

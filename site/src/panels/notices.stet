@@ -1,6 +1,7 @@
 // The dialogs that say why something couldn't be done.
 import widgets/dialog
 import ../rules/layout { Flaw, narrowest, widest }
+import ../rules/shelf { Refusal, most_kept }
 
 table reason_for(flaw: Flaw) -> Text {
   :malformed      => "The link is malformed. Some of it may have been lost on the way."
@@ -10,6 +11,15 @@ table reason_for(flaw: Flaw) -> Text {
 
 pub view BadLink(flaw: Flaw, on.close) {
   <Notice title="That link can't be played" reason={reason_for(flaw)} on.close={on.close()}/>
+}
+
+pub table why_refused(refusal: Refusal) -> Text {
+  :full              => "My creeks is full, at {most_kept}. Delete one to make room."
+  :same_stones(name) => "You already have these stones, as “{name}”."
+}
+
+pub view NotKept(refusal: Refusal, on.close) {
+  <Notice title="This creek can't be kept" reason={why_refused(refusal)} on.close={on.close()}/>
 }
 
 view Notice(title: Str, reason: Str, on.close) {

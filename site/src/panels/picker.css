@@ -13,7 +13,7 @@ li { margin: 0; }
 
 .tile {
   display: grid;
-  grid-template-columns: auto 1fr;
+  grid-template-columns: auto minmax(0, 1fr);
   gap: 0.1rem 0.7rem;
   align-items: center;
   justify-items: start;
@@ -42,3 +42,10 @@ li { margin: 0; }
 b { align-self: end; }
 .stars { display: flex; gap: 0.15rem; align-self: start; font-size: 1.2rem; }
 small { font-size: 0.8rem; }
+
+.mine { margin-top: 1.25rem; outline: none; }
+.mine header { display: flex; gap: 0.6rem; align-items: baseline; }
+.mine h3 { margin: 0; font-size: 1.15rem; font-weight: 900; }
+.mine ol, .mine p { margin: 0.5rem 0 0; }
+.mine .view { padding-bottom: 0.3rem; }
+.mine b { max-width: 100%; overflow: hidden; text-align: start; white-space: normal; overflow-wrap: anywhere; }

@@ -8,7 +8,7 @@ pub view Toolbar() {
     <h1>"Pogo " <small>"Across the Creek"</small></h1>
     <button class="level" aria-label="Choose a creek" on.click={game.show(:creeks)}>
       if game.level.id is :numbered(number) { <b>"{number}"</b> }
-      <span>{game.level.name}</span>
+      <span>{game.name}</span>
       <Icon name={icons.chevron_down}/>
     </button>
     <div class="tools paces" role="group" aria-label="Pace">

@@ -29,8 +29,15 @@ pub fn stars_of(ride: Ride) -> List<Star> {
   })
 }
 
-// `stars` has an entry for each creek that has been finished, even with no stars.
-pub data Progress { level: LevelNumber = 1, stars: Map<Int, List<Star>> = Map() }
+pub data Progress {
+  // The numbered creek that was last played, and the code of any kept one that was opened since.
+  level: LevelNumber = 1,
+  built: Text? = none,
+
+  // This has an entry for each numbered creek that has been finished, even with no stars.
+  stars: Map<Int, List<Star>> = Map(),
+}
+
 Progress is Json
 
 pub fn Progress.has_star(self, number: Int, star: Star) -> Bool {

@@ -1,0 +1,12 @@
+// The button that adds a linked creek to My creeks.
+import ../game
+
+pub view Keep(...button) {
+  var was_kept = false
+
+  if game.can_keep {
+    <button on.click={@was_kept = game.keep()} ...>"Keep this creek"</button>
+  } else if @was_kept {
+    <small class="kept" role="status">"Kept in My creeks"</small>
+  }
+}

@@ -1,0 +1,131 @@
+import json
+import test_tabs { BrowserTab, css, role }
+import ../app { bounce, open_game, wait_for_replay }
+import ../links {
+  all_saved, finish, is_playing, open_link, short_link, short_route, twin_link, twin_route,
+}
+import ../rules/shelf { Shelf, full_shelf }
+import ../sounds { Silence, Speaker }
+
+with test_tabs, Speaker = Silence {}
+
+pub fn open_with(shelf: Shelf) -> BrowserTab {
+  tab = open_game()
+  tab.store(:local, "pogo-creeks", json.encode(shelf))
+  tab.reload()
+  tab
+}
+
+pub fn open_list(tab: BrowserTab) { tab.click(css(".level")) }
+
+pub fn play_mine(tab: BrowserTab, name: Str) { tab.click(css(".mine .tile b", text: name)) }
+
+// Reads back each of My creeks from the list, which has to be open, with its count of stars.
+pub fn my_creeks(tab: BrowserTab) -> List<(Text, Int)> {
+  names = tab.texts(css(".mine .tile b"))
+  List.filled_by(names.size, i => (names[i], tab.count(css(".mine li:nth-child({i + 1}) .won"))))
+}
+
+test "a linked creek is kept with its stars, and its link then opens mine" {
+  set_time_limit(120s)
+  tab = open_link(twin_link)
+  open_list(tab)
+  expect my_creeks(tab).is_empty()
+  tab.click("Close")
+  finish(tab, twin_route)
+  tab.click("Keep this creek")
+  expect tab.is_visible("Kept in My creeks") and tab.is_visible("Lunch is home!")
+
+  tab.reload()
+  expect is_playing(tab, "Twin", 10) and tab.address() == "/"
+  saved = all_saved(tab)
+  tab.visit(twin_link.replace("Twin", "Other"))
+  expect is_playing(tab, "Twin", 10) and not tab.is_visible("Keep this creek")
+  open_list(tab)
+  expect my_creeks(tab) == [("Twin", 3)] and all_saved(tab) == saved
+  expect tab.has_text(css("[data-level='5']"), "Not crossed yet")
+}
+
+test "keeping a creek keeps the trip, and the stars of every trip since it was opened" {
+  set_time_limit(120s)
+  tab = open_link(short_link)
+
+  // The first trip has a wobble, and the second a splash.
+  finish(tab, short_route[..5])
+  tab.click("Play again")
+  bounce(tab, [:late, :late, :square])
+  wait_for_replay(tab)
+  tab.click("Show me the way")
+  finish(tab, short_route[2..])
+  expect tab.count(css(".finish .won")) == 2
+
+  tab.click("Play again")
+  bounce(tab, [:late, :late])
+  tab.click("Keep this creek")
+  expect tab.texts(css(".tally")) == ["2 bounces so far · par 6"]
+  open_list(tab)
+  expect my_creeks(tab) == [("My Creek", 3)]
+}
+
+test "a link's stars don't follow the player to another creek" {
+  set_time_limit(120s)
+  tab = open_with(full_shelf())
+  tab.visit(short_link)
+  finish(tab, short_route)
+  open_list(tab)
+  play_mine(tab, "Creek 1")
+
+  // Another tab's save is when any stars that are waiting get recorded.
+  tab.store(:local, "pogo-creeks", json.encode(full_shelf()) + " ")
+  open_list(tab)
+  expect my_creeks(tab).all(((_, stars)) => stars == 1)
+}
+
+test "a link's stars aren't lost if another tab keeps it" {
+  set_time_limit(120s)
+  (first, second) = (open_link(short_link), open_link(short_link + "&name=Second"))
+  finish(first, short_route)
+  second.click("Keep this creek")
+  open_list(first)
+  expect my_creeks(first) == [("Second", 3)] and first.texts(css(".level span")) == ["Second"]
+}
+
+test "with 30 creeks kept, a link plays but can't be kept" {
+  tab = open_with(full_shelf())
+  saved = all_saved(tab)
+  tab.visit(twin_link)
+  tab.click("Keep this creek")
+  expect tab.has_text(role(:dialog, "This creek can't be kept"), "My creeks is full, at 30.")
+  tab.click("Close")
+  expect is_playing(tab, "Twin", 10) and all_saved(tab) == saved
+}
+
+test "a damaged creek can't be played, and the others and their stars are intact" {
+  tab = open_with(full_shelf())
+  open_list(tab)
+  play_mine(tab, "Creek 2")
+  tab.reload()
+  expect tab.texts(css(".level span")) == ["Creek 2"]
+
+  damage = each("6-wwwwww", "6-wwmwww", "6-sss", "3-sss")
+  for key in ["pogo-creeks", "pogo-progress"] {
+    text = tab.stored(:local, key) else panic("both have been saved")
+    tab.store(:local, key, text.replace("6-ssssss\"", "{damage}\""))
+  }
+
+  tab.reload()
+  expect is_playing(tab, "First Hops", 10)
+  open_list(tab)
+  expect tab.is_disabled(css(".mine li:nth-child(2) .tile"))
+    and tab.count(css(".tile:disabled")) == 1
+  expect my_creeks(tab) == List.filled_by(30, i => ("Creek {i + 1}", if i == 1 { 0 } else { 1 }))
+}
+
+test "a save from before there were built creeks still opens" {
+  tab = open_game()
+  tab.store(:local, "pogo-progress", `{"level":3,"stars":[[1,["dry","direct"]],[13,[]]]}`)
+  tab.reload()
+  expect is_playing(tab, "Run-Up", 14)
+  open_list(tab)
+  expect tab.count(css("[data-level='1'] .won")) == 2 and tab.count(css(".tile")) == 14
+}
