@@ -1,8 +1,10 @@
 // A child on a pogo stick crosses a creek, collects a lunchbox and comes back.
 import icons { Icon }
+import widgets/dialog
 import widgets/tooltips
 import ./commands
 import ./game
+import ./links { BrowserClipboard, Copier }
 import ./panels/coach { Coach }
 import ./panels/finish { Finish }
 import ./panels/help { Help }
@@ -15,7 +17,9 @@ import ./picture/scene { Scene }
 import ./rules/levels { light_of }
 import ./sounds { Speaker, WebAudio }
 
-with Speaker = WebAudio {}
+with Speaker = WebAudio {}, Copier = BrowserClipboard {}
+
+claim before game.delete(_) { dialog.confirm returned true }
 
 view Page() {
   <main
@@ -39,6 +43,7 @@ view Page() {
       some(:not_kept(refusal)) => <NotKept refusal={refusal} on.close={game.close_dialog()}/>
       none => {}
     }
+    <dialog.ConfirmDialog/>
     <tooltips.Tooltips/>
   </main>
 }

@@ -154,6 +154,11 @@ pub fn keep() -> Bool {
   true
 }
 
+pub fn delete(code: Str) {
+  @saved_shelf.change(it => it.delete(code))
+  if @level.id == :built(code) { open(Level.numbered(@progress.level)) }
+}
+
 pub fn push() {
   if @is_paused { return }
   if @ride.push() is some(press) { react_to(:pressed(press)) }

@@ -1,6 +1,8 @@
-// The creek that's in the page's address.
+// Links to creeks, and the one that's in the page's address.
+import browser
 import router
 import ./rules/levels { Level }
+import ./rules/shelf { Kept }
 
 // Returns none if the address has no creek, and fails with a Flaw if it has a bad one.
 pub fn linked_level() -> Level? {
@@ -10,6 +12,22 @@ pub fn linked_level() -> Level? {
 // Takes any link out of the address, so that a reload doesn't bring it back.
 pub fn forget() {
   if router.query("creek") is none { return }
-  (path, _) = router.url.cut('?')
-  router.replace(Href.on_this_site(path) else "/")
+  router.replace(Href.on_this_site(window.location.pathname) else "/")
+}
+
+pub fn link_to(kept: Kept) -> Text {
+  "{window.origin}{window.location.pathname}?creek={kept.code}&name={kept.name.percent_encode()}"
+}
+
+// A test's browser never refuses to copy, so a test of that has to stand in for it.
+pub port Copier {
+  write(link: Str) within forever -> copied | refused
+}
+
+pub data BrowserClipboard {}
+
+pub BrowserClipboard is Copier {
+  fn write(self, link: Str) -> Copier.write {
+    if await Clipboard.write(link) { :copied } else { :refused }
+  }
 }

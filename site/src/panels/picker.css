@@ -49,3 +49,5 @@ small { font-size: 0.8rem; }
 .mine ol, .mine p { margin: 0.5rem 0 0; }
 .mine .view { padding-bottom: 0.3rem; }
 .mine b { max-width: 100%; overflow: hidden; text-align: start; white-space: normal; overflow-wrap: anywhere; }
+.mine .row { gap: 0.1rem; margin-top: 0.15rem; }
+.mine textarea { width: 100%; min-height: 0; margin-top: 0.25rem; word-break: break-all; resize: none; }

@@ -2,6 +2,7 @@
 import icons { Icon }
 import widgets/dialog
 import ../game
+import ../links { Copier }
 import ../rules/layout { Flaw }
 import ../rules/levels { Level, LevelId, light_of, name_of }
 import ../rules/progress { Star }
@@ -40,7 +41,7 @@ pub view Picker(on.close) {
         <p class="muted">"None yet. Make a creek, or keep one that a friend has sent you."</p>
       }
       <ol>
-        for kept in game.shelf.creeks key kept.code {
+        for kept in game.shelf.creeks key (kept.code, kept.name) {
           <MyCreek kept={kept} on.choose={choose(value)}/>
         }
       </ol>
@@ -50,6 +51,30 @@ pub view Picker(on.close) {
 
 view MyCreek(kept: Kept, on.choose: Level) {
   live level: Level? = Level.built(kept.code, kept.name) catch Flaw(_) { none }
+  var link: Text? = none
+  var is_copied: Bool? = none
+
+  action copy_link() {
+    restart if running
+
+    address = links.link_to(kept)
+    @link = address
+    @is_copied = none
+    @is_copied = await Copier.write(address) == :copied
+  }
+
+  action ask_to_delete() {
+    skip if running
+
+    is_sure = await dialog.confirm(
+      "Delete “{kept.name}”?",
+      detail: "Its stones and its stars will be gone for good.",
+      accept: "Delete",
+      is_destructive: true,
+    )
+
+    if is_sure { game.delete(kept.code) }
+  }
 
   <li>
     <Tile
@@ -59,6 +84,22 @@ view MyCreek(kept: Kept, on.choose: Level) {
       is_damaged={@level is none}
       on.click={if @level is some(level) { on.choose(level) }}
     />
+    <div class="row" role="group" aria-label={kept.name}>
+      <button class="small ghost" on.click={ask_to_delete()}>"Delete"</button>
+      <button class="small ghost" disabled={@level is none} on.click={copy_link()}>
+        "Copy link"
+      </button>
+    </div>
+    if @link is some(link) {
+      <textarea readonly aria-label="Link to {kept.name}" value={link}></textarea>
+    }
+    <small role="status">
+      match @is_copied {
+        some(true) => "Copied."
+        some(false) => "This browser wouldn't copy it, so copy it from here."
+        none => {}
+      }
+    </small>
   </li>
 }
 

@@ -1,7 +1,10 @@
-import test_tabs { BrowserTab, becomes_true, css, role, wait }
+import test_tabs { BrowserTab, becomes_true, css, in_row, role, wait }
 import ../app { bounce, child_spot, open_game, splash_in, wait_for_replay }
+import ../links { is_playing, open_link, short_link }
+import ../rules/shelf { full_shelf }
 import ../sounds { Silence, Speaker }
 import ./finish { best_route, wait_for_result }
+import ./keep { my_creeks, open_list, open_with, play_mine }
 
 with test_tabs, Speaker = Silence {}
 
@@ -61,4 +64,78 @@ test "choosing another creek in the middle of a trip opens it" {
   tab.click(css("[data-level='2']"))
   expect tab.has_text(css(".level"), "The Long Gap") and not tab.is_visible("Paused")
   expect child_spot(tab) == -4.0
+}
+
+pub fn delete_mine(tab: BrowserTab, name: Str) {
+  tab.click(in_row(name, "Delete"))
+  tab.click(css(".confirm .danger"))
+}
+
+test "deleting asks first, and deleting another creek leaves the trip alone" {
+  tab = open_with(full_shelf())
+  bounce(tab, [:late, :late])
+  open_list(tab)
+  tab.click(in_row("Creek 3", "Delete"))
+  expect tab.is_visible("Delete “Creek 3”?")
+  tab.press("escape")
+  expect my_creeks(tab).size == 30
+
+  delete_mine(tab, "Creek 3")
+  expect my_creeks(tab).size == 29 and not tab.is_visible("Creek 3")
+  tab.press("escape")
+  expect tab.is_visible("Paused") and tab.texts(css(".tally")) == ["2 bounces so far · par 10"]
+}
+
+test "deleting the creek being played opens the numbered one that was last played" {
+  tab = open_with(full_shelf())
+  open_list(tab)
+  tab.click(css("[data-level='7']"))
+  if each(true, false) {
+    open_list(tab)
+    play_mine(tab, "Creek 3")
+  } else {
+    tab.visit("/?creek=7-sssssss")
+  }
+
+  open_list(tab)
+  delete_mine(tab, "Creek 3")
+  expect is_playing(tab, "Nothing but Moss", 13)
+  tab.reload()
+  expect is_playing(tab, "Nothing but Moss", 13)
+
+  open_list(tab)
+  others = List.filled_by(30, i => i + 1).filter(number => number != 3)
+  expect my_creeks(tab) == others.map(number => ("Creek {number}", 1))
+  for i, number in others {
+    won = css(".mine li:nth-child({i + 1}) .star:nth-child({number % 3 + 1}).won")
+    expect tab.count(won) == 1
+  }
+}
+
+test "a link is copied and shown, and gives just that creek in a fresh browser" {
+  tab = open_link("{short_link}&name=Tom+%26+Jo+%3C3")
+  tab.click("Keep this creek")
+  open_list(tab)
+  tab.click("Copy link")
+  link = tab.value("Link to Tom & Jo <3")
+  expect link.starts_with("http") and link.ends_with("/?creek=4-wwsw&name=Tom%20%26%20Jo%20%3C3")
+  expect tab.copied() == link and tab.is_visible("Copied.")
+
+  (_, some(query)) = link.cut('?') else panic("it has a query")
+  expect is_playing(open_link("/?{query}", browser: "friend"), "Tom & Jo <3", 6)
+}
+
+data NoClipboard {}
+
+NoClipboard is Copier {
+  fn write(self, _link: Str) -> Copier.write { :refused }
+}
+
+test "a link is still shown when the browser won't copy it" with Copier = NoClipboard {} {
+  tab = open_link(short_link)
+  tab.click("Keep this creek")
+  open_list(tab)
+  tab.click("Copy link")
+  expect tab.value("Link to My Creek").ends_with("/?creek=4-wwsw&name=My%20Creek")
+  expect tab.has_text(css(".mine"), "wouldn't copy it") and not tab.is_visible("Copied.")
 }
