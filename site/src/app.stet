@@ -5,6 +5,7 @@ import widgets/tooltips
 import ./commands
 import ./game
 import ./links { BrowserClipboard, Copier }
+import ./panels/builder { Builder }
 import ./panels/coach { Coach }
 import ./panels/finish { Finish }
 import ./panels/help { Help }
@@ -39,6 +40,7 @@ view Page() {
     match game.dialog {
       some(:creeks) => <Picker on.close={game.close_dialog()}/>
       some(:help) => <Help on.close={game.close_dialog()}/>
+      some(:builder(draft)) => <Builder start={draft} on.close={game.close_dialog()}/>
       some(:bad_link(flaw)) => <BadLink flaw={flaw} on.close={game.close_dialog()}/>
       some(:not_kept(refusal)) => <NotKept refusal={refusal} on.close={game.close_dialog()}/>
       none => {}

@@ -18,6 +18,9 @@ var listener = shortcuts.Listener()
 
 pub fn press_key(event: KeyEvent) {
   Speaker.wake()
+
+  // A dialog keeps its own keys, but not those that are pressed while nothing has the focus.
+  if game.dialog is not none { return }
   if event.key == " " { return press_space(event) }
   if event.repeat { return }
   match @listener.press(event, @commands) else return {

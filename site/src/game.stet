@@ -2,7 +2,7 @@
 import storage
 import ./links
 import ./picture/shot { Shot }
-import ./rules/layout { Flaw }
+import ./rules/layout { Flaw, Layout }
 import ./rules/levels { Level, LevelNumber }
 import ./rules/progress { Progress, Star, stars_of }
 import ./rules/ride { Cue, Ride }
@@ -19,7 +19,10 @@ const camera_lag = 480.0
 // The result waits this long, so that a press meant for the last landing doesn't dismiss it.
 const cheering_time = 900.0
 
-pub type Dialog = creeks | help | bad_link(Flaw) | not_kept(Refusal)
+// What the builder starts from. `replaces` is the code of the kept creek that's being changed.
+pub data Draft { layout: Layout, name: Text = "", replaces: Text? = none }
+
+pub type Dialog = creeks | help | builder(Draft) | bad_link(Flaw) | not_kept(Refusal)
 
 live saved = storage.slot("pogo-progress", Progress {})
 pub live progress = @saved.value
@@ -152,6 +155,27 @@ pub fn keep() -> Bool {
   save_stars()
   remember_level()
   true
+}
+
+// Fails with a Refusal, and changes nothing, if the creek can't be one of My creeks.
+pub fn save_and_play(draft: Draft) {
+  code = draft.layout.code()
+  built = Level.built(code, draft.name) catch Flaw(_) { panic("only a creek with a par is saved") }
+  kept = Kept { name: built.name, code }
+  @saved_shelf.change(it => if draft.replaces is some(replaced) {
+    it.replace(replaced, kept)
+  } else {
+    it.add(kept)
+  })
+
+  if (draft.replaces else code) == code {
+    save_stars()
+    choose(built)
+  } else {
+    open(built)
+  }
+
+  remember_level()
 }
 
 pub fn delete(code: Str) {

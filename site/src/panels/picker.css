@@ -51,3 +51,4 @@ small { font-size: 0.8rem; }
 .mine b { max-width: 100%; overflow: hidden; text-align: start; white-space: normal; overflow-wrap: anywhere; }
 .mine .row { gap: 0.1rem; margin-top: 0.15rem; }
 .mine textarea { width: 100%; min-height: 0; margin-top: 0.25rem; word-break: break-all; resize: none; }
+.ways-in { margin-top: 0.75rem; }

@@ -1,9 +1,9 @@
 // The dialog that lists the creeks, with the stars that each has given up.
 import icons { Icon }
 import widgets/dialog
-import ../game
+import ../game { Draft }
 import ../links { Copier }
-import ../rules/layout { Flaw }
+import ../rules/layout { Flaw, Layout }
 import ../rules/levels { Level, LevelId, light_of, name_of }
 import ../rules/progress { Star }
 import ../rules/shelf { Kept, most_kept }
@@ -16,9 +16,20 @@ pub view Picker(on.close) {
     on.close()
   }
 
+  fn copy_this_creek() {
+    layout = Layout.of(game.level.creek.start.spots) else panic("no creek is outside the widths")
+    game.show(:builder(Draft { layout, name: game.name }))
+  }
+
   <dialog.Dialog class="picker" aria-label="Creeks" on.close={on.close()}>
     <header><h2>"Creeks"</h2><button on.click={on.close()}>"Close"</button></header>
-    <div class="row"><Keep key={game.level.id}/></div>
+    <div class="row ways-in">
+      <button on.click={game.show(:builder(Draft { layout: Layout.blank() }))}>
+        <Icon name={icons.hammer}/>"Make a creek"
+      </button>
+      <button on.click={copy_this_creek()}>"Copy this creek"</button>
+      <Keep key={game.level.id}/>
+    </div>
     <ol>
       for number in 1..=game.progress.last_open_level() {
         <li>
@@ -54,6 +65,12 @@ view MyCreek(kept: Kept, on.choose: Level) {
   var link: Text? = none
   var is_copied: Bool? = none
 
+  // A damaged creek can be mended, though its stones may have to be laid again.
+  fn change() {
+    layout = Layout.read(kept.code) catch Flaw(_) { Layout.blank() }
+    game.show(:builder(Draft { layout, name: kept.name, replaces: kept.code }))
+  }
+
   action copy_link() {
     restart if running
 
@@ -85,6 +102,7 @@ view MyCreek(kept: Kept, on.choose: Level) {
       on.click={if @level is some(level) { on.choose(level) }}
     />
     <div class="row" role="group" aria-label={kept.name}>
+      <button class="small ghost" on.click={change()}>"Change"</button>
       <button class="small ghost" on.click={ask_to_delete()}>"Delete"</button>
       <button class="small ghost" disabled={@level is none} on.click={copy_link()}>
         "Copy link"

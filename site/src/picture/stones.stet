@@ -23,7 +23,7 @@ pub view Stones(landing: Landing) {
 }
 
 // A mossy stone differs from a bare one in its shape as well as its color.
-view Stone(spot: Int, ground: Ground) {
+pub view Stone(spot: Int, ground: Ground) {
   live flip = if spot % 3 == 0 { -1 } else { 1 }
 
   <g class="stone {ground.name}" data-spot="{spot}" transform="scale({@flip} 1)">

@@ -1,0 +1,143 @@
+// The dialog in which a player lays a creek's stones, and hears whether it can be played.
+import icons { Icon }
+import unicode
+import widgets/dialog
+import ../game { Draft }
+import ../rules/layout { Width, longest_name, narrowest, tidy_name, widest }
+import ../rules/shelf { Refusal }
+import ../rules/verdict { Verdict }
+import ./notices { why_refused }
+import ./spots { Mark, Spots }
+
+pub view Builder(start: Draft, on.close) {
+  var layout = start.layout
+  var name = start.name
+  var refusal: Refusal? = none
+
+  live verdict = Verdict.of(@layout.spots)
+  live width = @layout.spots.size
+  live title = if start.replaces is none { "Make a creek" } else { "Change a creek" }
+  live stars_lost = if start.replaces is some(code) and code != @layout.code() {
+    game.shelf.stars.get(code)?.size else 0
+  } else {
+    0
+  }
+
+  fn turn(spot: Int) {
+    @layout.turn(spot)
+    @refusal = none
+  }
+
+  fn resize(wanted: Int) {
+    @layout.resize(Width.of(wanted) else return)
+    @refusal = none
+  }
+
+  // Spaces at the ends stay while a name is being typed, unless it has become too long.
+  fn rename(typed: Str) {
+    trimmed = unicode.trim(typed)
+    cut = unicode.first_graphemes(trimmed, longest_name)
+    @name = if cut == trimmed { typed } else { cut }
+  }
+
+  fn save() {
+    game.save_and_play(Draft { ..start, layout: @layout, name: @name }) catch Refusal(reason) {
+      @refusal = reason
+      return
+    }
+
+    on.close()
+  }
+
+  action ask_to_close() {
+    skip if running
+
+    if @layout != start.layout or tidy_name(@name) != tidy_name(start.name) {
+      is_sure = await dialog.confirm(
+        "Lose your changes?",
+        accept: "Lose the changes",
+        decline: "Keep building",
+        is_destructive: true,
+      )
+
+      if not is_sure { return }
+    }
+
+    await on.close()
+  }
+
+  <dialog.Dialog class="builder" aria-label={@title} on.close={ask_to_close()}>
+    <header><h2>{@title}</h2><button on.click={ask_to_close()}>"Close"</button></header>
+    <div class="work">
+      <div class="fields">
+        <label>
+          "Name"
+          <input placeholder="My Creek" autocomplete="off" value={@name} on.input={rename(value)}/>
+        </label>
+        // At its limit, a button keeps the focus, which a disabled one would lose.
+        <div class="width" role="group" aria-label="Width">
+          <button
+            class="icon"
+            aria-label="Narrower"
+            aria-disabled={@width == narrowest}
+            on.click={resize(@width - 1)}
+          >
+            <Icon name={icons.minus}/>
+          </button>
+          <output>"{@width} spots"</output>
+          <button
+            class="icon"
+            aria-label="Wider"
+            aria-disabled={@width == widest}
+            on.click={resize(@width + 1)}
+          >
+            <Icon name={icons.plus}/>
+          </button>
+        </div>
+      </div>
+      <Spots layout={@layout} verdict={@verdict} on.turn={turn(value)}/>
+      <p class="muted">
+        "Press a spot to turn it from water to bare, to mossy, to water. The numbers beneath are the gaps."
+      </p>
+    </div>
+    <footer>
+      <div class="verdict" role="status">
+        <Words verdict={@verdict}/>
+        if @stars_lost > 0 {
+          <p class="warning">
+            "Saving these stones loses this creek's {@stars_lost.with_noun("star", "stars")}."
+          </p>
+        }
+        if @refusal is some(refusal) { <p class="danger">"Not saved. {why_refused(refusal)}"</p> }
+      </div>
+      <button class="primary" disabled={@verdict is not :par(_)} on.click={save()}>
+        "Save and play"
+      </button>
+    </footer>
+  </dialog.Dialog>
+}
+
+view Words(verdict: Verdict) {
+  match verdict {
+    :par(par) => <h3>"Par {par}"</h3><p>"There's a way there and back."</p>
+    :out_of_reach(furthest) => {
+      <h3>"Nobody can reach the far bank"</h3>
+      <p>
+        <Mark verdict={verdict}/>
+        if furthest is some(stone) {
+          "The flag marks stone {stone + 1}, the furthest that any presses can reach."
+        } else {
+          "The flag marks the near bank, since no presses can reach a stone."
+        }
+      </p>
+    }
+    :no_way_back(stones) => {
+      numbers = stones.map(stone => "{stone + 1}").join(", ")
+      <h3>"The moss leaves no way back"</h3>
+      <p>
+        <Mark verdict={verdict}/>
+        "Making the marked {if stones.size == 1 { "stone" } else { "stones" }} bare ({numbers}) would give a round trip."
+      </p>
+    }
+  }
+}

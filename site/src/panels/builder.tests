@@ -1,0 +1,284 @@
+import test_tabs { BrowserTab, css, in_row, role, wait }
+import ../app { bounce, child_spot, open_game, wait_for_replay }
+import ../links { finish, is_playing, open_link, twin_link, twin_route }
+import ../rules/landing { Press }
+import ../rules/shelf { full_shelf }
+import ../sounds { Silence, Speaker }
+import ./coach { open_creek }
+import ./keep { my_creeks, open_list, open_with }
+
+with test_tabs, Speaker = Silence {}
+
+pub fn make_a_creek(tab: BrowserTab) {
+  open_list(tab)
+  tab.click("Make a creek")
+}
+
+pub fn press_spots(tab: BrowserTab, spots: [Int]) {
+  for spot in spots { tab.click(css("#spot-{spot}")) }
+}
+
+fn click_times(tab: BrowserTab, button: Str, times: Int) {
+  for _ in 0..times { tab.click(button) }
+}
+
+fn verdict(tab: BrowserTab) -> Text { tab.texts(css(".verdict h3")).join("|") }
+
+fn marked(tab: BrowserTab) -> List<Text> { tab.texts(css(".marked .face")) }
+
+// Reads back the stones that are drawn, in a link's letters.
+fn stones(tab: BrowserTab) -> Text {
+  letters = List.filled_by(tab.count(css("button.face")), i => {
+    if tab.count(css("#spot-{i + 1} .moss")) == 1 {
+      "m"
+    } else if tab.count(css("#spot-{i + 1} .stone")) == 1 {
+      "s"
+    } else {
+      "w"
+    }
+  })
+
+  letters.join("")
+}
+
+test "the verdict and its mark follow every change" {
+  tab = open_game()
+  make_a_creek(tab)
+  expect stones(tab) == "wwwwwwwwwwww" and tab.texts(css(".ruler small")) == ["13"]
+  for _ in 0..2 {
+    expect verdict(tab) == "Nobody can reach the far bank" and marked(tab) == ["Near bank"]
+    expect tab.is_disabled("Save and play") and tab.has_text(css(".verdict"), "marks the near bank")
+    press_spots(tab, [4])
+  }
+
+  expect tab.is_visible("Spot 4: mossy")
+  press_spots(tab, [4, 3, 7])
+  expect marked(tab) == ["7"] and tab.has_text(css(".verdict"), "marks stone 7, the furthest")
+  press_spots(tab, [11])
+  expect verdict(tab) == "Par 10" and marked(tab) == [] and tab.is_enabled("Save and play")
+  expect tab.texts(css(".ruler small")) == ["3", "4", "4", "2"]
+  click_times(tab, "Narrower", 2)
+  expect verdict(tab) == "Par 8"
+  click_times(tab, "Wider", 2)
+  expect stones(tab) == "wwswwwswwwww" and marked(tab) == ["7"]
+}
+
+test "the width stops at 4 and at 42" {
+  tab = open_game()
+  make_a_creek(tab)
+  (button, presses, width) = each(("Narrower", 8, 4), ("Wider", 30, 42))
+  click_times(tab, button, presses)
+  tab.press("enter")
+  expect stones(tab).size == width and tab.texts(css("output")) == ["{width} spots"]
+}
+
+test "moss that leaves no way back is marked" {
+  tab = open_game()
+  make_a_creek(tab)
+  press_spots(tab, [3, 7, 7, 11, 11])
+  expect verdict(tab) == "The moss leaves no way back" and marked(tab) == ["7", "11"]
+  expect tab.is_visible("Making the marked stones bare (7, 11) would give a round trip.")
+  expect tab.is_disabled("Save and play") and tab.is_visible("Spot 7: mossy, marked")
+  press_spots(tab, [11, 11])
+  expect marked(tab) == ["7"]
+}
+
+test "a copy has nothing sunk, and closing it asks first and leaves the trip paused" {
+  tab = open_creek(5)
+  bounce(tab, [:late, :late, :late, :late, :square])
+  open_list(tab)
+  spot = child_spot(tab)
+  tab.click("Copy this creek")
+  expect stones(tab) == "wwmmwwmmwwmmww" and verdict(tab) == "Par 10"
+  press_spots(tab, [12])
+  expect marked(tab) == ["11"]
+
+  tab.press("escape")
+  tab.click("Keep building")
+  expect stones(tab) == "wwmmwwmmwwmwww"
+  tab.click("Close")
+  tab.click("Lose the changes")
+  wait(2s)
+  expect tab.is_visible("Paused") and not tab.is_visible(role(:dialog)) and child_spot(tab) == spot
+  expect tab.texts(css(".tally")) == ["5 bounces so far · par 10"]
+    and tab.count(css(".map .sunken")) == 2
+}
+
+test "closing asks only if the stones or the name differ from what they were" {
+  tab = open_game()
+  make_a_creek(tab)
+  press_spots(tab, [2, 2, 2])
+  name = each("", "  ", "Brook")
+  tab.type("Name", name)
+  tab.click("Close")
+  expect tab.is_visible("Lose your changes?") == (name == "Brook")
+  expect tab.is_visible(css(".builder")) == (name == "Brook")
+}
+
+test "the builder's keys never reach the game" {
+  tab = open_game()
+  bounce(tab, [:late, :late])
+  make_a_creek(tab)
+  tab.type("Name", "Three Steps? cpm")
+  for key in ["r", "p", "c", "m", "?", "space"] { tab.press_in(css("#spot-1"), key) }
+  expect tab.value("Name") == "Three Steps? cpm" and stones(tab).starts_with("sw")
+  tab.click("Close")
+  tab.click("Lose the changes")
+  expect tab.is_visible("Paused") and tab.texts(css(".tally")) == ["2 bounces so far · par 10"]
+  expect tab.is_visible("Turn the sound off")
+}
+
+test "a name stops at 20 characters, and a blank one is My Creek" {
+  (typed, name) = each(
+    ("  ", "My Creek"),
+    (" Brook ", "Brook"),
+    ("W".repeat(23), "W".repeat(20)),
+    ("Nineteen characters and more", "Nineteen characters"),
+  )
+  tab = open_game()
+  make_a_creek(tab)
+  press_spots(tab, [3, 7, 11])
+  tab.type("Name", typed)
+  expect tab.value("Name") == typed.first_bytes(20)
+  tab.click("Save and play")
+  expect is_playing(tab, name, 10)
+}
+
+const steps_route: List<Press> = List.filled(4, Press.late) + List.filled(6, Press.square)
+
+fn build_three_steps() -> BrowserTab {
+  tab = open_game()
+  make_a_creek(tab)
+  press_spots(tab, [3, 7, 11])
+  tab.type("Name", "Three Steps")
+  tab.click("Save and play")
+  tab
+}
+
+fn change(tab: BrowserTab, name: Str) {
+  open_list(tab)
+  tab.click(in_row(name, "Change"))
+}
+
+fn listed(tab: BrowserTab) -> List<(Text, Int)> {
+  open_list(tab)
+  creeks = my_creeks(tab)
+  tab.click("Close")
+  creeks
+}
+
+test "a built creek plays like any other, and its stars are its own" {
+  set_time_limit(120s)
+  tab = build_three_steps()
+  expect not tab.is_visible("Paused")
+  bounce(tab, List.filled(5, Press.late))
+  wait_for_replay(tab)
+  expect tab.texts(css(".coach p"))
+    == ["You bounced 5, into open water. Square (4) would have kept a way home."]
+  tab.click("Start over")
+  finish(tab, steps_route)
+  expect tab.count(css(".finish .won")) == 3 and tab.is_visible("10 bounces, par 10")
+
+  tab.reload()
+  expect is_playing(tab, "Three Steps", 10)
+  open_list(tab)
+  expect my_creeks(tab) == [("Three Steps", 3)] and tab.count(css("[data-level] .star")) == 0
+  expect tab.count(css("[data-level]")) == 13
+  tab.click("Copy link")
+  expect tab.copied()?.ends_with("/?creek=12-wwswwwswwwsw&name=Three%20Steps") == true
+}
+
+test "a new name keeps the stars and the trip, and new stones clear both after a warning" {
+  set_time_limit(120s)
+  tab = build_three_steps()
+  finish(tab, steps_route)
+  tab.click("Play again")
+  bounce(tab, [:late, :late])
+  change(tab, "Three Steps")
+  tab.type("Name", "Tom & Jo <3")
+  tab.click("Save and play")
+  expect is_playing(tab, "Tom & Jo <3", 10) and listed(tab) == [("Tom & Jo <3", 3)]
+
+  change(tab, "Tom & Jo <3")
+  press_spots(tab, [5, 5, 5])
+  expect tab.count(css(".verdict .warning")) == 0
+  tab.click("Save and play")
+  expect listed(tab) == [("Tom & Jo <3", 3)] and tab.has_text(css(".tally"), "2 bounces")
+
+  change(tab, "Tom & Jo <3")
+  click_times(tab, "Narrower", 2)
+  expect tab.texts(css(".verdict .warning")) == ["Saving these stones loses this creek's 3 stars."]
+  tab.click("Save and play")
+  expect tab.texts(css(".tally")) == ["0 bounces so far · par 8"] and not tab.is_visible("Paused")
+  tab.reload()
+  expect is_playing(tab, "Tom & Jo <3", 8)
+  open_list(tab)
+  expect my_creeks(tab).size == 1 and tab.has_text(css(".mine .tile"), "Not crossed yet")
+}
+
+test "the same stones as another of My creeks are refused by its name" {
+  tab = open_link(twin_link)
+  tab.click("Keep this creek")
+  make_a_creek(tab)
+  click_times(tab, "Wider", 2)
+  press_spots(tab, [3, 3, 4, 4, 7, 7, 8, 8, 11, 11, 12, 12])
+  tab.click("Save and play")
+  expect tab.texts(css(".verdict .danger"))
+    == ["Not saved. You already have these stones, as “Twin”."]
+  press_spots(tab, [1])
+  expect tab.count(css(".verdict .danger")) == 0
+  tab.click("Save and play")
+  expect listed(tab) == [("Twin", 0), ("My Creek", 0)]
+}
+
+test "saving a linked creek's own stones keeps its stars" {
+  set_time_limit(120s)
+  tab = open_link(twin_link)
+  finish(tab, twin_route)
+  open_list(tab)
+  tab.click("Copy this creek")
+  tab.click("Save and play")
+  expect listed(tab) == [("Twin", 3)] and tab.address() == "/"
+}
+
+test "a 31st creek is refused and stays in the builder, but one of the 30 can be changed" {
+  tab = open_with(full_shelf())
+  make_a_creek(tab)
+  press_spots(tab, [3, 7, 11])
+  tab.click("Save and play")
+  expect tab.has_text(css(".verdict"), "My creeks is full, at 30.")
+    and stones(tab) == "wwswwwswwwsw"
+  tab.click("Close")
+  tab.click("Lose the changes")
+
+  change(tab, "Creek 2")
+  press_spots(tab, [1])
+  tab.click("Save and play")
+  expect listed(tab) == List.filled_by(30, i => ("Creek {i + 1}", if i == 1 { 0 } else { 1 }))
+}
+
+test "a trip's stars don't go to the stones that another tab has put in their place" {
+  set_time_limit(120s)
+  first = build_three_steps()
+  second = open_game()
+  change(second, "Three Steps")
+  click_times(second, "Narrower", 2)
+  second.click("Save and play")
+  finish(first, steps_route)
+  expect listed(second) == [("Three Steps", 0)]
+
+  first.click("Keep this creek")
+  expect listed(second) == [("Three Steps", 0), ("Three Steps", 3)]
+}
+
+test "a change isn't lost if another tab deletes that creek meanwhile" {
+  first = build_three_steps()
+  change(first, "Three Steps")
+  first.type("Name", "Saved anyway")
+  second = open_game()
+  open_list(second)
+  second.click("Delete")
+  second.click(css(".confirm .danger"))
+  first.click("Save and play")
+  expect my_creeks(second) == [("Saved anyway", 0)]
+}
