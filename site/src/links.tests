@@ -21,7 +21,7 @@ pub fn open_link(link: Str, browser: Str = "tab") -> BrowserTab {
   tab
 }
 
-pub fn finish(tab: BrowserTab, route: [Press]) {
+pub fn bring_home(tab: BrowserTab, route: [Press]) {
   bounce(tab, route)
   expect becomes_true(20s, () => tab.is_visible("Lunch is home!"))
 }
@@ -38,7 +38,7 @@ test "a link plays at once, and neither it nor its stars are saved" {
   set_time_limit(120s)
   tab = open_link(twin_link)
   expect is_playing(tab, "Twin", 10)
-  finish(tab, twin_route)
+  bring_home(tab, twin_route)
   expect tab.count(css(".finish .star.won")) == 3 and all_saved(tab).is_empty()
 
   expect not tab.is_visible("Next creek")
@@ -99,7 +99,7 @@ test "a tap on the meter goes from the result to the list, and presses nothing i
   tab.resize(360, 640)
   tab.visit(short_link)
   tab.set_frame_rate(20)
-  finish(tab, short_route)
+  bring_home(tab, short_route)
   if each(true, false) { tab.tap("Bounce") } else { tab.click("Bounce") }
   wait(500ms)
   expect tab.is_visible(role(:dialog, "Creeks")) and tab.texts(css(".level span")) == ["My Creek"]

@@ -1,9 +1,13 @@
 // What can be seen and read on each size of screen, from the smallest that README.md supports.
+import json
 import test_tabs { BoundingBox, BrowserTab, css, open_blank_tab, wait }
 import ./app { bounce, wait_for_replay }
+import ./links { bring_home, short_link, short_route }
 import ./panels/finish { best_route, wait_for_result }
+import ./panels/map { expect_to_stand_apart }
 import ./picture/marks { far_from_the_moss }
 import ./rules/landing { Press }
+import ./rules/shelf { full_shelf }
 import ./sounds { Silence, Speaker }
 
 with test_tabs, Speaker = Silence {}
@@ -15,11 +19,16 @@ const sizes: List<(Int, Int)> = [
 ]
 
 // Buttons are larger on a touch screen, so that's the harder case.
-fn open_by_touch(creek: Int) -> BrowserTab {
+fn visit_by_touch(address: Str) -> BrowserTab {
   tab = open_blank_tab()
   tab.add_touch_screen()
-  tab.visit("/")
+  tab.visit(address)
   tab.set_frame_rate(20)
+  tab
+}
+
+fn open_by_touch(creek: Int) -> BrowserTab {
+  tab = visit_by_touch("/")
   tab.tap("Choose a creek")
   tab.tap(css("[data-level='{creek}']"))
   tab
@@ -86,6 +95,10 @@ test "the result fits, and hides neither the cheering child nor the meter" {
   tab = open_by_touch(1)
   bounce(tab, best_route)
   wait_for_result(tab)
+  expect_result_to_fit(tab)
+}
+
+fn expect_result_to_fit(tab: BrowserTab) {
   wait(1s)
   for (width, height) in sizes {
     expect_to_fit(tab, width, height, "header button, .child, .finish, .meter")
@@ -106,4 +119,110 @@ test "at the top of the highest bounce, neither the toolbar nor a callout hides 
     toolbar = tab.bounding_boxes(css("header .level, header .tools"))
     expect toolbar.all(part => part.y + part.height <= tab.bounding_box(css(".child")).y)
   }
+}
+
+const widest_name: Text = "W".repeat(20)
+
+// The spots and the fields scroll within `.work`, and the rest of the builder doesn't.
+const builder_parts = ".builder > header, .work, .verdict h3, .verdict p, .builder footer button"
+
+fn is_spot_in_view(tab: BrowserTab, spot: Int) -> Bool {
+  box = tab.bounding_box(css("#spot-{spot}"))
+  box.width >= 32.0 and box.height >= 32.0 and is_within(box, tab.bounding_box(css(".work")))
+}
+
+test "the widest creek can be built by touch or by keys on the smallest screens" {
+  set_time_limit(300s)
+  (width, height) = each((360, 640), (568, 320))
+  is_by_touch = each(true, false)
+  tab = visit_by_touch("/")
+  tab.resize(width, height)
+  if is_by_touch { build_by_touch(tab) } else { build_by_keys(tab) }
+  expect tab.count(css(".spots .moss")) == 42 and tab.texts(css(".verdict h3")) == ["Par 19"]
+  expect_to_fit(tab, width, height, builder_parts)
+  expect not tab.overflows_horizontally(css(".work"))
+
+  if is_by_touch { tab.tap("Save and play") } else { tab.press("enter") }
+  expect tab.texts(css(".level span")) == [widest_name]
+  expect_to_fit(tab, width, height, game_parts)
+}
+
+fn build_by_touch(tab: BrowserTab) {
+  tab.tap("Choose a creek")
+  tab.tap("Make a creek")
+  tab.type("Name", widest_name)
+  wider = tab.bounding_box("Wider")
+  for _ in 12..42 { tab.tap("Wider") }
+  expect tab.bounding_box("Wider") == wider
+  for spot in 1..=42 {
+    for _ in 0..2 { tab.tap(css("#spot-{spot}")) }
+  }
+}
+
+// Leaves the focus on "Save and play".
+fn build_by_keys(tab: BrowserTab) {
+  for key in ["c", "shift+tab", "shift+tab", "enter", "tab"] { tab.press(key) }
+  expect tab.is_focused("Name")
+  tab.type("Name", widest_name)
+  for key in ["tab", "tab"] + List.filled(30, "enter") + ["tab"] { tab.press(key) }
+  for spot in 1..=42 {
+    expect tab.is_focused(css("#spot-{spot}")) and is_spot_in_view(tab, spot)
+    for key in ["space", "enter", if spot % 2 == 0 { "tab" } else { "right" }] { tab.press(key) }
+  }
+}
+
+test "the builder's verdict stays in view with its warning and a refusal" {
+  set_time_limit(120s)
+  tab = visit_by_touch("/")
+  tab.store(:local, "pogo-creeks", json.encode(full_shelf()).replace("Creek 29", widest_name))
+  tab.reload()
+  tab.tap("Choose a creek")
+  for (width, height) in sizes {
+    tab.resize(width, height)
+    expect not tab.overflows_horizontally(css(".picker"))
+  }
+
+  tab.tap(css(".mine li:last-child button", text: "Change"))
+  tab.tap("Narrower")
+  tab.tap("Save and play")
+  expect tab.count(css(".verdict p")) == 3
+  for (width, height) in sizes {
+    expect_to_fit(tab, width, height, builder_parts)
+    tab.focus(css("#spot-1"))
+    tab.press("end")
+    expect is_spot_in_view(tab, 33)
+  }
+}
+
+test "a copied link is brought into view" {
+  set_time_limit(120s)
+  (width, height) = each((360, 640), (568, 320))
+  tab = visit_by_touch("/?creek=42-{"m".repeat(42)}&name={widest_name}")
+  tab.resize(width, height)
+  for button in ["Keep this creek", "Choose a creek", "Copy link"] { tab.tap(button) }
+  wait(500ms)
+  expect_to_fit(tab, width, height, ".mine textarea, .mine [role=status]")
+}
+
+test "the widest link fits in play, with its name and the button that keeps it" {
+  set_time_limit(120s)
+  tab = visit_by_touch("/?creek=42-{"m".repeat(42)}&name={widest_name}")
+  usual = visit_by_touch("/")
+  for (width, height) in sizes {
+    expect_to_fit(tab, width, height, game_parts)
+    expect_to_stand_apart(tab)
+
+    // The toolbar's buttons are where a short name leaves them.
+    usual.resize(width, height)
+    expect tab.bounding_boxes(css(".tools")) == usual.bounding_boxes(css(".tools"))
+  }
+}
+
+test "a link's result fits, with its third button" {
+  set_time_limit(120s)
+  tab = visit_by_touch(short_link)
+  bring_home(tab, short_route)
+  expect_result_to_fit(tab)
+  tab.tap("Keep this creek")
+  expect_result_to_fit(tab)
 }

@@ -1,6 +1,6 @@
 import test_tabs { BrowserTab, css, in_row, role, wait }
 import ../app { bounce, child_spot, open_game, wait_for_replay }
-import ../links { finish, is_playing, open_link, twin_link, twin_route }
+import ../links { bring_home, is_playing, open_link, twin_link, twin_route }
 import ../rules/landing { Press }
 import ../rules/shelf { full_shelf }
 import ../sounds { Silence, Speaker }
@@ -176,7 +176,7 @@ test "a built creek plays like any other, and its stars are its own" {
   expect tab.texts(css(".coach p"))
     == ["You bounced 5, into open water. Square (4) would have kept a way home."]
   tab.click("Start over")
-  finish(tab, steps_route)
+  bring_home(tab, steps_route)
   expect tab.count(css(".finish .won")) == 3 and tab.is_visible("10 bounces, par 10")
 
   tab.reload()
@@ -191,7 +191,7 @@ test "a built creek plays like any other, and its stars are its own" {
 test "a new name keeps the stars and the trip, and new stones clear both after a warning" {
   set_time_limit(120s)
   tab = build_three_steps()
-  finish(tab, steps_route)
+  bring_home(tab, steps_route)
   tab.click("Play again")
   bounce(tab, [:late, :late])
   change(tab, "Three Steps")
@@ -234,7 +234,7 @@ test "the same stones as another of My creeks are refused by its name" {
 test "saving a linked creek's own stones keeps its stars" {
   set_time_limit(120s)
   tab = open_link(twin_link)
-  finish(tab, twin_route)
+  bring_home(tab, twin_route)
   open_list(tab)
   tab.click("Copy this creek")
   tab.click("Save and play")
@@ -264,7 +264,7 @@ test "a trip's stars don't go to the stones that another tab has put in their pl
   change(second, "Three Steps")
   click_times(second, "Narrower", 2)
   second.click("Save and play")
-  finish(first, steps_route)
+  bring_home(first, steps_route)
   expect listed(second) == [("Three Steps", 0)]
 
   first.click("Keep this creek")

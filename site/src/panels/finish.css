@@ -10,6 +10,10 @@ li .star { font-size: clamp(1.6rem, 7dvh, 3.2rem); }
 li:nth-child(2) .star { animation-delay: 150ms; }
 li:nth-child(3) .star { animation-delay: 300ms; }
 
+/* A built creek's buttons have more words, and may be three, but have no more height. */
+.crowded { flex-wrap: nowrap; gap: 0.35rem; }
+.crowded > :global(*) { flex: 0 1 auto; height: auto; padding: 0.2rem 0.6rem; font-size: 0.85rem; line-height: 1.15; white-space: normal; }
+
 @media (prefers-reduced-motion: no-preference) {
   li .star.won { animation-name: pop; animation-duration: 450ms; animation-fill-mode: backwards; }
 }
@@ -44,4 +48,8 @@ li:nth-child(3) .star { animation-delay: 300ms; }
   li .star { grid-row: span 2; font-size: 1.8rem; }
   .row { gap: 0.35rem; }
   button { padding-inline: 0.6rem; font-size: 0.85rem; }
+  .crowded { flex-wrap: wrap; }
+  .crowded > :global(*) { flex-grow: 1; padding-inline: 0.3rem; font-size: 0.8rem; }
+  .crowded > :global(button) { min-height: 2.25rem; }
+  .crowded .primary { flex-basis: 100%; }
 }

@@ -42,12 +42,12 @@ pub view Finish() {
         </li>
       }
     </ul>
-    <div class="row">
+    <div class="row" class.crowded={game.level.id is :built(_)}>
       <button class="primary" autofocus on.click={game.go_on()}>
         if game.level.id is :numbered(_) { "Next creek" } else { "Choose a creek" }
       </button>
       <button on.click={game.start_over()}>"Play again"</button>
-      <Keep class="keep"/>
+      <Keep/>
     </div>
   </section>
 }

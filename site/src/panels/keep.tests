@@ -2,7 +2,7 @@ import json
 import test_tabs { BrowserTab, css, role }
 import ../app { bounce, open_game, wait_for_replay }
 import ../links {
-  all_saved, finish, is_playing, open_link, short_link, short_route, twin_link, twin_route,
+  all_saved, bring_home, is_playing, open_link, short_link, short_route, twin_link, twin_route,
 }
 import ../rules/shelf { Shelf, full_shelf }
 import ../sounds { Silence, Speaker }
@@ -32,7 +32,7 @@ test "a linked creek is kept with its stars, and its link then opens mine" {
   open_list(tab)
   expect my_creeks(tab).is_empty()
   tab.click("Close")
-  finish(tab, twin_route)
+  bring_home(tab, twin_route)
   tab.click("Keep this creek")
   expect tab.is_visible("Kept in My creeks") and tab.is_visible("Lunch is home!")
 
@@ -51,12 +51,12 @@ test "keeping a creek keeps the trip, and the stars of every trip since it was o
   tab = open_link(short_link)
 
   // The first trip has a wobble, and the second a splash.
-  finish(tab, short_route[..5])
+  bring_home(tab, short_route[..5])
   tab.click("Play again")
   bounce(tab, [:late, :late, :square])
   wait_for_replay(tab)
   tab.click("Show me the way")
-  finish(tab, short_route[2..])
+  bring_home(tab, short_route[2..])
   expect tab.count(css(".finish .won")) == 2
 
   tab.click("Play again")
@@ -71,7 +71,7 @@ test "a link's stars don't follow the player to another creek" {
   set_time_limit(120s)
   tab = open_with(full_shelf())
   tab.visit(short_link)
-  finish(tab, short_route)
+  bring_home(tab, short_route)
   open_list(tab)
   play_mine(tab, "Creek 1")
 
@@ -84,7 +84,7 @@ test "a link's stars don't follow the player to another creek" {
 test "a link's stars aren't lost if another tab keeps it" {
   set_time_limit(120s)
   (first, second) = (open_link(short_link), open_link(short_link + "&name=Second"))
-  finish(first, short_route)
+  bring_home(first, short_route)
   second.click("Keep this creek")
   open_list(first)
   expect my_creeks(first) == [("Second", 3)] and first.texts(css(".level span")) == ["Second"]

@@ -24,7 +24,8 @@ pub view NotKept(refusal: Refusal, on.close) {
 
 view Notice(title: Str, reason: Str, on.close) {
   <dialog.Dialog aria-label={title} aria-describedby="reason" on.close={on.close()}>
-    <header><h2>{title}</h2><button on.click={on.close()}>"Close"</button></header>
+    <header><h2>{title}</h2></header>
     <p id="reason">{reason}</p>
+    <footer><button class="primary" on.click={on.close()}>"Close"</button></footer>
   </dialog.Dialog>
 }

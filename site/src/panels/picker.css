@@ -52,3 +52,7 @@ small { font-size: 0.8rem; }
 .mine .row { gap: 0.1rem; margin-top: 0.15rem; }
 .mine textarea { width: 100%; min-height: 0; margin-top: 0.25rem; word-break: break-all; resize: none; }
 .ways-in { margin-top: 0.75rem; }
+
+@media (max-width: 34rem) {
+  .ways-in > :global(button) { flex-grow: 1; }
+}

@@ -78,6 +78,8 @@ view MyCreek(kept: Kept, on.choose: Level) {
     @link = address
     @is_copied = none
     @is_copied = await Copier.write(address) == :copied
+    await next_draw()
+    Window.scroll_into_view("link-{kept.code}")
   }
 
   action ask_to_delete() {
@@ -108,16 +110,18 @@ view MyCreek(kept: Kept, on.choose: Level) {
         "Copy link"
       </button>
     </div>
-    if @link is some(link) {
-      <textarea readonly aria-label="Link to {kept.name}" value={link}></textarea>
-    }
-    <small role="status">
-      match @is_copied {
-        some(true) => "Copied."
-        some(false) => "This browser wouldn't copy it, so copy it from here."
-        none => {}
+    <div id="link-{kept.code}">
+      if @link is some(link) {
+        <textarea readonly aria-label="Link to {kept.name}" value={link}></textarea>
       }
-    </small>
+      <small role="status">
+        match @is_copied {
+          some(true) => "Copied."
+          some(false) => "This browser wouldn't copy it, so copy it from here."
+          none => {}
+        }
+      </small>
+    </div>
   </li>
 }
 

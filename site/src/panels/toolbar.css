@@ -3,7 +3,6 @@ header {
   inset: 0 0 auto;
   z-index: 4;
   display: flex;
-  flex-wrap: wrap;
   gap: 0.5rem 0.7rem;
   align-items: center;
   padding: 0.75rem 1.25rem;
@@ -15,6 +14,12 @@ h1 small { font-size: 0.55em; font-weight: 800; color: inherit; }
 
 .level, .tools { background: #fff; border-radius: 2rem; box-shadow: 0 2px 8px #23274126; pointer-events: auto; }
 .level { height: 2.5rem; padding-inline: 0.9rem; font-size: 0.95rem; font-weight: 700; color: var(--ink); border: 0; }
+
+/* A long name is cut short, so that it can't push the buttons onto another row or off the screen. */
+.level { flex: 0 1 auto; min-width: 0; max-width: 100%; }
+.level span { overflow: hidden; text-overflow: ellipsis; white-space: nowrap; }
+h1, .tools { flex: none; }
+
 .level b { color: #176b87; }
 
 .tools { display: flex; padding: 2px; }
@@ -26,7 +31,7 @@ h1 small { font-size: 0.55em; font-weight: 800; color: inherit; }
 
 /* A narrow window has the title and the creek on one row, and the buttons on the next. */
 @media (max-width: 52rem) and (orientation: portrait) {
-  header { display: grid; grid-template-columns: auto auto; justify-content: space-between; padding: 0.6rem; }
+  header { display: grid; grid-template-columns: auto minmax(0, 1fr); padding: 0.6rem; }
   h1 small { display: block; font-size: 0.42em; }
   .level { padding-inline: 0.6rem; font-size: min(0.95rem, 3.7vw); }
   .level, .tools { justify-self: end; }
