@@ -14,7 +14,7 @@ pub view Builder(start: Draft, on.close) {
   var name = start.name
   var refusal: Refusal? = none
 
-  live verdict = Verdict.of(@layout.spots)
+  live verdict = Verdict.of(@layout)
   live width = @layout.spots.size
   live title = if start.replaces is none { "Make a creek" } else { "Change a creek" }
   live stars_lost = if start.replaces is some(code) and code != @layout.code() {

@@ -47,15 +47,23 @@ pub fn Layout.resize(edit self, width: Width) {
 
 // The width, a hyphen and a letter for each spot, as in "4-wwsw".
 pub fn Layout.code(self) -> Text {
+  claim is_code_of(result, @spots)
+
   var letters = ""
   for ground in @spots { letters.push(letter_of(ground)) }
   "{@spots.size}-{letters}"
+}
+
+pub spec fn is_code_of(code: Str, spots: [Ground]) -> Bool {
+  code.bytes == "{spots.size}-".bytes + spots.map(letter_of)
 }
 
 // Why a code gives no creek to play.
 pub type Flaw = malformed | outside_widths | no_round_trip
 
 pub fn Layout.read(code: Str) -> Layout {
+  claim if succeeds { is_code_of(code, result.spots) }
+
   (width, some(letters)) = code.cut('-') else fail Flaw.malformed
   if width != "{letters.size}" { fail Flaw.malformed }
   var spots = List<Ground>()
@@ -80,4 +88,10 @@ table ground_of(letter: u8) -> Ground? {
 pub fn tidy_name(typed: Str) -> Text {
   name = unicode.trim(unicode.first_graphemes(unicode.trim(typed), longest_name))
   if name.is_empty() { "My Creek" } else { name }
+}
+
+// Stars are filed under codes, so two layouts must never share one.
+pub proof fn codes_tell_layouts_apart(a: Layout, b: Layout, code: Str) {
+  require is_code_of(code, a.spots) and is_code_of(code, b.spots)
+  claim a == b
 }

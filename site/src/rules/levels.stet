@@ -2,7 +2,7 @@
 // the rest are made up. Players build the others.
 import ./creek { Creek }
 import ./landing { spots_from }
-import ./layout { Flaw, Layout, tidy_name }
+import ./layout { Flaw, Layout, is_code_of, tidy_name }
 import ./route { shortest_route }
 import ./wild { wild_creek }
 
@@ -106,6 +106,10 @@ pub fn Level.numbered(number: LevelNumber) -> Level {
 
 // Fails with a Flaw unless the code is that of a creek with a round trip.
 pub fn Level.built(code: Str, name: Str) -> Level {
+  claim if succeeds {
+    result.id == :built(code) and is_code_of(code, result.creek.start.spots)
+  }
+
   creek = Creek.verified(Layout.read(code).spots) else fail Flaw.no_round_trip
   Level { id: :built(code), name: tidy_name(name), tip: built_tip, creek }
 }

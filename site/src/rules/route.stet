@@ -105,14 +105,15 @@ proof fn resting_never_helps(from: Landing, route: [Press]) {
 }
 
 // Whether two landings are the same, except that stones which have sunk in one may stand in the
-// other.
+// other, and stones which are mossy or sunken in one may be bare in the other.
 pub spec fn has_more_standing(more: Landing, fewer: Landing) -> Bool {
   more.spot == fewer.spot
     and more.stride == fewer.stride
     and more.has_lunch == fewer.has_lunch
     and more.spots.size == fewer.spots.size
     and every spot, ground in fewer.spots {
-      more.spots[spot] == ground or (ground == :sunken and more.spots[spot] == :moss)
+      more.spots[spot] == ground
+        or (ground is :moss | :sunken and more.spots[spot] is :moss | :stone)
     }
 }
 

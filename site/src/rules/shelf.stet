@@ -23,7 +23,10 @@ pub type Shelf {
   claim every later in 0..@creeks.size {
     every earlier in 0..later { @creeks[earlier].code != @creeks[later].code }
   }
-  claim every code, _ in @stars { @has(code) }
+  // allow(slow-guard): there are at most 30.
+  claim every code, _ in @stars {
+    any kept in @creeks { kept.code == code }
+  }
 
 pub Shelf is Json
 
@@ -57,6 +60,7 @@ pub fn Shelf.replace(edit self, replaced: Str, kept: Kept) {
   }
 
   claim if fails { identical(self, old self) }
+  claim if succeeds and not (old self).has(replaced) { @creeks == old @creeks + [kept] }
   claim if succeeds and (old self).has(replaced) {
     @creeks.size == old @creeks.size and every i, other in old @creeks {
       @creeks[i] == if other.code == replaced { kept } else { other }

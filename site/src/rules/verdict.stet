@@ -1,15 +1,17 @@
 // What the builder says about a layout, and which stones it marks.
 import ./creek { Creek }
 import ./landing { Ground, Landing, Press }
-import ./reach { can_reach, furthest_spot }
-import ./route { bounces_in, gets_home, is_doomed, shortest_route }
+import ./layout { Layout, widest }
+import ./reach { a_round_trip_crosses, bare_stones_lead_back, can_reach, furthest_spot }
+import ./route { bounces_in, gets_home, is_doomed, raising_never_hurts, shortest_route }
 
 pub type Verdict =
   | par(Int)
   | out_of_reach(Int?)      // The furthest stone that can be reached, if any can.
   | no_way_back(List<Int>)  // There would be a round trip, with these mossy stones made bare.
 
-pub fn Verdict.of(spots: List<Ground>) -> Verdict {
+pub fn Verdict.of(layout: Layout) -> Verdict {
+  spec spots = layout.spots
   spec start = Landing.first(spots)
   claim (result is :par(_)) != is_doomed(start)
   claim (result is :out_of_reach(_)) == every spot: Int {
@@ -38,11 +40,15 @@ pub fn Verdict.of(spots: List<Ground>) -> Verdict {
     not stones.is_empty() and are_just_enough(spots, stones)
   }
 
-  if Creek.verified(spots) is some(creek) { return :par(creek.par()) }
-  furthest = furthest_spot(spots)
+  if Creek.verified(layout.spots) is some(creek) {
+    proof a_round_trip_crosses(spots, [], creek.round_trip)
+    return :par(creek.par())
+  }
+
+  furthest = furthest_spot(layout.spots)
   if furthest < 0 { return :out_of_reach(none) }
-  if furthest < spots.size { return :out_of_reach(furthest) }
-  :no_way_back(stones_to_make_bare(spots))
+  if furthest < layout.spots.size { return :out_of_reach(furthest) }
+  :no_way_back(stones_to_make_bare(layout.spots))
 }
 
 // Whether these stones are all mossy, and making them bare gives a round trip, with none to spare.
@@ -79,16 +85,55 @@ fn made_bare(spots: List<Ground>, stones: [Int]) -> Landing {
 // Starts with every stone bare, so that the way out would do for the way back, and gives each its
 // moss again if a round trip can do with that.
 fn stones_to_make_bare(spots: List<Ground>) -> List<Int> {
+  proved require spots.size <= widest
+  proved require any far: Int { far >= spots.size and can_reach(spots, far) }
+  claim are_just_enough(spots, result)
+
   var mossy = List<Int>()
   for spot, ground in spots {
+    invariant every stone: Int {
+      mossy.has(stone) == (stone < spot and spots.get(stone) == some(:moss))
+    }
+
     if ground == :moss { mossy.push(spot) }
   }
 
+  prove every far: Int {
+    if far >= spots.size and can_reach(spots, far) { not is_doomed(made_bare(spots, mossy)) }
+  } by {
+    bare_stones_lead_back(made_bare(spots, mossy).spots, spots, far)
+  }
+
   var needed = copy mossy
-  for stone in mossy {
+  for done, stone in mossy {
+    invariant not is_doomed(made_bare(spots, needed))
+    invariant every kept in needed { mossy.has(kept) }
+    invariant every kept in mossy[..done] {
+      if needed.has(kept) { is_needed(spots, needed, kept) }
+    }
+
     others = needed.filter(other => other != stone)
-    if shortest_route(made_bare(spots, others)) is not none { needed = others }
+    if shortest_route(made_bare(spots, others)) is not none {
+      needed = others
+    } else {
+      proof cannot_do_without(spots, needed, stone, others)
+    }
   }
 
   needed
+}
+
+// If all the other stones made bare give no round trip, then nor do any fewer of them.
+proof fn cannot_do_without(spots: List<Ground>, stones: [Int], stone: Int, others: [Int]) {
+  require is_doomed(made_bare(spots, others))
+  require every other in stones { other == stone or others.has(other) }
+  claim is_needed(spots, stones, stone)
+
+  prove every bare: List<Int>, route: List<Press> {
+    if (every other in bare { others.has(other) }) { not gets_home(made_bare(spots, bare), route) }
+  } by {
+    if gets_home(made_bare(spots, bare), route) {
+      raising_never_hurts(made_bare(spots, others), made_bare(spots, bare), route)
+    }
+  }
 }

@@ -3,7 +3,9 @@ import ./landing { spots_from }
 import ./layout { Spot, Width, layout_from }
 import ./wild { within }
 
-fn verdict(drawing: Str) -> Verdict { Verdict.of(spots_from(drawing)) }
+fn verdict(drawing: Str) -> Verdict {
+  Verdict.of(Layout.of(spots_from(drawing)) else panic("it's outside the widths"))
+}
 
 test "a creek that can't be crossed marks the furthest stone in reach, if there is one" {
   expect verdict("............") == :out_of_reach(none)
@@ -45,9 +47,10 @@ fn has_round_trip(spots: List<Ground>, bare: [Int]) -> Bool {
 }
 
 test "the verdict and its marks are true of any small creek" (drawn: [Spot; 14], width: Width) {
-  spots = layout_from(drawn[..4 + width % 11]).spots
+  built = layout_from(drawn[..4 + width % 11])
+  spots = built.spots
   furthest = furthest_by_playing(spots)
-  match Verdict.of(spots) {
+  match Verdict.of(built) {
     :par(par) => expect Creek.verified(spots)?.par() == par
     :out_of_reach(stone) => expect furthest < spots.size and furthest == (stone else -1)
     :no_way_back(stones) => {
