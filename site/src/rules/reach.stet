@@ -139,14 +139,7 @@ proof fn arrives(spots: List<Ground>, spot: Int, stride: Int) {
   if stride > 0 {
     press = press_before(spots, spot, stride)
     arrives(spots, spot - stride, stride - press.change)
-    one_more_press(spots, way_out(spots, spot - stride, stride - press.change), press)
   }
-}
-
-proof fn one_more_press(spots: List<Ground>, route: [Press], press: Press) {
-  claim landing_after(spots, route + [press]) == landing_after(spots, route).bounce(press)
-
-  prove (route + [press])[..route.size] == route
 }
 
 // A rest adds nothing: the child stopped from a stride of 1, and sets off with a stride of 1.
@@ -189,7 +182,6 @@ pub proof fn a_round_trip_crosses(spots: List<Ground>, done: [Press], rest: [Pre
   claim any spot: Int { spot >= spots.size and can_reach(spots, spot) }
   decreases rest.size
 
-  one_more_press(spots, done, rest[0])
   next = landing_after(spots, done + [rest[0]])
   if next.has_lunch {
     prove next.spot >= spots.size and can_reach(spots, next.spot)
@@ -231,7 +223,6 @@ pub proof fn bare_stones_lead_back(bare: List<Ground>, spots: List<Ground>, far:
     retraces(landing_after(bare, way_out(bare, at, step)), bare, step)
     (out, back) = (way_out(bare, at, step), way_back(bare, at, step, step))
     joins_up(bare, out, back)
-    prove (out + back).size <= 200 and gets_home(Landing.first(bare), out + back)
   }
 }
 
@@ -267,7 +258,6 @@ proof fn retraces(back: Landing, bare: [Ground], stride: Int) {
     route = way_back(bare, back.spot, stride, back.stride)
     earlier = stride - press_before(bare, back.spot, stride).change
     retraces(back.bounce(route[0]), bare, earlier)
-    prove route[1..] == way_back(bare, back.spot - stride, earlier, stride)
   }
 }
 
@@ -278,7 +268,6 @@ proof fn joins_up(spots: List<Ground>, out: [Press], back: [Press]) {
 
   if out.size > 0 {
     (earlier, last) = (out[..out.size - 1], out[out.size - 1])
-    prove ([last] + back)[1..] == back and earlier + ([last] + back) == out + back
     joins_up(spots, earlier, [last] + back)
   }
 }
