@@ -128,6 +128,29 @@ test "the builder's keys never reach the game" {
   expect tab.is_visible("Turn the sound off")
 }
 
+test "Escape never loses the work without a yes, and Space then resumes the trip" {
+  tab = open_game()
+  bounce(tab, [:late, :late])
+  make_a_creek(tab)
+  press_spots(tab, [3])
+  for _ in 0..5 { tab.press("escape") }
+  expect tab.is_visible("Lose your changes?") and stones(tab) == "wwswwwwwwwww"
+  tab.press_in("Lose the changes", "enter")
+  tab.press("space")
+  expect not tab.is_visible("Paused") and not tab.is_visible(role(:dialog))
+  expect tab.texts(css(".tally")) == ["2 bounces so far · par 10"]
+}
+
+test "a damaged creek can be mended" {
+  tab = open_game()
+  tab.store(:local, "pogo-creeks", `{"creeks":[{"name":"Bent","code":"12-wwswwwmwwwsw"}]}`)
+  change(tab, "Bent")
+  expect marked(tab) == ["7"]
+  press_spots(tab, [7, 7])
+  tab.click("Save and play")
+  expect is_playing(tab, "Bent", 10) and listed(tab) == [("Bent", 0)]
+}
+
 test "a name stops at 20 characters, and a blank one is My Creek" {
   (typed, name) = each(
     ("  ", "My Creek"),
