@@ -49,6 +49,8 @@ gets it right. You can try again from there, with or without a guide.
 There are twelve named creeks, and then wild ones without end. Each has three stars: for no
 splashes, for no missed presses, and for the fewest bounces possible. Stars, the pace and the sound
 setting are kept in the browser. P pauses, R starts over, C lists the creeks, M mutes and ? explains.
+In the builder, Tab, the left and right arrows, Home and End move among the spots, and Space or Enter
+presses one.
 
 ## Building, keeping and sending creeks
 
@@ -96,6 +98,19 @@ setting are kept in the browser. P pauses, R starts over, C lists the creeks, M 
 - A creek's stars can be won on different trips.
 - A wild creek is the trickiest of ten candidates, from at most 50 layouts. If none of those would
   do, a spare creek stands in.
+- A character of a name is what a reader would count as one, so an emoji is one. The name field stops
+  at 20. A copy starts with the name of the creek that it copies.
+- Closing the builder returns to the game. It asks only if the stones or the name differ from those
+  that it opened with. Renaming a creek whose child is already home starts it afresh.
+- "Keep this creek" is beside the meter during a trip, in the result and in the list. Saving a linked
+  creek's own stones as a new creek also keeps its stars and its trip.
+- A link is malformed if its width isn't the plain count of its letters. That's checked before the
+  widths are.
+- A damaged creek stays in the list and counts toward the 30, to be mended by Change or deleted. If
+  damage gives two creeks the same stones, only the older is listed. If the save of My creeks isn't
+  JSON at all, the list starts empty, and the numbered creeks' stars are untouched.
+- If another tab changes or deletes the creek being played, the trip goes on as if it had come in a
+  link, and it can be kept again.
 
 ## What's proved
 
@@ -104,9 +119,9 @@ These hold for every creek and every series of presses. The claims are in site/s
 - **Every stride is a whole number, and differs from the one before by at most one.** Early, square
   and late change it as described above, and the child moves exactly that far. A bounce sinks the
   mossy stone that it leaves, and changes no other. (landing.stet, trip.stet)
-- **Every creek has a round trip.** It starts on the near bank, at rest and without the lunchbox,
-  reaches the far bank, and comes back dry. A creek can't be made without one, and a layout is
-  refused only if it has none. (creek.stet)
+- **Every creek has a round trip,** whether it's numbered, built, linked or read from a save. It
+  starts on the near bank, at rest and without the lunchbox, reaches the far bank, and comes back
+  dry. A creek can't be made without one, and a layout is refused only if it has none. (creek.stet)
 - **Par can be made, and can't be beaten.** The creek's own round trip counts exactly par, and no
   trip home counts fewer, though rests are free. (creek.stet, trip.stet)
 - **A landing makes exactly one bounce, by its first press.** The child takes off when the last
@@ -135,6 +150,20 @@ These hold for every creek and every series of presses. The claims are in site/s
 - **A finished trip earns just the stars that it should,** and recording it adds them and takes none
   away. A finished creek stays finished, and each wild creek opens once the wild ones before it are
   finished. (progress.stet)
+- **The builder's verdict is true.** It gives a par just when there's a round trip, and that par can
+  be made and can't be beaten. It says that nobody can reach the far bank just when that's so. Its
+  stone can then be reached and none beyond it can, or else no stone can. (verdict.stet, reach.stet)
+- **The moss that it marks is just enough.** There's at least one stone, and each is mossy. Making
+  them bare gives a round trip, and making only some of them bare doesn't. (verdict.stet)
+- **A layout is 4 to 42 spots of water, bare stones and moss.** Pressing a spot changes no other, and
+  spots come and go at the far end, as water. A built creek that opens has the stones that its code
+  spells, and no two layouts share a code. That a good code is accepted, and which fault a bad one is
+  given, are only tested. (layout.stet, levels.stet)
+- **My creeks has at most 30, and no two with the same stones.** A new one is refused only for those
+  two reasons, and otherwise goes last, with no stars. A refusal changes nothing. Changing or deleting
+  one leaves the others in order, with their stars. Renaming keeps its stars, and new stones have
+  none. Recording stars adds them to the creek with that code, and to no other. (shelf.stet)
+- **Nothing is deleted from My creeks without a yes** to a question. (app.stet)
 - **The gaps** run from bank to bank, between neighboring spots that bear weight. (landing.stet)
 - **Searching, reviewing a splash and opening a creek always end, within a limit.** In a creek of
   width W, a search looks at no more than 2,100 × (W + 12) parts of routes, however the stones lie.
@@ -144,8 +173,9 @@ These hold for every creek and every series of presses. The claims are in site/s
 
 ### Where the proofs stop
 
-- They end at `Ride`, `Review`, `Level` and `Progress`. None covers game.stet, which feeds a ride its
-  time and its presses, or the views that draw it.
+- They end at `Ride`, `Review`, `Level`, `Progress`, `Verdict` and `Shelf`. Apart from the one about
+  deleting, none covers game.stet, which feeds a ride its time and its presses, or the views that
+  draw it.
 - The ride's claims take the windows' times from beat.stet, and slow motion from the ride itself.
   Both are only tested.
 - The limits on work are counts and not times, and are far above what any creek needs.
@@ -157,6 +187,7 @@ These hold for every creek and every series of presses. The claims are in site/s
 - Each step of time is shorter than a window.
 - A named layout, or the spare one that the maker of wild creeks falls back on, has a round trip.
   Opening it would panic otherwise, and the tests open them all.
+- What the builder saves has a round trip. Its button is disabled otherwise.
 
 ## What's only tested
 
@@ -167,6 +198,11 @@ These hold for every creek and every series of presses. The claims are in site/s
   child gets home.
 - The real work, in the units of `stet eval --cost`: under 10 million to search 40 stones in a row,
   25 million to review a splash among them, and 60 million to make a wild creek from a generated seed.
+- That the builder shows the verdict and the marks of its own stones. The slowest verdict that was
+  found takes 115 million units of work, or about a tenth of a second in Chromium.
+- Names, the address in a link, when it's forgotten, which creek a reload opens, and which trips
+  survive a save. So is reading a damaged save, and that a built creek's stars never go to a numbered
+  one.
 - That a wild creek has moss and a wide gap, and that seven sample ones keep their stones.
 - Which of two equally short routes the search picks. It's compared with one that tries every route,
   and its lengths with a plain one that shares none of its code.
@@ -183,10 +219,13 @@ tried by hand.
 
 | In site/src/ | What it has |
 |-|-|
-| rules/ | The game, with no vars or views: bounces, the search, creeks, timing and stars |
+| rules/ | The game, with no vars or views: bounces, the search, creeks, timing, stars, the builder's verdict and My creeks |
 | picture/ | The SVG. shot.stet and pose.stet work out each instant, and the rest draw it |
 | panels/ | The meter, the map, the words beside them, the toolbar and the dialogs |
 | game.stet | The state, the frame loop and the player's actions |
+| links.stet | Links, the page's address and the clipboard |
 
-It uses Stet's look, icons, dialog, tooltips and shortcuts. Space is handled outside the shortcuts,
-since it's sometimes the pogo stick's and sometimes a button's, and mustn't repeat when it's held.
+It uses Stet's look, icons, dialog, tooltips, list_keys and shortcuts. Space is handled outside the
+shortcuts, since it's sometimes the pogo stick's and sometimes a button's, and mustn't repeat when
+it's held. It leaves out toasts, which on a phone would cover the meter or the child in mid-trip, so
+a bad link or a refusal gets a dialog.
