@@ -163,7 +163,8 @@ These hold for every creek and every series of presses. The claims are in site/s
   two reasons, and otherwise goes last, with no stars. A refusal changes nothing. Changing or deleting
   one leaves the others in order, with their stars. Renaming keeps its stars, and new stones have
   none. Recording stars adds them to the creek with that code, and to no other. (shelf.stet)
-- **Nothing is deleted from My creeks without a yes** to a question. (app.stet)
+- **Nothing is deleted from My creeks without a yes** to a question. This rests on Stet's
+  experimental model of a page. (app.stet)
 - **The gaps** run from bank to bank, between neighboring spots that bear weight. (landing.stet)
 - **Searching, reviewing a splash and opening a creek always end, within a limit.** In a creek of
   width W, a search looks at no more than 2,100 × (W + 12) parts of routes, however the stones lie.
