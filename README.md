@@ -35,7 +35,7 @@ Times are for the usual pace, and scale with it.
   stones and numbers stand apart, and the result leaves the cheering child in view. The child's head
   stays clear of the toolbar on the highest bounce. The list of creeks, the help and the builder's
   spots scroll within their dialogs. Those spots are at least 32 pixels each way, and the verdict
-  stays in view.
+  stays in view. So does the list's Close button, however far the list is scrolled.
 
 ## How to play
 
@@ -67,9 +67,9 @@ presses one.
 - **"My creeks" keeps up to 30 in the browser, oldest first.** A 31st is refused, and so are the same
   stones as another of them. They play like any creek, but their result offers "Choose a creek". A
   reload returns to the one being played.
-- **Stars belong to the stones that they were won on.** Renaming keeps them, and any trip. Saving
-  other stones clears both, and the builder warns of the stars beforehand. No built or linked creek
-  changes another's stars, or opens a wild creek.
+- **Stars belong to the stones that they were won on.** Renaming keeps them, and any trip that isn't
+  swapped. Saving other stones clears both, and the builder warns of the stars beforehand. No built or
+  linked creek changes another's stars, or opens a wild creek.
 - **Deleting asks first.** Deleting the creek being played opens the numbered one last played.
 - **A link** is the page's address with `?creek=12-wwswwwswwwsw&name=Three%20Steps`, where w is water,
   s bare and m mossy. Opening one plays it at once and saves nothing, until "Keep this creek" adds it
@@ -79,6 +79,23 @@ presses one.
   opens where it would have without it.
 - **Every creek that can be played has a round trip and a true par,** even from a damaged save. One
   damaged creek leaves the others and their stars as they were.
+
+## Swapping banks
+
+- **"Swap banks", in the list of creeks, starts a fresh trip over the same stones in reverse order.**
+  It's for the creek being played, whether that's numbered, kept or linked. The child still sets off
+  from the left with the usual run-up, and par is for the stones as they now lie. The toolbar and the
+  tip say that the banks are swapped, and "Swap back" starts a fresh trip the usual way round.
+- **Swapping only reverses the stones,** and swapping back gives the creek as it was.
+- **A creek with no round trip from its other bank can't be swapped,** since every creek that can be
+  played has one. A dialog says so, and the trip in hand is kept. That's so of creeks 4, 7, 8, 9, 10
+  and 12, and of many wild ones.
+- **A swapped trip is only practice.** It changes no creek's stars, and opens no wild creek. Its
+  result shows the trip's stars, and offers "Choose a creek".
+- **The swap lasts** through starting over, "Play again" and choosing the same creek. Opening another
+  creek, saving in the builder or reloading ends it.
+- **"Copy this creek" copies the stones as they now lie.** "Keep this creek", Change and "Copy link"
+  take the creek the usual way round.
 
 ## What was decided where the brief is silent
 
@@ -111,6 +128,9 @@ presses one.
   JSON at all, the list starts empty, and the numbered creeks' stars are untouched.
 - If another tab changes or deletes the creek being played, the trip goes on as if it had come in a
   link, and it can be kept again.
+- Keeping a swapped creek keeps the swap and the trip. The stars that a linked creek has given up the
+  usual way round wait through a swap, and are kept with it. A save that the builder refuses doesn't
+  end a swap.
 
 ## What's proved
 
