@@ -7,7 +7,7 @@ import ./panels/finish { best_route, wait_for_result }
 import ./panels/map { expect_to_stand_apart }
 import ./picture/marks { far_from_the_moss }
 import ./rules/landing { Press }
-import ./rules/shelf { full_shelf }
+import ./rules/shelf { Kept, full_shelf }
 import ./sounds { Silence, Speaker }
 
 with test_tabs, Speaker = Silence {}
@@ -179,7 +179,7 @@ test "the builder's verdict stays in view with its warning and a refusal" {
   tab.tap("Choose a creek")
   for (width, height) in sizes {
     tab.resize(width, height)
-    expect not tab.overflows_horizontally(css(".picker"))
+    expect not tab.overflows_horizontally(css(".picker, .choices"))
   }
 
   tab.tap(css(".mine li:last-child button", text: "Change"))
@@ -225,4 +225,39 @@ test "a link's result fits, with its third button" {
   expect_result_to_fit(tab)
   tab.tap("Keep this creek")
   expect_result_to_fit(tab)
+}
+
+// Plays the last of 30 kept creeks, which is as far down the list as a creek can be.
+fn play_last_kept(width: Int, height: Int) -> BrowserTab {
+  var shelf = full_shelf()
+  shelf.replace(shelf.creeks[29].code, Kept { name: widest_name, code: "10-wwswwmmwsw" })
+  tab = visit_by_touch("/")
+  tab.resize(width, height)
+  tab.store(:local, "pogo-creeks", json.encode(shelf))
+  tab.reload()
+  tab.tap("Choose a creek")
+  tab.tap(css(".mine li:last-child .tile"))
+  tab
+}
+
+fn is_in_list(tab: BrowserTab, target: Str) -> Bool {
+  is_within(tab.bounding_box(target), tab.bounding_box(css(".choices")))
+}
+
+test "the list opens at the creek being played, and Close stays in view as it scrolls" {
+  set_time_limit(120s)
+  (width, height) = each((360, 640), (568, 320))
+  tab = play_last_kept(width, height)
+  tab.tap("Choose a creek")
+  expect is_in_list(tab, css(".mine li:last-child .tile")) and not is_in_list(tab, "Make a creek")
+  close = tab.bounding_box("Close")
+  for distance in [5000.0, -1000.0, -5000.0] {
+    tab.scroll_by(css(".choices"), 0.0, distance)
+    expect_to_fit(tab, width, height, ".picker > header button, .choices")
+    expect tab.bounding_box("Close") == close and is_within(close, tab.bounding_box(css(".picker")))
+  }
+
+  expect is_in_list(tab, "Make a creek")
+  tab.tap("Close")
+  expect not tab.is_visible(css(".picker"))
 }

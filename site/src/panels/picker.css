@@ -1,4 +1,8 @@
-.picker { width: 52rem; max-width: calc(100vw - 1.5rem); }
+/* Only the choices scroll, so Close stays in view and never covers the one that has the focus. */
+.picker { --edge: 1.5rem; width: 52rem; max-width: calc(100vw - 1.5rem); padding: var(--edge) var(--edge) 0; }
+.picker[open] { display: flex; flex-direction: column; gap: 0.75rem; }
+.picker > * { margin-block: 0; }
+.choices { min-height: 0; margin-inline: calc(-1 * var(--edge)); padding: 0.25rem var(--edge) var(--edge); overflow-y: auto; }
 
 ol {
   display: grid;
@@ -51,8 +55,12 @@ small { font-size: 0.8rem; }
 .mine b { max-width: 100%; overflow: hidden; text-align: start; white-space: normal; overflow-wrap: anywhere; }
 .mine .row { gap: 0.1rem; margin-top: 0.15rem; }
 .mine textarea { width: 100%; min-height: 0; margin-top: 0.25rem; word-break: break-all; resize: none; }
-.ways-in { margin-top: 0.75rem; }
 
 @media (max-width: 34rem) {
   .ways-in > :global(button) { flex-grow: 1; }
+}
+
+@media (max-height: 30rem) {
+  .picker { padding-top: 0.5rem; }
+  .picker[open] { gap: 0.25rem; }
 }

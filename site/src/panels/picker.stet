@@ -23,40 +23,42 @@ pub view Picker(on.close) {
 
   <dialog.Dialog class="picker" aria-label="Creeks" on.close={on.close()}>
     <header><h2>"Creeks"</h2><button on.click={on.close()}>"Close"</button></header>
-    <div class="row ways-in">
-      <button on.click={game.show(:builder(Draft { layout: Layout.blank() }))}>
-        <Icon name={icons.hammer}/>"Make a creek"
-      </button>
-      <button on.click={copy_this_creek()}>"Copy this creek"</button>
-      <Keep key={game.level.id}/>
-    </div>
-    <ol>
-      for number in 1..=game.progress.last_open_level() {
-        <li>
-          <Tile
-            id={:numbered(number)}
-            name={name_of(number)}
-            stars={game.progress.stars.get(number)}
-            data-level="{number}"
-            on.click={choose(Level.numbered(number))}
-          />
-        </li>
-      }
-    </ol>
-    <section class="mine" aria-labelledby="my-creeks" tabindex="-1">
-      <header>
-        <h3 id="my-creeks">"My creeks"</h3>
-        <small>"{game.shelf.creeks.size} of {most_kept}"</small>
-      </header>
-      if game.shelf.creeks.is_empty() {
-        <p class="muted">"None yet. Make a creek, or keep one that a friend has sent you."</p>
-      }
+    <div class="choices">
+      <div class="row ways-in">
+        <button on.click={game.show(:builder(Draft { layout: Layout.blank() }))}>
+          <Icon name={icons.hammer}/>"Make a creek"
+        </button>
+        <button on.click={copy_this_creek()}>"Copy this creek"</button>
+        <Keep key={game.level.id}/>
+      </div>
       <ol>
-        for kept in game.shelf.creeks key (kept.code, kept.name) {
-          <MyCreek kept={kept} on.choose={choose(value)}/>
+        for number in 1..=game.progress.last_open_level() {
+          <li>
+            <Tile
+              id={:numbered(number)}
+              name={name_of(number)}
+              stars={game.progress.stars.get(number)}
+              data-level="{number}"
+              on.click={choose(Level.numbered(number))}
+            />
+          </li>
         }
       </ol>
-    </section>
+      <section class="mine" aria-labelledby="my-creeks" tabindex="-1">
+        <header>
+          <h3 id="my-creeks">"My creeks"</h3>
+          <small>"{game.shelf.creeks.size} of {most_kept}"</small>
+        </header>
+        if game.shelf.creeks.is_empty() {
+          <p class="muted">"None yet. Make a creek, or keep one that a friend has sent you."</p>
+        }
+        <ol>
+          for kept in game.shelf.creeks key (kept.code, kept.name) {
+            <MyCreek kept={kept} on.choose={choose(value)}/>
+          }
+        </ol>
+      </section>
+    </div>
   </dialog.Dialog>
 }
 
