@@ -12,7 +12,9 @@ pub type Light = morning | noon | autumn | dusk
 // A built creek is known by the code of its stones, whether it's been kept or came in a link.
 pub type LevelId = numbered(LevelNumber) | built(code: Text)
 
-pub data Level { id: LevelId, name: Text, tip: Text, creek: Creek }
+// `creek` has the stones as they now lie. The rest describe it the usual way round, even while its
+// banks are swapped.
+pub data Level { id: LevelId, name: Text, tip: Text, creek: Creek, is_swapped: Bool = false }
 
 data Plan { name: Text, stones: Text, tip: Text }
 
@@ -112,4 +114,11 @@ pub fn Level.built(code: Str, name: Str) -> Level {
 
   creek = Creek.verified(Layout.read(code).spots) else fail Flaw.no_round_trip
   Level { id: :built(code), name: tidy_name(name), tip: built_tip, creek }
+}
+
+// Swaps the banks, or swaps them back. Returns none if the stones have no round trip from the other
+// bank, which happens because the run-up is short and the first stones may be out of its reach.
+pub fn Level.swapped(self) -> Level? {
+  creek = try Creek.verified(@creek.start.spots.reversed())
+  Level { ..self, creek, is_swapped: not @is_swapped }
 }
