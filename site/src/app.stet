@@ -11,7 +11,7 @@ import ./panels/finish { Finish }
 import ./panels/help { Help }
 import ./panels/map { CreekMap }
 import ./panels/meter { Meter }
-import ./panels/notices { BadLink, NotKept }
+import ./panels/notices { BadLink, NotKept, NotSwapped }
 import ./panels/picker { Picker }
 import ./panels/toolbar { Toolbar }
 import ./picture/scene { Scene }
@@ -43,6 +43,7 @@ view Page() {
       some(:builder(draft)) => <Builder start={draft} on.close={game.close_dialog()}/>
       some(:bad_link(flaw)) => <BadLink flaw={flaw} on.close={game.close_dialog()}/>
       some(:not_kept(refusal)) => <NotKept refusal={refusal} on.close={game.close_dialog()}/>
+      some(:not_swapped) => <NotSwapped on.close={game.close_dialog()}/>
       none => {}
     }
     <dialog.ConfirmDialog/>
@@ -52,7 +53,12 @@ view Page() {
 
 view Stage() {
   <div class="stage" on.pointerdown={if event.button == 0 { game.push() }}>
-    <Scene key={game.level.id} trip={game.ride.trip} shot={game.shot} camera={game.camera}/>
+    <Scene
+      key={(game.level.id, game.level.is_swapped)}
+      trip={game.ride.trip}
+      shot={game.shot}
+      camera={game.camera}
+    />
     match game.ride.phase {
       :rewinding(_) => <ReplaySign icon={icons.rewind} label="Rewinding"/>
       :replaying(_) => <ReplaySign icon={icons.play} label="Slow-motion replay"/>

@@ -22,7 +22,7 @@ const cheering_time = 900.0
 // What the builder starts from. `replaces` is the code of the kept creek that's being changed.
 pub data Draft { layout: Layout, name: Text = "", replaces: Text? = none }
 
-pub type Dialog = creeks | help | builder(Draft) | bad_link(Flaw) | not_kept(Refusal)
+pub type Dialog = creeks | help | builder(Draft) | bad_link(Flaw) | not_kept(Refusal) | not_swapped
 
 live saved = storage.slot("pogo-progress", Progress {})
 pub live progress = @saved.value
@@ -48,6 +48,9 @@ live kept_name = if @level.id is :built(code) { @shelf.name_of(code) } else { no
 
 pub live name = @kept_name else @level.name
 pub live can_keep = @level.id is :built(_) and @kept_name is none
+pub live next_number: LevelNumber? =
+  if @level.id is :numbered(number) and not @level.is_swapped { number + 1 } else { none }
+
 pub live shot = Shot.of(@ride)
 pub live shows_result = @ride.phase == :home and @ride.clock >= cheering_time
 
@@ -95,7 +98,7 @@ fn advance(milliseconds: F64) {
 }
 
 fn react_to(cue: Cue) {
-  if cue == :came_home { record_finish() }
+  if cue == :came_home and not @level.is_swapped { record_finish() }
   if not settings.is_muted { Speaker.play(cue) }
 }
 
@@ -120,11 +123,15 @@ fn save_stars() {
 }
 
 fn open(take chosen: Level) {
-  @level = chosen
   @unsaved_stars = none
+  begin(chosen)
+  remember_level()
+}
+
+fn begin(take chosen: Level) {
+  @level = chosen
   start_over()
   @camera = @shot.focus()
-  remember_level()
 }
 
 // After this, a reload returns to the creek that's being played.
@@ -138,9 +145,19 @@ fn remember_level() {
   links.forget()
 }
 
-// Choosing the creek that's being played doesn't throw its trip away.
+// Choosing the creek that's being played throws away neither its trip nor its swap.
 pub fn choose(take chosen: Level) {
-  if chosen.id != @level.id or @ride.phase == :home { open(chosen) }
+  if chosen.id != @level.id {
+    open(chosen)
+  } else if @ride.phase == :home {
+    open(if @level.is_swapped { @level } else { chosen })
+  }
+}
+
+// It's still the same creek, so a link stays in the address, and its stars go on waiting.
+pub fn swap_banks() {
+  begin(@level.swapped() else return show(:not_swapped))
+  close_dialog()
 }
 
 // Adds the creek that's being played to My creeks, and returns whether there was room.
@@ -168,13 +185,9 @@ pub fn save_and_play(draft: Draft) {
     it.add(kept)
   })
 
-  if (draft.replaces else code) == code {
-    save_stars()
-    choose(built)
-  } else {
-    open(built)
-  }
-
+  has_same_stones = (draft.replaces else code) == code
+  if has_same_stones { save_stars() }
+  if has_same_stones and not @level.is_swapped { choose(built) } else { open(built) }
   remember_level()
 }
 
@@ -193,7 +206,7 @@ pub fn go_on() {
   if @is_paused {
     toggle_pause()
   } else if @shows_result {
-    if @level.id is :numbered(number) { open(Level.numbered(number + 1)) } else { show(:creeks) }
+    if @next_number is some(number) { open(Level.numbered(number)) } else { show(:creeks) }
   } else if @ride.phase is :replaying(_) {
     // A player may still be tapping from before the splash.
     if not @ride.is_replay_unseen() { carry_on() }

@@ -161,7 +161,7 @@ fn build_by_touch(tab: BrowserTab) {
 
 // Leaves the focus on "Save and play".
 fn build_by_keys(tab: BrowserTab) {
-  for key in ["c", "shift+tab", "shift+tab", "enter", "tab"] { tab.press(key) }
+  for key in ["c"] + List.filled(3, "shift+tab") + ["enter", "tab"] { tab.press(key) }
   expect tab.is_focused("Name")
   tab.type("Name", widest_name)
   for key in ["tab", "tab"] + List.filled(30, "enter") + ["tab"] { tab.press(key) }

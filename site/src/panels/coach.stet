@@ -46,7 +46,9 @@ view Advice() {
   } else {
     <h2>"Fetch the lunchbox from the far bank"</h2>
   }
-  <p>{game.level.tip}</p>
+  <p>
+    {if game.level.is_swapped { "You're starting from the other bank." } else { game.level.tip }}
+  </p>
 }
 
 view Guide(strides: [Int]) {

@@ -10,7 +10,7 @@ li .star { font-size: clamp(1.6rem, 7dvh, 3.2rem); }
 li:nth-child(2) .star { animation-delay: 150ms; }
 li:nth-child(3) .star { animation-delay: 300ms; }
 
-/* A built creek's buttons have more words, and may be three, but have no more height. */
+/* A built or swapped creek's buttons have more words, and may be three, but have no more height. */
 .crowded { flex-wrap: nowrap; gap: 0.35rem; }
 .crowded > :global(*) { flex: 0 1 auto; height: auto; padding: 0.2rem 0.6rem; font-size: 0.85rem; line-height: 1.15; white-space: normal; }
 

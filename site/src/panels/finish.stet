@@ -42,9 +42,9 @@ pub view Finish() {
         </li>
       }
     </ul>
-    <div class="row" class.crowded={game.level.id is :built(_)}>
+    <div class="row" class.crowded={game.next_number is none}>
       <button class="primary" autofocus on.click={game.go_on()}>
-        if game.level.id is :numbered(_) { "Next creek" } else { "Choose a creek" }
+        if game.next_number is not none { "Next creek" } else { "Choose a creek" }
       </button>
       <button on.click={game.start_over()}>"Play again"</button>
       <Keep/>

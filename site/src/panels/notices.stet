@@ -22,6 +22,14 @@ pub view NotKept(refusal: Refusal, on.close) {
   <Notice title="This creek can't be kept" reason={why_refused(refusal)} on.close={on.close()}/>
 }
 
+pub view NotSwapped(on.close) {
+  <Notice
+    title="These banks can't be swapped"
+    reason="From the other bank this creek has no round trip, so nobody could bring the lunchbox home."
+    on.close={on.close()}
+  />
+}
+
 view Notice(title: Str, reason: Str, on.close) {
   <dialog.Dialog aria-label={title} aria-describedby="reason" on.close={on.close()}>
     <header><h2>{title}</h2></header>

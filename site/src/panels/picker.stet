@@ -29,6 +29,10 @@ pub view Picker(on.close) {
           <Icon name={icons.hammer}/>"Make a creek"
         </button>
         <button on.click={copy_this_creek()}>"Copy this creek"</button>
+        <button on.click={game.swap_banks()}>
+          <Icon name={icons.arrow_left_right}/>
+          if game.level.is_swapped { "Swap back" } else { "Swap banks" }
+        </button>
         <Keep key={game.level.id}/>
       </div>
       <ol>
