@@ -1,11 +1,14 @@
 // Crossing a creek from its other bank.
-import test_tabs { BrowserTab, css, role }
+import test_tabs { BrowserTab, css, in_row, role }
 import ./app { bounce, child_spot, wait_for_replay }
-import ./links { all_saved, bring_home, is_playing, open_link }
+import ./links { all_saved, bring_home, is_playing, open_link, short_link, short_route }
+import ./panels/builder { make_a_creek, press_spots }
 import ./panels/coach { open_creek }
-import ./panels/keep { open_list, play_mine }
+import ./panels/keep { my_creeks, open_list, open_with, play_mine }
+import ./panels/picker { delete_mine }
 import ./rules/landing { Press }
 import ./rules/levels { Level }
+import ./rules/shelf { full_shelf }
 import ./sounds { Silence, Speaker }
 
 with test_tabs, Speaker = Silence {}
@@ -180,4 +183,114 @@ test "once the child is home, playing again or choosing the same creek keeps the
   }
 
   expect is_at_start(tab, 9) and looks_swapped(tab) and all_saved(tab) == saved
+}
+
+test "a swapped link is kept the usual way round, without the swapped trip's stars" {
+  set_time_limit(120s)
+  tab = open_link(dash_link)
+  expect is_playing(tab, "Dash", 7)
+  from_list(tab, "Swap banks")
+  expect is_playing(tab, "Dash", 9)
+  bring_home(tab, swapped_dash_route)
+  expect tab.count(css(".finish .star.won")) == 3 and all_saved(tab).is_empty()
+
+  tab.click("Keep this creek")
+  open_list(tab)
+  expect my_creeks(tab) == [("Dash", 0)] and tab.has_text(css(".mine"), "Not crossed yet")
+  tab.click("Copy link")
+  expect tab.value("Link to Dash").ends_with(dash_link) and tab.is_visible("Swap back")
+  tab.reload()
+  expect is_playing(tab, "Dash", 7) and looks_usual(tab)
+}
+
+test "a reload brings a swapped link back the usual way round" {
+  tab = open_link(dash_link)
+  from_list(tab, "Swap banks")
+  tab.reload()
+  expect is_playing(tab, "Dash", 7) and looks_usual(tab)
+}
+
+test "a link's stars wait through a swap, and the swapped trip adds none" {
+  set_time_limit(120s)
+  tab = open_link(short_link)
+
+  // The last press is missed, which costs one star.
+  bring_home(tab, short_route[..5])
+  expect tab.count(css(".finish .star.won")) == 2
+  from_list(tab, "Swap banks")
+  bring_home(tab, [:late, :late, :square, :late, :square, :square])
+  expect tab.count(css(".finish .star.won")) == 3
+  if each(true, false) { from_list(tab, "Swap back") }
+  tab.click("Keep this creek")
+  open_list(tab)
+  expect my_creeks(tab) == [("My Creek", 2)]
+}
+
+// Reads back the builder's spots that have this kind of stone.
+fn laid(tab: BrowserTab, kind: Str) -> List<Int> {
+  List.filled_by(42, i => i + 1).filter(spot => tab.count(css("#spot-{spot} .{kind}")) == 1)
+}
+
+test "a copy has the stones as they now lie, and saving it plays it with no swap" {
+  tab = open_kept_dash()
+  from_list(tab, "Copy this creek")
+  expect tab.is_visible("10 spots") and tab.is_visible("Par 9")
+  expect laid(tab, "stone:not(.moss)") == [2, 8] and laid(tab, "moss") == [4, 5]
+  tab.type("Name", "Hsad")
+  tab.click("Save and play")
+  expect is_playing(tab, "Hsad", 9) and looks_usual(tab)
+
+  open_list(tab)
+  expect my_creeks(tab) == [("Dash", 0), ("Hsad", 0)] and tab.is_visible("Swap banks")
+  play_mine(tab, "Dash")
+  expect is_playing(tab, "Dash", 7)
+}
+
+test "Change takes the creek the usual way round, and even a new name ends the swap" {
+  tab = open_kept_dash()
+  bounce(tab, [:late, :late])
+  open_list(tab)
+  tab.click(in_row("Dash", "Change"))
+  expect laid(tab, "stone:not(.moss)") == [3, 9] and laid(tab, "moss") == [6, 7]
+  tab.type("Name", "Dart")
+  tab.click("Save and play")
+  expect is_playing(tab, "Dart", 7) and is_at_start(tab, 7) and looks_usual(tab)
+}
+
+test "a save that's refused keeps the swap and the trip" {
+  tab = open_kept_dash()
+  bounce(tab, [:late, :late])
+  make_a_creek(tab)
+  for _ in 0..2 { tab.click("Narrower") }
+  press_spots(tab, [3, 6, 6, 7, 7, 9])
+  tab.click("Save and play")
+  expect tab.has_text(css(".verdict"), "You already have these stones")
+  tab.click("Close")
+  tab.click("Lose the changes")
+  expect tab.texts(css(".tally")) == ["2 bounces so far · par 9"] and looks_swapped(tab)
+}
+
+test "a creek that's the same both ways is still only practice when it's swapped" {
+  set_time_limit(120s)
+  tab = open_with(full_shelf())
+  open_list(tab)
+  play_mine(tab, "Creek 1")
+  saved = all_saved(tab)
+  from_list(tab, "Swap banks")
+  bring_home(tab, Level.built("5-sssss", "").creek.round_trip)
+  expect tab.count(css(".finish .star.won")) == 3 and all_saved(tab) == saved
+}
+
+test "deleting the swapped creek ends the swap, but another tab's deleting it doesn't" {
+  tab = open_kept_dash()
+  is_here = each(true, false)
+  deleter = if is_here { tab } else { open_link("/") }
+  open_list(deleter)
+  delete_mine(deleter, "Dash")
+  deleter.click("Close")
+  if is_here {
+    expect is_playing(tab, "First Hops", 10) and looks_usual(tab)
+  } else {
+    expect is_playing(tab, "Dash", 9) and looks_swapped(tab) and tab.is_visible("Keep this creek")
+  }
 }
