@@ -2,13 +2,14 @@
 import json
 import test_tabs { BoundingBox, BrowserTab, css, open_blank_tab, wait }
 import ./app { bounce, wait_for_replay }
-import ./links { bring_home, short_link, short_route }
+import ./links { bring_home, is_playing, short_link, short_route }
 import ./panels/finish { best_route, wait_for_result }
 import ./panels/map { expect_to_stand_apart }
 import ./picture/marks { far_from_the_moss }
 import ./rules/landing { Press }
 import ./rules/shelf { Kept, full_shelf }
 import ./sounds { Silence, Speaker }
+import ./swap { dash_link, swapped_dash_route, swapped_run_up_route }
 
 with test_tabs, Speaker = Silence {}
 
@@ -260,4 +261,68 @@ test "the list opens at the creek being played, and Close stays in view as it sc
   expect is_in_list(tab, "Make a creek")
   tab.tap("Close")
   expect not tab.is_visible(css(".picker"))
+}
+
+test "banks can be swapped by touch or by keys on the smallest screens, and the toolbar fits" {
+  set_time_limit(120s)
+  (width, height) = each((360, 640), (568, 320))
+  is_by_touch = each(true, false)
+  tab = play_last_kept(width, height)
+  tools = tab.bounding_boxes(css(".tools"))
+  for (button, par, signs) in [("Swap banks", 9, 1), ("Swap back", 7, 0)] {
+    if is_by_touch { reach_by_touch(tab) } else { reach_by_keys(tab, button) }
+    expect is_in_list(tab, button)
+    if is_by_touch { tab.tap(button) } else { tab.press("space") }
+    expect is_playing(tab, widest_name, par) and tab.count(css(".level small")) == signs
+    expect_to_fit(tab, width, height, game_parts)
+    expect tab.bounding_boxes(css(".tools")) == tools
+    pill = tab.bounding_box(css(".level"))
+    expect tab.bounding_boxes(css(".level :is(span, small)")).all(part => is_within(part, pill))
+    expect not tab.overflows_horizontally(css(".level div"))
+  }
+}
+
+// Drags the list down with a finger until its top shows.
+fn reach_by_touch(tab: BrowserTab) {
+  tab.tap("Choose a creek")
+  list = tab.bounding_box(css(".choices"))
+  for _ in 0..40 {
+    if is_in_list(tab, "Make a creek") { return }
+    tab.finger_down(css(".choices"), 10.0, 5.0)
+    tab.finger_move(css(".choices"), 10.0, list.height - 5.0)
+    tab.finger_up()
+  }
+}
+
+// Tab goes on from the end of the list to its top.
+fn reach_by_keys(tab: BrowserTab, button: Str) {
+  tab.press("c")
+  for _ in 0..10 {
+    if not tab.is_focused(button) { tab.press("tab") }
+  }
+
+  expect tab.is_focused(button)
+}
+
+test "a swapped trip and its result fit" {
+  set_time_limit(120s)
+  is_linked = each(true, false)
+  tab = if is_linked { visit_by_touch(dash_link) } else { open_by_touch(3) }
+  for button in ["Choose a creek", "Swap banks"] { tab.tap(button) }
+  for (width, height) in sizes { expect_to_fit(tab, width, height, game_parts) }
+  bring_home(tab, if is_linked { swapped_dash_route } else { swapped_run_up_route })
+  expect_result_to_fit(tab)
+}
+
+test "the list's four buttons fit, and so does the reason for refusing a swap" {
+  set_time_limit(120s)
+  (width, height) = each((360, 640), (568, 320))
+  tab = visit_by_touch("/?creek=22-swwswswwswwswwswwwswsw")
+  tab.resize(width, height)
+  tab.tap("Choose a creek")
+  expect tab.count(css(".ways-in button")) == 4
+  expect_to_fit(tab, width, height, ".picker > header button, .ways-in button")
+  tab.tap("Swap banks")
+  expect tab.is_visible("These banks can't be swapped")
+  expect_to_fit(tab, width, height, "dialog :is(h2, p, button)")
 }

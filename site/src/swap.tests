@@ -51,7 +51,10 @@ fn spots_of(tab: BrowserTab, kind: Str) -> List<Int> {
 }
 
 fn signs_of_a_swap(tab: BrowserTab) -> List<Bool> {
-  [tab.is_visible("You're starting from the other bank.")]
+  [
+    tab.has_text(css(".level"), "Banks swapped"),
+    tab.is_visible("You're starting from the other bank."),
+  ]
 }
 
 fn looks_swapped(tab: BrowserTab) -> Bool { not signs_of_a_swap(tab).has(false) }

@@ -22,6 +22,12 @@ h1, .tools { flex: none; }
 
 .level b { color: #176b87; }
 
+/* The sign of a swap goes beneath the name, where a long name can't crowd it out. */
+.level div { display: grid; min-width: 0; text-align: start; }
+.level div:has(small) { line-height: 1.2; }
+.level small { display: flex; gap: 0.25em; align-items: center; font-size: 0.75rem; font-weight: 800; color: #176b87; }
+.level small :global(svg) { width: 1em; height: 1em; }
+
 .tools { display: flex; padding: 2px; }
 .paces { margin-inline-start: auto; }
 .icon { width: 2.25rem; height: 2.25rem; color: var(--ink); background: none; border: 0; border-radius: 50%; }

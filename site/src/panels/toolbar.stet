@@ -6,9 +6,19 @@ import ../settings { Pace }
 pub view Toolbar() {
   <header>
     <h1>"Pogo " <small>"Across the Creek"</small></h1>
-    <button class="level" aria-label="Choose a creek" on.click={game.show(:creeks)}>
+    <button
+      class="level"
+      aria-label="Choose a creek"
+      aria-describedby={if game.level.is_swapped { "swapped" } else { none }}
+      on.click={game.show(:creeks)}
+    >
       if game.level.id is :numbered(number) { <b>"{number}"</b> }
-      <span>{game.name}</span>
+      <div>
+        <span>{game.name}</span>
+        if game.level.is_swapped {
+          <small id="swapped"><Icon name={icons.arrow_left_right}/>"Banks swapped"</small>
+        }
+      </div>
       <Icon name={icons.chevron_down}/>
     </button>
     <div class="tools paces" role="group" aria-label="Pace">
