@@ -16,11 +16,16 @@ import ./panels/picker { Picker }
 import ./panels/toolbar { Toolbar }
 import ./picture/scene { Scene }
 import ./rules/levels { light_of }
+import ./rules/progress
 import ./sounds { Speaker, WebAudio }
 
 with Speaker = WebAudio {}, Copier = BrowserClipboard {}
 
 claim before game.delete(_) { dialog.confirm returned true }
+
+// A swapped trip is only practice.
+claim before game.record_finish(finished) { not finished.is_swapped }
+claim never uses progress.Progress.record except [game.record_finish]
 
 view Page() {
   <main

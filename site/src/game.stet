@@ -48,8 +48,13 @@ live kept_name = if @level.id is :built(code) { @shelf.name_of(code) } else { no
 
 pub live name = @kept_name else @level.name
 pub live can_keep = @level.id is :built(_) and @kept_name is none
-pub live next_number: LevelNumber? =
-  if @level.id is :numbered(number) and not @level.is_swapped { number + 1 } else { none }
+
+// The creek that the result leads to. This is none if it leads to the list.
+pub live next_number: LevelNumber? = if @level.id is :numbered(number) and not @level.is_swapped {
+  number + 1
+} else {
+  none
+}
 
 pub live shot = Shot.of(@ride)
 pub live shows_result = @ride.phase == :home and @ride.clock >= cheering_time
@@ -98,13 +103,13 @@ fn advance(milliseconds: F64) {
 }
 
 fn react_to(cue: Cue) {
-  if cue == :came_home and not @level.is_swapped { record_finish() }
+  if cue == :came_home and not @level.is_swapped { record_finish(@level) }
   if not settings.is_muted { Speaker.play(cue) }
 }
 
-fn record_finish() {
+fn record_finish(finished: Level) {
   stars = stars_of(@ride)
-  match @level.id {
+  match finished.id {
     :numbered(number) => @saved.change(it => it.record(number, stars))
     :built(_) => {
       earlier = @unsaved_stars else []

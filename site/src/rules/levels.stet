@@ -1,9 +1,9 @@
 // The creeks that can be opened. Of the numbered ones, the first twelve were chosen by hand, and
 // the rest are made up. Players build the others.
 import ./creek { Creek }
-import ./landing { spots_from }
+import ./landing { Landing, spots_from }
 import ./layout { Flaw, Layout, is_code_of, tidy_name }
-import ./route { shortest_route }
+import ./route { is_doomed, shortest_route }
 import ./wild { wild_creek }
 
 pub type LevelNumber = Int where it >= 1
@@ -119,6 +119,23 @@ pub fn Level.built(code: Str, name: Str) -> Level {
 // Swaps the banks, or swaps them back. Returns none if the stones have no round trip from the other
 // bank, which happens because the run-up is short and the first stones may be out of its reach.
 pub fn Level.swapped(self) -> Level? {
+  spec spots = @creek.start.spots
+  claim (result is none) == is_doomed(Landing.first(spots.reversed()))
+  claim if result is some(other) {
+    other == Level { ..self, creek: other.creek, is_swapped: not @is_swapped }
+      and other.creek.width() == spots.size
+      and every spot, ground in spots { other.creek.start.spots[spots.size - 1 - spot] == ground }
+  }
+
   creek = try Creek.verified(@creek.start.spots.reversed())
   Level { ..self, creek, is_swapped: not @is_swapped }
+}
+
+// Nobody is ever stuck on the other bank, or comes back to a different creek.
+pub proof fn swapping_back_restores(level: Level, other: Level) {
+  require level.swapped() == some(other)
+  claim other.swapped() is some(back)
+    and back == Level { ..level, creek: back.creek }
+    and back.creek.start == level.creek.start
+    and back.creek.par() == level.creek.par()
 }
