@@ -89,7 +89,7 @@ presses one.
 - **Swapping only reverses the stones,** and swapping back gives the creek as it was.
 - **A creek with no round trip from its other bank can't be swapped,** since every creek that can be
   played has one. A dialog says so, and the trip in hand is kept. That's so of creeks 4, 7, 8, 9, 10
-  and 12, and of many wild ones.
+  and 12, and of about half the wild ones.
 - **A swapped trip is only practice.** It changes no creek's stars, and opens no wild creek. Its
   result shows the trip's stars, and offers "Choose a creek".
 - **The swap lasts** through starting over, "Play again" and choosing the same creek. Opening another
@@ -139,9 +139,10 @@ These hold for every creek and every series of presses. The claims are in site/s
 - **Every stride is a whole number, and differs from the one before by at most one.** Early, square
   and late change it as described above, and the child moves exactly that far. A bounce sinks the
   mossy stone that it leaves, and changes no other. (landing.stet, trip.stet)
-- **Every creek has a round trip,** whether it's numbered, built, linked or read from a save. It
-  starts on the near bank, at rest and without the lunchbox, reaches the far bank, and comes back
-  dry. A creek can't be made without one, and a layout is refused only if it has none. (creek.stet)
+- **Every creek has a round trip,** whether it's numbered, built, linked, swapped or read from a
+  save. It starts on the near bank, at rest and without the lunchbox, reaches the far bank, and comes
+  back dry. A creek can't be made without one, and a layout is refused only if it has none.
+  (creek.stet)
 - **Par can be made, and can't be beaten.** The creek's own round trip counts exactly par, and no
   trip home counts fewer, though rests are free. (creek.stet, trip.stet)
 - **A landing makes exactly one bounce, by its first press.** The child takes off when the last
@@ -185,6 +186,11 @@ These hold for every creek and every series of presses. The claims are in site/s
   none. Recording stars adds them to the creek with that code, and to no other. (shelf.stet)
 - **Nothing is deleted from My creeks without a yes** to a question. This rests on Stet's
   experimental model of a page. (app.stet)
+- **Swapping only reverses the stones,** and is refused just when they'd have no round trip. Swapping
+  back is never refused, and gives the same stones, start, par, name and tip. (levels.stet)
+- **A swapped trip is never recorded as finished,** and nothing else on the page calls the rule that
+  gives a numbered creek stars or opens a wild one. This rests on the same model of a page as deleting
+  does. That a built creek's stars come only from recorded trips is only tested. (app.stet)
 - **The gaps** run from bank to bank, between neighboring spots that bear weight. (landing.stet)
 - **Searching, reviewing a splash and opening a creek always end, within a limit.** In a creek of
   width W, a search looks at no more than 2,100 × (W + 12) parts of routes, however the stones lie.
@@ -194,9 +200,9 @@ These hold for every creek and every series of presses. The claims are in site/s
 
 ### Where the proofs stop
 
-- They end at `Ride`, `Review`, `Level`, `Progress`, `Verdict` and `Shelf`. Apart from the one about
-  deleting, none covers game.stet, which feeds a ride its time and its presses, or the views that
-  draw it.
+- They end at `Ride`, `Review`, `Level`, `Progress`, `Verdict` and `Shelf`. Apart from those about
+  deleting and recording a swapped trip, none covers game.stet, which feeds a ride its time and its
+  presses, or the views that draw it.
 - The ride's claims take the windows' times from beat.stet, and slow motion from the ride itself.
   Both are only tested.
 - The limits on work are counts and not times, and are far above what any creek needs.
@@ -224,6 +230,8 @@ These hold for every creek and every series of presses. The claims are in site/s
 - Names, the address in a link, when it's forgotten, which creek a reload opens, and which trips
   survive a save. So is reading a damaged save, and that a built creek's stars never go to a numbered
   one.
+- What keeps a swap and what ends it, that it starts a fresh trip, and which way round copying,
+  keeping, changing and a link take the creek.
 - That a wild creek has moss and a wide gap, and that seven sample ones keep their stones.
 - Which of two equally short routes the search picks. It's compared with one that tries every route,
   and its lengths with a plain one that shares none of its code.
