@@ -134,24 +134,25 @@ presses one.
 
 ## What's proved
 
-These hold for every creek and every series of presses. The claims are in site/src/rules/.
+These hold for every creek and every series of presses. The claims are in site/src/rules/. A rest is
+a bounce on the spot, and the last chance is the last landing that still had a way home.
 
 - **Every stride is a whole number, and differs from the one before by at most one.** Early, square
   and late change it as described above, and the child moves exactly that far. A bounce sinks the
   mossy stone that it leaves, and changes no other. (landing.stet, trip.stet)
 - **Every creek has a round trip,** whether it's numbered, built, linked, swapped or read from a
   save. It starts on the near bank, at rest and without the lunchbox, reaches the far bank, and comes
-  back dry. A creek can't be made without one, and a layout is refused only if it has none.
+  back dry. The check that every creek has to pass refuses only stones with no round trip.
   (creek.stet)
-- **Par can be made, and can't be beaten.** The creek's own round trip counts exactly par, and no
-  trip home counts fewer, though rests are free. (creek.stet, trip.stet)
+- **Par can be made, and can't be beaten.** Some round trip takes exactly par bounces, and none takes
+  fewer. Rests aren't counted. (creek.stet, trip.stet)
 - **A landing makes exactly one bounce, by its first press.** The child takes off when the last
   window closes, squarely if there was no press, and never from the water or from home. Resuming
-  puts the clock back to take-off, and keeps the press. A press that doesn't count leaves the trip,
-  the press that was kept and the splashes as they were. Each splash is counted once. (ride.stet)
-- **The wobbles are exactly the missed presses of the bounces that still stand.** The trip records
-  each press or miss, and waiting on the spot is never one. Trying again keeps just those before the
-  last chance, and every splash. (trip.stet, ride.stet)
+  puts the clock back to take-off, and keeps the press. A press that doesn't count changes neither
+  the trip nor the press already made. Each splash is counted once. (ride.stet)
+- **The wobbles are exactly the missed presses of the bounces that haven't been undone.** Waiting
+  on the spot is never a wobble. Trying again keeps the wobbles from before the last chance, and
+  every splash. (trip.stet, ride.stet)
 - **The search for a way home is exact.** A route that it finds works, and if it finds none then
   there is none. (route.stet)
 - **The replay's landing is the point of no return.** With the stones that had sunk by then, there's
@@ -163,17 +164,17 @@ These hold for every creek and every series of presses. The claims are in site/s
   reason that it picks is true. Its count of bounces leaves out rests. (review.stet, trip.stet,
   ride.stet)
 - **The stones that it blames are just enough.** There's at least one, and each had sunk. Raising them
-  gives a way home from the landing after the mistake, and raising only some of them doesn't. Drawing
-  the marks is only tested. (review.stet)
+  gives a way home from the landing after the mistake, and raising only some of them doesn't.
+  (review.stet)
 - **The guide leads home.** It's there when it's asked for, and its strides end on the near bank with
   the lunchbox. Until the child strays from it, it ticks at least one press, and any ticked press
   leads to the rest of the same strides. (ride.stet)
-- **A finished trip earns just the stars that it should,** and recording it adds them and takes none
-  away. A finished creek stays finished, and each wild creek opens once the wild ones before it are
-  finished. (progress.stet)
+- **A finished trip earns just the right stars,** for no splashes, no wobbles and the fewest bounces.
+  Recording it adds them and takes none away. A finished creek stays finished, and the list's last
+  wild creek is the first that isn't finished. (progress.stet)
 - **The builder's verdict is true.** It gives a par just when there's a round trip, and that par can
-  be made and can't be beaten. It says that nobody can reach the far bank just when that's so. Its
-  stone can then be reached and none beyond it can, or else no stone can. (verdict.stet, reach.stet)
+  be made and can't be beaten. It says that nobody can reach the far bank just when that's so. It
+  then marks the furthest stone that can be reached, if any can. (verdict.stet, reach.stet)
 - **The moss that it marks is just enough.** There's at least one stone, and each is mossy. Making
   them bare gives a round trip, and making only some of them bare doesn't. (verdict.stet)
 - **A layout is 4 to 42 spots of water, bare stones and moss.** Pressing a spot changes no other, and
@@ -184,30 +185,34 @@ These hold for every creek and every series of presses. The claims are in site/s
   two reasons, and otherwise goes last, with no stars. A refusal changes nothing. Changing or deleting
   one leaves the others in order, with their stars. Renaming keeps its stars, and new stones have
   none. Recording stars adds them to the creek with that code, and to no other. (shelf.stet)
-- **Nothing is deleted from My creeks without a yes** to a question. This rests on Stet's
-  experimental model of a page. (app.stet)
 - **Swapping only reverses the stones,** and is refused just when they'd have no round trip. Swapping
   back is never refused, and gives the same stones, start, par, name and tip. (levels.stet)
-- **A swapped trip is never recorded as finished,** and nothing else on the page calls the rule that
-  gives a numbered creek stars or opens a wild one. This rests on the same model of a page as deleting
-  does. That a built creek's stars come only from recorded trips is only tested. (app.stet)
 - **The gaps** run from bank to bank, between neighboring spots that bear weight. (landing.stet)
-- **Searching, reviewing a splash and opening a creek always end, within a limit.** In a creek of
-  width W, a search looks at no more than 2,100 × (W + 12) parts of routes, however the stones lie.
-  A review makes at most 4 × (W + 13) searches, however long the player took, and W more if it
-  blames sunken moss. Opening a wild creek makes at most 3,050, and its width is at most 38.
+- **Searching, reviewing a splash and opening a numbered creek always end, within a limit.** In a
+  creek of width W, a search looks at no more than 2,100 × (W + 12) parts of routes, however the
+  stones lie. A review makes at most 4 × (W + 13) searches, however long the player took, and W more
+  if it blames sunken moss. Opening a wild creek makes at most 3,050, and its width is at most 38.
   (route.stet, review.stet, levels.stet, wild.stet)
+
+Two rules of the page itself are proved in part, in site/src/app.stet. Both rest on Stet's
+experimental model of a page.
+
+- **Deleting one of My creeks asks first.** It's proved that Delete acts only after a yes to a
+  question. That it deletes the creek that it asked about, and that nothing else removes one, are only
+  tested. A damaged save can lose creeks with no question.
+- **A swapped trip changes no creek's stars, and opens no wild creek.** It's proved that the step
+  which records a finished trip is never given a swapped creek. That stars are saved in no other way,
+  and that a swapped result doesn't lead to the next creek, are only tested.
 
 ### Where the proofs stop
 
-- They end at `Ride`, `Review`, `Level`, `Progress`, `Verdict` and `Shelf`. Apart from those about
-  deleting and recording a swapped trip, none covers game.stet, which feeds a ride its time and its
-  presses, or the views that draw it.
-- The ride's claims take the windows' times from beat.stet, and slow motion from the ride itself.
-  Both are only tested.
+- They cover the rules, and not the page that uses them, apart from those two. Feeding the rules the
+  time and the presses, drawing their answers, and saving and loading are only tested. So stars and
+  creeks can still be lost if the browser's storage is full or damaged.
+- When each window opens, and how slow the slow motion is, are only tested.
 - The limits on work are counts and not times, and are far above what any creek needs.
-- The ride says that its review is the one that `Review.of` returns, so `stet prove` lists it as
-  assumed that this call returns. The ride got its review from that same call.
+- `stet prove` lists one assumption, that `Review.of` returns when a claim in ride.stet calls it. The
+  game has already made that same call, to get the replay.
 
 ## What's checked as it runs
 
