@@ -51,3 +51,66 @@ Each of these was seen. They look deliberate, or no rule covers them.
 - **Should Escape always dismiss "Lose your changes?"** In a changed builder, the first Escape asks,
   the second dismisses and the third asks again. Further ones leave the question up. Its buttons still
   work, and nothing is lost.
+
+## 2027-01-09, a second look, at 501361e
+
+One more small bug, and still none in the game's rules. The code is the same as in the review above,
+so its bug and its questions stand. The built site was played in Chromium, by keys, mouse and
+emulated touch. No other browser, real phone or screen reader was tried, and the sound was counted
+but not heard.
+
+### What was tried
+
+- **Timing, against a separate model of README.md.** 121 random games on the named creeks mixed
+  presses at any moment with pauses, dialogs, changes of pace, uneven frames and a simulated loss of
+  focus. They had 1,690 splashes, and 93 got home. The lit window, the callouts, the sunken stones,
+  the last chance, the replay's hold and the saved stars all agreed. "Too late!" was tried on each
+  side of its limit, at all three paces.
+- **One action after another, against a second model.** About 4,100 random steps in one tab opened
+  links, and kept, swapped, finished, renamed, changed, copied, deleted and reloaded creeks. The
+  creek, the trip, the address and every saved star agreed after each.
+- **The numbered creeks.** Creeks 1 to 16 were played in order, for three stars each. Wild creeks 13
+  to 312 all differ, and each has moss, a wide gap and the par that a separate solver finds.
+- **In real time.** Creeks 1 and 12 were played to par at the quick pace, and creek 1 at the usual
+  one. Muting stopped the tones, and hiding the tab paused a trip. Half an hour of idle frames grew
+  the heap by half a megabyte.
+- **Doing things twice, and the browser's own ways.** Double clicks and taps on six controls at six
+  sizes, held keys, Ctrl and Alt, Back and Forward between two links, a Japanese input method, dark
+  mode, high contrast, larger type and blocked storage.
+
+### Bugs
+
+1. **Typing inside a full name erases its end.**
+   - Input: open `?creek=4-ssss&name=Lunchbox%20Crossing`, and keep it. In the list, press Change. Put
+     the caret at the start of the name, type "Tricky " with its space, and take that back with seven
+     Backspaces. Press "Save and play".
+   - Right answer: README.md says that the name field stops at 20. So it should take "Tri" and no
+     more, and leave "Lunchbox Crossing" whole.
+   - What it did: it took all seven characters, and dropped one from the end for each past the 20th.
+     The field read "Tricky Lunchbox Cros", and the creek was saved as "Lunchbox Cros". The loss can
+     be seen before saving, but nothing points it out.
+
+### For the owner to decide
+
+Each of these was seen. They look deliberate, or no rule covers them.
+
+- **Should a full list be pointed out before the building starts?** With 30 creeks, "Make a creek"
+  opens as usual, and only saving says "Delete one to make room". The builder has no way to delete,
+  and closing it loses the new creek.
+- **Should a reload ask about the builder's unsaved changes?** Close and Escape ask first. A reload
+  loses them with no question.
+- **Should leaving an unkept link ask first?** Finish one with three stars, press the result's main
+  button, "Choose a creek", and pick creek 2. The creek and its stars are gone with no warning, and
+  the link is no longer in the tab's history.
+- **Should Space always resume a pause?** Pause, click "Gentle pace", and press Space. The game stays
+  paused, since Space goes to the button that was clicked. After a click on the sound button, Space
+  turns the sound back on. P and "Resume" work. A replay that has been seen does the same.
+- **Should the notice of a failed save keep clear of the game?** "Your changes couldn't be saved on
+  this device" stays until it's dismissed. At 360 × 640 it covers 85% of the meter while the child
+  bounces on. At 568 × 320 it also covers the middle of "Next creek". README.md leaves out toasts for
+  this reason.
+- **Should the meter work in high contrast?** With forced colors, it shows neither the needle nor
+  which window is lit. The pins in the scene still light up.
+- **Do the smallest screens have to fit larger type?** With the browser's type at 20 pixels in place
+  of 16, a replay on creek 11 at 360 × 640 pushes half the meter off the screen. At 24, all of it
+  is off.
