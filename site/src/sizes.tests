@@ -1,7 +1,7 @@
 // What can be seen and read on each size of screen, from the smallest that README.md supports.
 import json
 import test_tabs { BoundingBox, BrowserTab, css, open_blank_tab, wait }
-import ./app { bounce, wait_for_replay }
+import ./app { bounce, splash_in, wait_for_replay }
 import ./links { bring_home, is_playing, short_link, short_route }
 import ./panels/finish { best_route, wait_for_result }
 import ./panels/map { expect_to_stand_apart }
@@ -325,4 +325,30 @@ test "the list's four buttons fit, and so does the reason for refusing a swap" {
   tab.tap("Swap banks")
   expect tab.is_visible("These banks can't be swapped")
   expect_to_fit(tab, width, height, "dialog :is(h2, p, button)")
+}
+
+const warning = "[role=alert]"
+
+fn expect_warning_to_be_clear(tab: BrowserTab, width: Int, height: Int) {
+  expect_to_fit(tab, width, height, "{warning}, .child, .meter, .map")
+  words = tab.bounding_box(css(warning))
+  expect not tab.bounding_boxes(css("button, .notice")).any(other => other.overlaps(words))
+  expect not tab.overflows_horizontally(css(warning))
+}
+
+test "the warning of a failed save hides nothing in the result, the next trip or its replay" {
+  set_time_limit(120s)
+  (width, height) = each((360, 640), (568, 320))
+  tab = visit_by_touch("/")
+  tab.resize(width, height)
+  tab.set_storage_full(true)
+  bounce(tab, best_route)
+  wait_for_result(tab)
+  wait(1s)
+  expect_warning_to_be_clear(tab, width, height)
+  tab.tap("Play again")
+  expect_warning_to_be_clear(tab, width, height)
+  splash_in(tab)
+  wait_for_replay(tab)
+  expect_warning_to_be_clear(tab, width, height)
 }
