@@ -1,8 +1,10 @@
 // What the page does when the browser can't save.
-import test_tabs { BrowserTab, role }
+import json
+import test_tabs { BrowserTab, css, role }
 import ./app { open_game }
 import ./links { is_playing, open_link }
 import ./panels/keep { my_creeks, open_list }
+import ./rules/shelf { Kept, Shelf }
 import ./sounds { Silence, Speaker }
 
 with test_tabs, Speaker = Silence {}
@@ -41,4 +43,105 @@ test "a new creek that the browser can't save is played, and its link is put in 
   expect tab.address() == "/?creek=9-wswswswsw&name=Hops"
   tab.reload()
   expect is_playing(tab, "Hops", 10) and tab.is_visible("Keep this creek")
+}
+
+// Each has a par of its own, by which the tests tell which one is being played.
+table Sample | code: Str         | par: Int {
+  dash       | "4-ssss"          | 6
+  ford       | "10-wwswwmmwsw"   | 7
+  steps      | "12-wwswwwswwwsw" | 10
+}
+
+// The steps that take a Bool do nothing in an empty list. It chooses the first row or the last.
+type Step =
+  | fill_storage(Bool)
+  | follow_link(Sample)
+  | keep
+  | save_a_copy
+  | rename(Bool)
+  | choose(Bool)
+  | delete(Bool)
+  | another_tab_keeps(Sample)
+
+fn sample_in_play(tab: BrowserTab) -> Sample? {
+  if tab.count(css(".level b")) == 1 { return none }
+  Sample.all.first_where(sample => tab.has_text(css(".tally"), "par {sample.par}"))
+}
+
+fn saved_name(tab: BrowserTab, sample: Sample) -> Text? {
+  (try Shelf.read(try tab.stored(:local, "pogo-creeks"))).name_of(sample.code)
+}
+
+// Returns whether the player has asked to save the creek that's now being played.
+fn take_step(tab: BrowserTab, step: Step, new_name: Str) -> Bool {
+  match step {
+    :fill_storage(is_full) => tab.set_storage_full(is_full)
+    :follow_link(sample) => tab.visit("/?creek={sample.code}&name={sample.name}")
+    :keep if tab.is_visible("Keep this creek") => {
+      tab.click("Keep this creek")
+      return true
+    }
+    :save_a_copy if tab.is_visible("Keep this creek") => {
+      open_list(tab)
+      tab.click("Copy this creek")
+      return save_as(tab, new_name)
+    }
+    :rename(is_first) if press_in_row(tab, is_first, "Change") => return save_as(tab, new_name)
+    :choose(is_first) => _ = press_in_row(tab, is_first, none)
+    :delete(is_first) if press_in_row(tab, is_first, "Delete") => {
+      tab.click(css(".confirm .danger"))
+      tab.click("Close")
+    }
+    :another_tab_keeps(sample) => {
+      var shelf = Shelf.read(tab.stored(:local, "pogo-creeks") else "") else Shelf()
+      shelf.add(Kept { name: new_name, code: sample.code }) catch _ { return false }
+      tab.store(:local, "pogo-creeks", json.encode(shelf))
+    }
+    else => {}
+  }
+
+  false
+}
+
+// With no label, this presses the creek itself.
+fn press_in_row(tab: BrowserTab, is_first: Bool, label: Str?) -> Bool {
+  open_list(tab)
+  if my_creeks(tab).is_empty() {
+    tab.click("Close")
+    return false
+  }
+
+  row = if is_first { ".mine li:first-child" } else { ".mine li:last-child" }
+  tab.click(if label is none { css("{row} .tile") } else { css("{row} button", text: label) })
+  true
+}
+
+fn save_as(tab: BrowserTab, name: Str) -> Bool {
+  tab.type("Name", name)
+  tab.click("Save and play")
+  true
+}
+
+test "whenever storage fills, the creek in play is either saved or in the address, and the page knows which" (
+  steps: [Step; 10],
+) {
+  set_time_limit(120s)
+  tab = open_link(dash_link)
+  var is_full = false
+  for i, step in steps {
+    if step is :fill_storage(wanted) { is_full = wanted }
+    was_saving = take_step(tab, step, "Name {i}")
+    sample = sample_in_play(tab) else continue
+    name = tab.texts(css(".level span"))[0]
+    is_saved = saved_name(tab, sample) == name
+    expect tab.is_visible("Keep this creek") == not is_saved
+    if not is_saved {
+      expect not tab.is_visible("Kept in My creeks")
+      expect tab.address() == "/?creek={sample.code}&name={name.percent_encode()}"
+    }
+
+    if was_saving {
+      expect is_saved == not is_full and (is_saved or is_warning(tab))
+    }
+  }
 }

@@ -54,17 +54,16 @@ fn expect_to_fit(tab: BrowserTab, width: Int, height: Int, parts: Str) {
 
 const game_parts = "button, .map, .coach h2, .coach p, .coach small"
 
+// Each blames moss. The second has two saving presses and the third a miss, which take more words.
+const wordy_splashes: List<(Int, List<Press>)> = [
+  (5, List.filled(5, Press.late) + [:early, :late, :early]),
+  (7, List.filled(5, Press.late) + [:early, :early, :early, :late, :late]),
+  (12, far_from_the_moss),
+]
+
 test "a replay's words, its buttons and the meter fit without scrolling" {
   set_time_limit(120s)
-
-  // Each blames moss. The second has two saving presses and the third a miss, which take more
-  // words.
-  (creek, presses) = each(
-    (5, List.filled(5, Press.late) + [:early, :late, :early]),
-    (7, List.filled(5, Press.late) + [:early, :early, :early, :late, :late]),
-    (12, far_from_the_moss),
-  )
-
+  (creek, presses) = wordy_splashes[each(0..wordy_splashes.size)]
   tab = open_by_touch(creek)
   bounce(tab, presses)
   wait_for_replay(tab)
@@ -351,4 +350,46 @@ test "the warning of a failed save hides nothing in the result, the next trip or
   splash_in(tab)
   wait_for_replay(tab)
   expect_warning_to_be_clear(tab, width, height)
+}
+
+fn fail_to_save(tab: BrowserTab) {
+  tab.set_storage_full(true)
+  tab.press("m")
+}
+
+test "the warning leaves room for a trip's numbers, a pause and the wordiest replays, at every size" {
+  set_time_limit(120s)
+  (creek, presses) = wordy_splashes[each(0..wordy_splashes.size)]
+  tab = open_by_touch(creek)
+  fail_to_save(tab)
+  bounce(tab, presses[..2])
+  for (width, height) in sizes {
+    expect_to_fit(tab, width, height, "{warning}, {game_parts}")
+    expect tab.bounding_boxes(css(".pin text, .gap text")).all(number => number.height >= 14.0)
+  }
+
+  tab.press("p")
+  for (width, height) in sizes { expect_warning_to_be_clear(tab, width, height) }
+  tab.press("p")
+  bounce(tab, presses[2..])
+  wait_for_replay(tab)
+  for (width, height) in sizes {
+    expect_to_fit(tab, width, height, game_parts)
+    expect_warning_to_be_clear(tab, width, height)
+  }
+}
+
+test "the warning leaves room for a link's result and for the list, at every size" {
+  set_time_limit(120s)
+  tab = visit_by_touch(short_link)
+  fail_to_save(tab)
+  bring_home(tab, short_route)
+  expect_result_to_fit(tab)
+  for (width, height) in sizes { expect_warning_to_be_clear(tab, width, height) }
+
+  tab.tap(css(".level"))
+  for (width, height) in sizes {
+    expect_to_fit(tab, width, height, "{warning}, .picker > header button, .choices")
+    expect is_within(tab.bounding_box(css(warning)), tab.bounding_box(css(".picker")))
+  }
 }
