@@ -80,6 +80,17 @@ presses one.
 - **Every creek that can be played has a round trip and a true par,** even from a damaged save. One
   damaged creek leaves the others and their stars as they were.
 
+## When the browser can't save
+
+- **The page never says that a creek is kept unless the browser has saved it.** A creek that couldn't
+  be saved is still played, with its link in the address, so a reload brings it back as a linked
+  creek. "Keep this creek" stays on offer, to try again.
+- **It stays in the list for this visit,** marked "Not saved on this device", and goes with the next
+  save of My creeks that works, in any tab. So does a new name, which is otherwise lost at a reload.
+- **Every failed save is pointed out,** whether of a creek, stars or a setting. The warning goes when
+  it's dismissed or that save works, and comes back at the next failure. It has a place of its own in
+  the game and in the list, so it hides nothing, from the smallest screens up.
+
 ## Swapping banks
 
 - **"Swap banks", in the list of creeks, starts a fresh trip over the same stones in reverse order.**
@@ -257,9 +268,11 @@ tried by hand.
 | picture/ | The SVG. shot.stet and pose.stet work out each instant, and the rest draw it |
 | panels/ | The meter, the map, the words beside them, the toolbar and the dialogs |
 | game.stet | The state, the frame loop and the player's actions |
+| saves.stet | Which saves have failed |
 | links.stet | Links, the page's address and the clipboard |
 
 It uses Stet's look, icons, dialog, tooltips, list_keys and shortcuts. Space is handled outside the
 shortcuts, since it's sometimes the pogo stick's and sometimes a button's, and mustn't repeat when
 it's held. It leaves out toasts, which on a phone would cover the meter or the child in mid-trip, so
-a bad link or a refusal gets a dialog.
+a bad link or a refusal gets a dialog. Stet's own notice of a failed save is turned off for the same
+reason, and panels/warning.stet takes its place.

@@ -110,8 +110,16 @@
 
 .deck > .map { grid-column: 1 / -1; }
 
+/* The warning of a failed save goes beneath the meter, and the two are as high as the words. */
+@media (width > 44rem) and (height > 30rem) {
+  .deck:has(> .unsaved) > .coach { grid-row: span 2; }
+  .deck:has(> .unsaved) > .meter { align-self: end; }
+  .deck > .unsaved { align-self: start; margin-top: -0.4rem; }
+}
+
 @media (max-width: 44rem) and (orientation: portrait) {
   .deck { grid-template-columns: minmax(0, 1fr); gap: 0.6rem; padding: 0.6rem; }
+  .deck > .unsaved { margin-block: -0.3rem; }
 }
 
 /* In a tall window the toolbar has two rows, and there's sky to spare beneath them. */
@@ -142,11 +150,18 @@ dialog > header h2 { margin: 0; font-size: 1.4rem; font-weight: 900; }
     background: linear-gradient(var(--sky) 2.75rem, transparent 0);
   }
 
+  /* The warning of a failed save goes above the words. */
+  .game:has(.deck > .unsaved) {
+    grid-template-areas: ". stage" "warning stage" "words stage" "words map" "words meter";
+    grid-template-rows: 2.75rem auto minmax(3.75rem, 1fr) auto auto;
+  }
+
   .stage { grid-area: stage; background: linear-gradient(var(--sky) 2.75rem, var(--haze) 72%); }
   .deck { display: contents; }
   .deck > .map { grid-area: map; margin-inline-end: 0.25rem; }
   .deck > .coach { grid-area: words; padding-inline: 0.5rem; }
   .deck > .meter { grid-area: meter; width: calc(100% - 0.25rem); }
+  .deck > .unsaved { grid-area: warning; margin-inline: 0.25rem; }
   .notice { grid-area: stage; top: 3.25rem; }
 }
 

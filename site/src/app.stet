@@ -14,9 +14,11 @@ import ./panels/meter { Meter }
 import ./panels/notices { BadLink, NotKept, NotSwapped }
 import ./panels/picker { Picker }
 import ./panels/toolbar { Toolbar }
+import ./panels/warning { Warning }
 import ./picture/scene { Scene }
 import ./rules/levels { light_of }
 import ./rules/progress
+import ./settings
 import ./sounds { Speaker, WebAudio }
 
 with Speaker = WebAudio {}, Copier = BrowserClipboard {}
@@ -26,6 +28,11 @@ claim before game.delete(_) { dialog.confirm returned true }
 // A swapped trip is only practice.
 claim before game.record_finish(finished) { not finished.is_swapped }
 claim never uses progress.Progress.record except [game.record_finish]
+
+// Nothing is saved except by the steps that point out a failure.
+claim never uses Storage.set except [
+  settings.change, game.change_progress, game.change_shelf, game.hear_other_tab,
+]
 
 view Page() {
   <main
@@ -39,6 +46,7 @@ view Page() {
       <CreekMap shot={game.shot}/>
       <Coach/>
       <Meter shot={game.shot} on.push={game.go_on()}/>
+      if game.dialog is not some(:creeks) { <Warning/> }
     </div>
     if game.is_paused { <Paused/> }
     if game.shows_result { <Finish/> }

@@ -7,6 +7,7 @@ import ./rules/levels { Level, LevelNumber }
 import ./rules/progress { Progress, Star, stars_of }
 import ./rules/ride { Cue, Ride }
 import ./rules/shelf { Kept, Refusal, Shelf }
+import ./saves
 import ./settings
 import ./sounds { Speaker }
 
@@ -24,13 +25,25 @@ pub data Draft { layout: Layout, name: Text = "", replaces: Text? = none }
 
 pub type Dialog = creeks | help | builder(Draft) | bad_link(Flaw) | not_kept(Refusal) | not_swapped
 
-live saved = storage.slot("pogo-progress", Progress {})
+live saved = storage.slot("pogo-progress", Progress {}, shows_notice: false)
 pub live progress = @saved.value
 
-live saved_shelf =
-  storage.slot("pogo-creeks", Shelf(), from_text: Shelf.read, on.outside_change: save_stars())
+const shelf_key = "pogo-creeks"
 
+live saved_shelf = storage.slot(
+  shelf_key,
+  Shelf(),
+  from_text: Shelf.read,
+  shows_notice: false,
+  on.outside_change: save_stars(),
+)
+
+// My creeks as they're listed, with any changes that the browser has refused to save.
 pub live shelf = @saved_shelf.value
+
+// My creeks as the browser has them. Nothing else says whether a creek is kept.
+var stored_shelf = read_stored_shelf()
+live other_tabs = storage.watch(shelf_key, on.outside_change: hear_other_tab())
 
 pub var level = first_level()
 pub var ride = Ride(@level.creek)
@@ -47,7 +60,7 @@ tested claim @ride.trip.creek == @level.creek
 live kept_name = if @level.id is :built(code) { @shelf.name_of(code) } else { none }
 
 pub live name = @kept_name else @level.name
-pub live can_keep = @level.id is :built(_) and @kept_name is none
+pub live can_keep = @level.id is :built(code) and not is_saved(Kept { name: @name, code })
 
 // The creek that the result leads to. This is none if it leads to the list.
 pub live next_number: LevelNumber? = if @level.id is :numbered(number) and not @level.is_swapped {
@@ -77,6 +90,38 @@ fn kept_level() -> Level? {
 fn first_dialog() -> Dialog? {
   _ = links.linked_level() catch Flaw(flaw) { return :bad_link(flaw) }
   none
+}
+
+pub fn is_saved(kept: Kept) -> Bool { @stored_shelf.creeks.has(kept) }
+
+fn read_stored_shelf() -> Shelf {
+  Shelf.read(Storage.get(:local, shelf_key) else return Shelf()) else Shelf()
+}
+
+fn change_progress(make_change: pure fn(edit Progress)) {
+  @saved.change(make_change)
+  saves.report(:progress, @saved.has_failed)
+}
+
+fn change_shelf<E>(make_change: pure fn(edit Shelf) fails E) fails E {
+  @saved_shelf.change(make_change)
+  check_shelf()
+}
+
+fn check_shelf() {
+  saves.report(:my_creeks, @saved_shelf.has_failed)
+  @stored_shelf = read_stored_shelf()
+}
+
+// After a failed save, the slot would refuse every change rather than erase another tab's. But that
+// tab may be where the player has made room.
+fn hear_other_tab() {
+  before = replace(edit @stored_shelf, read_stored_shelf())
+  if @saved_shelf.has_failed and @stored_shelf != before {
+    @saved_shelf.set(@stored_shelf.with_changes(from: before, to: @shelf))
+    check_shelf()
+    save_stars()
+  }
 }
 
 task play {
@@ -110,7 +155,7 @@ fn react_to(cue: Cue) {
 fn record_finish(finished: Level) {
   stars = stars_of(@ride)
   match finished.id {
-    :numbered(number) => @saved.change(it => it.record(number, stars))
+    :numbered(number) => change_progress(it => it.record(number, stars))
     :built(_) => {
       earlier = @unsaved_stars else []
       @unsaved_stars = Star.all.filter(star => stars.has(star) or earlier.has(star))
@@ -122,8 +167,8 @@ fn record_finish(finished: Level) {
 fn save_stars() {
   :built(code) = @level.id else return
   stars = @unsaved_stars else return
-  if @can_keep { return }
-  @saved_shelf.change(it => it.record(code, stars))
+  if not @shelf.has(code) { return }
+  change_shelf(it => it.record(code, stars))
   @unsaved_stars = none
 }
 
@@ -142,7 +187,8 @@ fn begin(take chosen: Level) {
 // After this, a reload returns to the creek that's being played.
 fn remember_level() {
   id = @level.id
-  @saved.change(it => match id {
+  if id is :built(code) and @can_keep { return links.remember(Kept { name: @name, code }) }
+  change_progress(it => match id {
     :numbered(number) => it = Progress { ..it, level: number, built: none }
     :built(code) => it.built = copy code
   })
@@ -165,18 +211,23 @@ pub fn swap_banks() {
   close_dialog()
 }
 
-// Adds the creek that's being played to My creeks, and returns whether there was room.
+// A creek that's listed but was never saved gives way to the next try at saving its stones.
+fn add_to_shelf(kept: Kept) {
+  is_retry = @shelf.name_of(kept.code) is some(name) and not is_saved(Kept { ..kept, name })
+  change_shelf(it => if is_retry { it.replace(kept.code, kept) } else { it.add(kept) })
+}
+
+// Adds the creek that's being played to My creeks, and returns whether the browser has saved it.
 pub fn keep() -> Bool {
   :built(code) = @level.id else return false
-  kept = Kept { name: @level.name, code }
-  @saved_shelf.change(it => it.add(kept)) catch Refusal(refusal) {
+  add_to_shelf(Kept { name: @name, code }) catch Refusal(refusal) {
     show(:not_kept(refusal))
     return false
   }
 
   save_stars()
   remember_level()
-  true
+  not @can_keep
 }
 
 // Fails with a Refusal, and changes nothing, if the creek can't be one of My creeks.
@@ -184,11 +235,11 @@ pub fn save_and_play(draft: Draft) {
   code = draft.layout.code()
   built = Level.built(code, draft.name) catch Flaw(_) { panic("only a creek with a par is saved") }
   kept = Kept { name: built.name, code }
-  @saved_shelf.change(it => if draft.replaces is some(replaced) {
-    it.replace(replaced, kept)
+  if draft.replaces is some(replaced) {
+    change_shelf(it => it.replace(replaced, kept))
   } else {
-    it.add(kept)
-  })
+    add_to_shelf(kept)
+  }
 
   has_same_stones = (draft.replaces else code) == code
   if has_same_stones { save_stars() }
@@ -197,7 +248,7 @@ pub fn save_and_play(draft: Draft) {
 }
 
 pub fn delete(code: Str) {
-  @saved_shelf.change(it => it.delete(code))
+  change_shelf(it => it.delete(code))
   if @level.id == :built(code) { open(Level.numbered(@progress.level)) }
 }
 

@@ -15,8 +15,15 @@ pub fn forget() {
   router.replace(Href.on_this_site(window.location.pathname) else "/")
 }
 
-pub fn link_to(kept: Kept) -> Text {
-  "{window.origin}{window.location.pathname}?creek={kept.code}&name={kept.name.percent_encode()}"
+// Puts a creek's link in the address, so that a reload brings it back.
+pub fn remember(kept: Kept) {
+  router.replace(Href.on_this_site(path_to(kept)) else "/?creek={kept.code}&name={kept.name}")
+}
+
+pub fn link_to(kept: Kept) -> Text { "{window.origin}{path_to(kept)}" }
+
+fn path_to(kept: Kept) -> Text {
+  "{window.location.pathname}?creek={kept.code}&name={kept.name.percent_encode()}"
 }
 
 // A test's browser never refuses to copy, so a test of that has to stand in for it.

@@ -2,8 +2,9 @@
 import json
 import test_tabs { BrowserTab, css, role }
 import ./app { open_game }
-import ./links { is_playing, open_link }
-import ./panels/keep { my_creeks, open_list }
+import ./links { bring_home, is_playing, open_link, short_link, short_route }
+import ./panels/keep { my_creeks, open_list, play_mine }
+import ./panels/picker { delete_mine }
 import ./rules/shelf { Kept, Shelf }
 import ./sounds { Silence, Speaker }
 
@@ -43,6 +44,63 @@ test "a new creek that the browser can't save is played, and its link is put in 
   expect tab.address() == "/?creek=9-wswswswsw&name=Hops"
   tab.reload()
   expect is_playing(tab, "Hops", 10) and tab.is_visible("Keep this creek")
+}
+
+test "each kind of failed save is pointed out once, and again after the warning is dismissed" {
+  tab = open_link(dash_link)
+  tab.set_storage_full(true)
+  kind = each("pace", "sound", "creek", "keep")
+  for round in 0..2 {
+    expect not is_warning(tab)
+    match kind {
+      "pace" => tab.click(["Gentle pace", "Quick pace"][round])
+      "sound" => tab.press("m")
+      "keep" => tab.click("Keep this creek")
+      else => {
+        open_list(tab)
+        tab.click(css("[data-level='{round + 2}']"))
+      }
+    }
+
+    expect is_warning(tab) and tab.count(role(:alert)) == 1
+    tab.click("Dismiss")
+  }
+}
+
+test "the list warns too, and marks a creek that's only there for this visit" {
+  tab = open_link(dash_link)
+  tab.set_storage_full(true)
+  open_list(tab)
+  tab.click(css(".ways-in button", text: "Keep this creek"))
+  expect tab.count(css(".picker [role=alert]")) == 1 and not tab.is_visible("Kept in My creeks")
+  expect tab.has_text(css(".mine li"), "Not saved on this device")
+  tab.click(css("[data-level='2']"))
+  expect tab.address() == "/"
+  open_list(tab)
+  play_mine(tab, "Dash")
+  expect tab.address() == dash_link
+
+  tab.set_storage_full(false)
+  tab.click("Keep this creek")
+  open_list(tab)
+  expect my_creeks(tab) == [("Dash", 0)] and not tab.is_visible("Not saved on this device")
+}
+
+test "making room in another tab saves the creek that couldn't be, with its stars" {
+  set_time_limit(120s)
+  second = open_link(dash_link)
+  second.click("Keep this creek")
+  open_list(second)
+  first = open_link(short_link)
+  first.set_storage_full(true)
+  bring_home(first, short_route)
+  first.click("Keep this creek")
+  expect is_warning(first)
+
+  first.set_storage_full(false)
+  delete_mine(second, "Dash")
+  expect my_creeks(second) == [("My Creek", 3)]
+  expect not is_warning(first) and not first.is_visible("Keep this creek")
 }
 
 // Each has a par of its own, by which the tests tell which one is being played.

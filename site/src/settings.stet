@@ -1,6 +1,7 @@
 // The player's preferences, which are kept between visits.
 import json { Json }
 import storage
+import ./saves
 
 pub type Pace = gentle | usual | quick
 Pace is Json
@@ -8,14 +9,19 @@ Pace is Json
 data Settings { pace: Pace = :usual, is_muted: Bool = false }
 Settings is Json
 
-live saved = storage.slot("pogo-settings", Settings {})
+live saved = storage.slot("pogo-settings", Settings {}, shows_notice: false)
 
 pub live pace = @saved.value.pace
 pub live is_muted = @saved.value.is_muted
 
-pub fn set_pace(chosen: Pace) { @saved.change(it => it.pace = chosen) }
+fn change(make_change: pure fn(edit Settings)) {
+  @saved.change(make_change)
+  saves.report(:settings, @saved.has_failed)
+}
 
-pub fn toggle_sound() { @saved.change(it => it.is_muted = not it.is_muted) }
+pub fn set_pace(chosen: Pace) { change(it => it.pace = chosen) }
+
+pub fn toggle_sound() { change(it => it.is_muted = not it.is_muted) }
 
 pub table speed_of(chosen: Pace) -> F64 {
   :gentle => 0.65

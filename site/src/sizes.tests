@@ -329,9 +329,9 @@ test "the list's four buttons fit, and so does the reason for refusing a swap" {
 const warning = "[role=alert]"
 
 fn expect_warning_to_be_clear(tab: BrowserTab, width: Int, height: Int) {
-  expect_to_fit(tab, width, height, "{warning}, .child, .meter, .map")
+  expect_to_fit(tab, width, height, "{warning}, .meter, .map")
   words = tab.bounding_box(css(warning))
-  expect not tab.bounding_boxes(css("button, .notice")).any(other => other.overlaps(words))
+  expect not tab.bounding_boxes(css(".child, button, .notice")).any(other => other.overlaps(words))
   expect not tab.overflows_horizontally(css(warning))
 }
 

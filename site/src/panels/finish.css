@@ -44,7 +44,7 @@ li:nth-child(3) .star { animation-delay: 300ms; }
 
   .notice.finish h2 { font-size: 1.2rem; }
   ul { grid-template-columns: auto; justify-content: center; gap: 0.3rem; }
-  li { grid-template-columns: auto auto; column-gap: 0.6rem; place-content: start; place-items: center start; line-height: 1.25; }
+  li { grid-template-columns: auto auto; column-gap: 0.6rem; place-content: start; place-items: center start; line-height: 1.1; }
   li .star { grid-row: span 2; font-size: 1.8rem; }
   .row { gap: 0.35rem; }
   button { padding-inline: 0.6rem; font-size: 0.85rem; }

@@ -44,6 +44,12 @@ b { font-size: 2.1rem; font-weight: 800; }
   small { font-size: 0.68rem; letter-spacing: 0; }
 }
 
+/* The meter makes room for the warning of a failed save, since the creek has none to spare. */
+@media (max-width: 44rem) and (orientation: portrait) {
+  .meter:has(+ :global(.unsaved)) { height: 3.5rem; }
+  .meter:has(+ :global(.unsaved)) b { font-size: 1.3rem; }
+}
+
 @media (orientation: landscape) and ((max-width: 44rem) or (max-height: 30rem)) {
   .meter { height: 3.5rem; border-width: 3px; border-radius: 14px; }
   .window.chosen { box-shadow: inset 0 0 0 2px #fff; }

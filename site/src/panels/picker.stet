@@ -9,6 +9,7 @@ import ../rules/progress { Star }
 import ../rules/shelf { Kept, most_kept }
 import ./finish { StarIcon }
 import ./keep { Keep }
+import ./warning { Warning }
 
 pub view Picker(on.close) {
   fn choose(level: Level) {
@@ -23,6 +24,7 @@ pub view Picker(on.close) {
 
   <dialog.Dialog class="picker" aria-label="Creeks" on.close={on.close()}>
     <header><h2>"Creeks"</h2><button on.click={on.close()}>"Close"</button></header>
+    <Warning/>
     <div class="choices">
       <div class="row ways-in">
         <button on.click={game.show(:builder(Draft { layout: Layout.blank() }))}>
@@ -109,6 +111,7 @@ view MyCreek(kept: Kept, on.choose: Level) {
       is_damaged={@level is none}
       on.click={if @level is some(level) { on.choose(level) }}
     />
+    if not game.is_saved(kept) { <small class="warning">"Not saved on this device"</small> }
     <div class="row" role="group" aria-label={kept.name}>
       <button class="small ghost" on.click={change()}>"Change"</button>
       <button class="small ghost" on.click={ask_to_delete()}>"Delete"</button>

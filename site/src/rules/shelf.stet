@@ -113,6 +113,20 @@ pub fn Shelf.record(edit self, finished: Str, won: [Star]) {
   @stars[finished] = Star.all.filter(star => won.has(star) or @has_star(finished, star))
 }
 
+// Returns these creeks, which another tab has saved, with the creeks, names and stars that were
+// added between `from` and `to`. If both tabs have changed a creek, the other's change stands.
+pub fn Shelf.with_changes(self, from: Shelf, to: Shelf) -> Shelf {
+  var merged = copy self
+  for kept in to.creeks {
+    if @name_of(kept.code) == from.name_of(kept.code) {
+      merged.replace(kept.code, kept) catch Refusal(_) { continue }
+    }
+  }
+
+  for code, won in to.stars { merged.record(code, won) }
+  merged
+}
+
 // Reads a save one creek at a time, so that damage to one costs none of the others. Of two with the
 // same stones, the older stays.
 pub fn Shelf.read(text: Str) -> Shelf? {

@@ -60,6 +60,19 @@ test "deleting a creek takes its stars, and leaves the others in order" {
   expect shelf.has_star(steps.code, :direct)
 }
 
+test "unsaved creeks, names and stars join another tab's save, and undo none of it" {
+  dash = Kept { name: "Dash", code: "4-ssss" }
+  var mine = three_creeks(), theirs = three_creeks()
+  for kept in [twin, steps, short, dash] { mine.replace(kept.code, Kept { ..kept, name: "Mine" }) }
+  mine.record(dash.code, [:direct])
+  theirs.delete(twin.code)
+  theirs.replace(steps.code, Kept { ..steps, name: "Theirs" })
+  merged = theirs.with_changes(from: three_creeks(), to: mine)
+  expect merged.creeks.map(kept => (kept.code, kept.name))
+    == [(steps.code, "Theirs"), (short.code, "Mine"), (dash.code, "Mine")]
+  expect merged.has_star(dash.code, :direct) and not merged.stars.has(twin.code)
+}
+
 test "a save reads back" {
   shelf = each(Shelf(), three_creeks(), full_shelf())
   expect Shelf.read(json.encode(shelf)) == shelf
