@@ -1,5 +1,6 @@
 import test_tabs { BrowserTab, becomes_true, css, role, wait }
 import ./app { bounce, child_spot, open_game, splash_in, wait_for_replay }
+import ./panels/coach { open_creek }
 import ./sounds { Silence }
 
 with test_tabs, Speaker = Silence {}
@@ -145,6 +146,43 @@ test "Space still bounces after a click on the toolbar, and the pace is kept" {
 
   tab.reload()
   expect tab.attribute("Gentle pace", "aria-pressed") == "true"
+}
+
+test "Space resumes after a click on a pace or the sound, but a button reached by Tab takes it" {
+  tab = open_game()
+  bounce(tab, [:late, :late])
+  tab.press("p")
+  tab.click("Gentle pace")
+  tab.press("space")
+  expect not tab.is_visible("Paused") and tab.attribute("Gentle pace", "aria-pressed") == "true"
+
+  tab.press("p")
+  tab.click("Turn the sound off")
+  tab.press("space")
+  expect not tab.is_visible("Paused") and tab.is_visible("Turn the sound on")
+
+  tab.press("p")
+  for _ in 0..12 {
+    if not tab.is_focused("Quick pace") { tab.press("shift+tab") }
+  }
+
+  tab.press("space")
+  expect tab.is_visible("Paused") and tab.attribute("Quick pace", "aria-pressed") == "true"
+}
+
+test "after a click on a pace, Space leaves a replay only once it's been seen" {
+  set_time_limit(120s)
+  tab = open_creek(5)
+  bounce(tab, [:late, :late, :late, :late, :late, :early, :late, :early])
+  wait_for_replay(tab)
+  tab.click("Gentle pace")
+  tab.press("space")
+  expect tab.is_visible("Slow-motion replay")
+
+  expect becomes_true(10s, () => has_shown_take_off(tab))
+  tab.click("Usual pace")
+  tab.press("space")
+  expect not tab.is_visible("Slow-motion replay") and not tab.has_text(css(".tally"), "0 bounces")
 }
 
 test "at the quick pace, the late window is open from 0.86 to 1.03 seconds" {
