@@ -17,6 +17,9 @@ Times are for the usual pace, and scale with it.
   takes 2.5 seconds, neither Space nor the meter leaves it, whichever button has the focus. Those
   presses aren't kept for later. Its three buttons work at once by click, tap or Enter, and Space
   still resumes from a pause.
+- **A click or a tap on the toolbar leaves Space as it was,** to resume, try from here or go on from the
+  result. It doesn't move the focus, and nor does one on "Keep this creek". A button that's reached
+  by Tab takes Space while the game is waiting.
 - **A press that's just too late says so.** Less than 250 ms after taking off from a landing that had
   no press, it's "Too late!", even on the spot or on the way into the water. It counts for nothing,
   and any wobble stands. A bounce that begins by starting, resuming or trying again follows no

@@ -162,12 +162,13 @@ test "Space resumes after a click on a pace or the sound, but a button reached b
   expect not tab.is_visible("Paused") and tab.is_visible("Turn the sound on")
 
   tab.press("p")
+  quick = role(:button, "Quick pace")
   for _ in 0..12 {
-    if not tab.is_focused("Quick pace") { tab.press("shift+tab") }
+    if not tab.is_focused(quick) { tab.press("shift+tab") }
   }
 
   tab.press("space")
-  expect tab.is_visible("Paused") and tab.attribute("Quick pace", "aria-pressed") == "true"
+  expect tab.is_visible("Paused") and tab.attribute(quick, "aria-pressed") == "true"
 }
 
 test "after a click on a pace, Space leaves a replay only once it's been seen" {

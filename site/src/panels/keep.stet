@@ -5,7 +5,10 @@ pub view Keep(...button) {
   var was_kept = false
 
   if game.can_keep {
-    <button on.click={@was_kept = game.keep()} ...>"Keep this creek"</button>
+    // As in the toolbar, a click doesn't take Space from the game.
+    <button on.mousedown={event.prevent_default()} on.click={@was_kept = game.keep()} ...>
+      "Keep this creek"
+    </button>
   } else if @was_kept {
     <small class="kept" role="status">"Kept in My creeks"</small>
   }

@@ -4,7 +4,8 @@ import ../game
 import ../settings { Pace }
 
 pub view Toolbar() {
-  <header>
+  // A click or a tap leaves the focus where it was, so that Space does what it would have done.
+  <header on.mousedown={event.prevent_default()}>
     <h1>"Pogo " <small>"Across the Creek"</small></h1>
     <button
       class="level"
