@@ -167,6 +167,31 @@ test "a name stops at 20 characters, and a blank one is My Creek" {
   expect is_playing(tab, name, 10)
 }
 
+// Presses each key in turn, wherever the caret is.
+fn press_keys(tab: BrowserTab, text: Str) {
+  for key in text.chars {
+    tab.press(if key == ' ' { "space" } else { "{key}" })
+  }
+}
+
+test "a full name takes only what fits of what's typed or pasted inside it" {
+  set_time_limit(120s)
+  tab = open_game()
+  make_a_creek(tab)
+  tab.type("Name", "Lunchbox Crossing")
+  tab.press("home")
+  press_keys(tab, "Tricky ")
+  expect tab.value("Name") == "TriLunchbox Crossing"
+  for _ in 0..7 { tab.press("backspace") }
+  expect tab.value("Name") == "Lunchbox Crossing"
+
+  tab.paste("Name", "Tricky ")
+  expect tab.value("Name") == "TriLunchbox Crossing"
+  tab.press("shift+home")
+  press_keys(tab, "My ")
+  expect tab.value("Name") == "My Lunchbox Crossing"
+}
+
 const steps_route: List<Press> = List.filled(4, Press.late) + List.filled(6, Press.square)
 
 fn build_three_steps() -> BrowserTab {
