@@ -129,8 +129,10 @@ presses one.
 - A creek's stars can be won on different trips.
 - A wild creek is the trickiest of ten candidates, from at most 50 layouts. If none of those would
   do, a spare creek stands in.
-- A character of a name is what a reader would count as one, so an emoji is one. The name field stops
-  at 20. A copy starts with the name of the creek that it copies.
+- A character of a name is what a reader would count as one, so an emoji is one. The name field takes
+  only as much of what's typed or pasted as fits in 20, counting any spaces at the ends, and the caret
+  stays just after that. It never drops a character that the player didn't delete or select. An input
+  method's word is cut only once it's finished. A copy starts with the name of the creek that it copies.
 - Closing the builder returns to the game. It asks only if the stones or the name differ from those
   that it opened with. Renaming a creek whose child is already home starts it afresh.
 - "Keep this creek" is beside the meter during a trip, in the result and in the list. Saving a linked

@@ -1,9 +1,8 @@
 // The dialog in which a player lays a creek's stones, and hears whether it can be played.
 import icons { Icon }
-import unicode
 import widgets/dialog
 import ../game { Draft }
-import ../rules/layout { Width, longest_name, narrowest, tidy_name, widest }
+import ../rules/layout { Width, fit_before_caret, narrowest, tidy_name, widest }
 import ../rules/shelf { Refusal }
 import ../rules/verdict { Verdict }
 import ./notices { why_refused }
@@ -31,13 +30,6 @@ pub view Builder(start: Draft, on.close) {
   fn resize(wanted: Int) {
     @layout.resize(Width.of(wanted) else return)
     @refusal = none
-  }
-
-  // Spaces at the ends stay while a name is being typed, unless it has become too long.
-  fn rename(typed: Str) {
-    trimmed = unicode.trim(typed)
-    cut = unicode.first_graphemes(trimmed, longest_name)
-    @name = if cut == trimmed { typed } else { cut }
   }
 
   fn save() {
@@ -70,10 +62,7 @@ pub view Builder(start: Draft, on.close) {
     <header><h2>{@title}</h2><button on.click={ask_to_close()}>"Close"</button></header>
     <div class="work">
       <div class="fields">
-        <label>
-          "Name"
-          <input placeholder="My Creek" autocomplete="off" value={@name} on.input={rename(value)}/>
-        </label>
+        <NameField name={edit @name}/>
         // At its limit, a button keeps the focus, which a disabled one would lose.
         <div class="width" role="group" aria-label="Width">
           <button
@@ -115,6 +104,40 @@ pub view Builder(start: Draft, on.close) {
       </button>
     </footer>
   </dialog.Dialog>
+}
+
+view NameField(edit name: Text) {
+  // An input method's word may change until it's finished, so the field isn't cut back until then.
+  var unfinished: Text? = none
+
+  // If the last edit was cut short, this is the text before the caret.
+  var cut_at: Text? = none
+
+  fn take_edit(typed: Str, event: TextEvent) {
+    caret = event.selection?.1 else typed.size
+    (before, after) = (typed[..caret], typed[caret..])
+    fitting = fit_before_caret(before, after)
+    @name = fitting + after
+    @cut_at = if fitting == before { none } else { fitting }
+    if event.is_composing { @unfinished = typed } else { finish_edit() }
+  }
+
+  fn finish_edit() {
+    @unfinished = none
+    if @cut_at.take() is some(before) { Window.place_caret("creek-name", before) }
+  }
+
+  <label>
+    "Name"
+    <input
+      id="creek-name"
+      placeholder="My Creek"
+      autocomplete="off"
+      value={@unfinished else @name}
+      on.input={take_edit(value, event)}
+      on.compositionend={finish_edit()}
+    />
+  </label>
 }
 
 view Words(verdict: Verdict) {

@@ -192,50 +192,18 @@ test "a full name takes only what fits of what's typed or pasted inside it" {
   expect tab.value("Name") == "My Lunchbox Crossing"
 }
 
-// A reader counts each as one character, though they differ in bytes and in UTF-16 units.
-table Character | text: Str {
-  letter        | "a"
-  capital       | "B"
-  space         | " "
-  accented      | "e\u{301}"
-  astronaut     | "👩\u{200d}🚀"
-}
-
-fn spell(characters: [Character]) -> Text { characters.map(it => "{it.text}").join("") }
-
-type UpTo20 = Int where 0 <= it <= 20
-
-test "an edit anywhere in a name keeps all that wasn't selected, adds what fits, and leaves the caret after it" (
-  characters: [Character; 20],
-  room: UpTo20,
-  caret: UpTo20,
-  selected: UpTo20,
-  added: List<Character>,
-  is_at_once: Bool,
-) {
+test "the caret stays after what fitted, among accents and emoji too" {
   set_time_limit(120s)
-  name = characters[room..]
-  start = min(caret, name.size)
-  end = min(start + selected, name.size)
-  if added.is_empty() { return }
+  (frog, accented, astronaut) = ("🐸", "e\u{301}", "👩\u{200d}🚀")
+  (selected, fitting) = each((0, ""), (2, frog + accented))
   tab = open_game()
   make_a_creek(tab)
-  tab.type("Name", spell(name))
-  tab.press("home")
-  for _ in 0..start { tab.press("right") }
-  for _ in start..end { tab.press("shift+right") }
-  if is_at_once {
-    tab.paste("Name", spell(added))
-  } else {
-    for character in added { tab.paste("Name", character.text) }
-  }
-
-  before_caret = spell(name[..start]) + spell(added[..min(added.size, room + end - start)])
-  expect tab.value("Name") == before_caret + spell(name[end..])
-  if end == name.size { return }
-  tab.press("shift+end")
-  tab.press("delete")
-  expect tab.value("Name") == before_caret
+  tab.paste("Name", accented + astronaut.repeat(19))
+  for key in ["home", "right", "right"] + List.filled(selected, "shift+right") { tab.press(key) }
+  tab.paste("Name", frog + accented + frog)
+  expect tab.value("Name") == accented + astronaut + fitting + astronaut.repeat(18 - selected)
+  for key in ["shift+end", "delete"] { tab.press(key) }
+  expect tab.value("Name") == accented + astronaut + fitting
 }
 
 const steps_route: List<Press> = List.filled(4, Press.late) + List.filled(6, Press.square)

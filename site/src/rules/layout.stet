@@ -90,6 +90,20 @@ pub fn tidy_name(typed: Str) -> Text {
   if name.is_empty() { "My Creek" } else { name }
 }
 
+// Returns as much of the text before the caret as leaves room for all that's after it. What was
+// just typed ends at the caret, and the rest fitted before that, so only what was typed is ever
+// cut.
+pub fn fit_before_caret(before: Str, after: Str) -> Str {
+  from before
+
+  for count in reverse 1..=longest_name {
+    fitting = unicode.first_graphemes(before, count)
+    if unicode.grapheme_count(fitting + after) <= longest_name { return fitting }
+  }
+
+  ""
+}
+
 // Stars are filed under codes, so two layouts must never share one.
 pub proof fn codes_tell_layouts_apart(a: Layout, b: Layout, code: Str) {
   require is_code_of(code, a.spots) and is_code_of(code, b.spots)

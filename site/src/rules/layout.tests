@@ -72,3 +72,30 @@ test "a tidy name has 1 to 20 characters, and stays as it is" (typed: Text) {
   name = tidy_name(typed)
   expect 1 <= unicode.grapheme_count(name) <= 20 and tidy_name(name) == name
 }
+
+// A reader counts each as one character, though they differ in bytes and in UTF-16 units.
+table Character | text: Str {
+  letter        | "a"
+  capital       | "B"
+  space         | " "
+  accented      | "e\u{301}"
+  flag          | "🇳🇿"
+  astronaut     | "👩\u{200d}🚀"
+}
+
+fn spell(characters: [Character]) -> Text { characters.map(it => "{it.text}").join("") }
+
+type UpTo20 = Int where 0 <= it <= 20
+
+test "an edit anywhere in a name keeps all that wasn't selected, and adds what fits" (
+  characters: [Character; 20],
+  room: UpTo20,
+  added: List<Character>,
+) {
+  name = characters[room..]
+  for caret in 0..=name.size {
+    (before, after) = (spell(name[..caret]), spell(name[caret..]))
+    expect fit_before_caret(before + spell(added), after)
+      == before + spell(added[..min(added.size, room)])
+  }
+}
