@@ -217,12 +217,12 @@ fn build_three_steps() -> BrowserTab {
   tab
 }
 
-fn change(tab: BrowserTab, name: Str) {
+pub fn change(tab: BrowserTab, name: Str) {
   open_list(tab)
   tab.click(in_row(name, "Change"))
 }
 
-fn listed(tab: BrowserTab) -> List<(Text, Int)> {
+pub fn listed(tab: BrowserTab) -> List<(Text, Int)> {
   open_list(tab)
   creeks = my_creeks(tab)
   tab.click("Close")
