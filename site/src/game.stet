@@ -59,6 +59,9 @@ tested claim @ride.trip.creek == @level.creek
 // This is none unless the creek being played is one of My creeks.
 live kept_name = if @level.id is :built(code) { @shelf.name_of(code) } else { none }
 
+// The creek being played has to know its name already, since another tab may delete it at any time.
+tested claim if @kept_name is some(kept) { @level.name == kept }
+
 pub live name = @kept_name else @level.name
 pub live can_keep = @level.id is :built(code) and not is_saved(Kept { name: @name, code })
 

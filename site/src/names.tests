@@ -1,8 +1,8 @@
 // The names of built creeks, wherever they come from.
-import test_tabs { BrowserTab }
+import test_tabs { BrowserTab, css }
 import ./app { open_game }
 import ./links { is_playing, open_link }
-import ./panels/builder { change, listed }
+import ./panels/builder { change, listed, press_spots }
 import ./panels/keep { open_list }
 import ./panels/picker { delete_mine }
 import ./sounds { Silence, Speaker }
@@ -33,4 +33,39 @@ test "a creek that another tab deletes keeps its last name, whichever tab gave i
     first.click("Keep this creek")
     expect listed(second) == [(to, 0)]
   }
+}
+
+test "an old name doesn't come back from a link, a swap or a reload" {
+  set_time_limit(120s)
+  (first, second) = (open_link(dash_link), open_game())
+  first.click("Keep this creek")
+  rename(second, "Dash", "Dart")
+  way = each("link", "link and reload", "swap")
+  if way == "swap" {
+    open_list(first)
+    first.click("Swap banks")
+  } else {
+    first.visit(dash_link)
+  }
+
+  delete(second, "Dart")
+  if way == "link and reload" { first.reload() }
+  expect first.texts(css(".level span")) == ["Dart"]
+  first.click("Keep this creek")
+  expect listed(second) == [("Dart", 0)]
+}
+
+test "a builder that was open meanwhile doesn't put an old name back, but saves one that's typed" {
+  set_time_limit(120s)
+  (first, second) = (open_link(dash_link), open_game())
+  first.click("Keep this creek")
+  change(first, "Dash")
+  press_spots(first, [1])
+  name = each("Dart", "Typed")
+  if name == "Typed" { first.type("Name", name) }
+  rename(second, "Dash", "Dart")
+  if each(false, true) { delete(second, "Dart") }
+  expect first.value("Name") == name
+  first.click("Save and play")
+  expect listed(second) == [(name, 0)]
 }
