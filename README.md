@@ -143,7 +143,9 @@ presses one.
   damage gives two creeks the same stones, only the older is listed. If the save of My creeks isn't
   JSON at all, the list starts empty, and the numbered creeks' stars are untouched.
 - If another tab changes or deletes the creek being played, the trip goes on as if it had come in a
-  link, and it can be kept again.
+  link, and it can be kept again. It has the name that it last had in My creeks, whichever tab gave it
+  that. If another tab renames a creek that's open in the builder, the name field follows, unless the
+  player has changed it there.
 - Keeping a swapped creek keeps the swap and the trip. The stars that a linked creek has given up the
   usual way round wait through a swap, and are kept with it. A save that the builder refuses doesn't
   end a swap.

@@ -35,7 +35,7 @@ live saved_shelf = storage.slot(
   Shelf(),
   from_text: Shelf.read,
   shows_notice: false,
-  on.outside_change: save_stars(),
+  on.outside_change: follow_shelf(),
 )
 
 // My creeks as they're listed, with any changes that the browser has refused to save.
@@ -62,8 +62,7 @@ live kept_name = if @level.id is :built(code) { @shelf.name_of(code) } else { no
 // The creek being played has to know its name already, since another tab may delete it at any time.
 tested claim if @kept_name is some(kept) { @level.name == kept }
 
-pub live name = @kept_name else @level.name
-pub live can_keep = @level.id is :built(code) and not is_saved(Kept { name: @name, code })
+pub live can_keep = @level.id is :built(code) and not is_saved(Kept { name: @level.name, code })
 
 // The creek that the result leads to. This is none if it leads to the list.
 pub live next_number: LevelNumber? = if @level.id is :numbered(number) and not @level.is_swapped {
@@ -81,12 +80,13 @@ pub live is_asking =
 
 fn first_level() -> Level {
   linked = links.linked_level() catch Flaw(_) { none }
-  linked else kept_level() else Level.numbered(@progress.level)
+  code = if linked?.id is some(:built(sent)) { some(sent) } else { @progress.built }
+  kept_level(code) else linked else Level.numbered(@progress.level)
 }
 
-// Returns none if the kept creek that was being played has since been deleted or damaged.
-fn kept_level() -> Level? {
-  code = try @progress.built
+// Returns none if My creeks has no such creek, or if it's damaged.
+fn kept_level(wanted: Str?) -> Level? {
+  code = try wanted
   Level.built(code, try @shelf.name_of(code)) catch Flaw(_) { none }
 }
 
@@ -114,6 +114,18 @@ fn change_shelf<E>(make_change: pure fn(edit Shelf) fails E) fails E {
 fn check_shelf() {
   saves.report(:my_creeks, @saved_shelf.has_failed)
   @stored_shelf = read_stored_shelf()
+  take_kept_name()
+}
+
+fn take_kept_name() {
+  if @kept_name is some(name) { @level.name = name }
+}
+
+// Brings the creek being played up to date with what another tab has done to My creeks.
+fn follow_shelf() {
+  take_kept_name()
+  if @level.id is :built(code) { links.correct_name(Kept { name: @level.name, code }) }
+  save_stars()
 }
 
 // After a failed save, the slot would refuse every change rather than erase another tab's. But that
@@ -123,7 +135,7 @@ fn hear_other_tab() {
   if @saved_shelf.has_failed and @stored_shelf != before {
     @saved_shelf.set(@stored_shelf.with_changes(from: before, to: @shelf))
     check_shelf()
-    save_stars()
+    follow_shelf()
   }
 }
 
@@ -190,7 +202,7 @@ fn begin(take chosen: Level) {
 // After this, a reload returns to the creek that's being played.
 fn remember_level() {
   id = @level.id
-  if id is :built(code) and @can_keep { return links.remember(Kept { name: @name, code }) }
+  if id is :built(code) and @can_keep { return links.remember(Kept { name: @level.name, code }) }
   change_progress(it => match id {
     :numbered(number) => it = Progress { ..it, level: number, built: none }
     :built(code) => it.built = copy code
@@ -223,7 +235,7 @@ fn add_to_shelf(kept: Kept) {
 // Adds the creek that's being played to My creeks, and returns whether the browser has saved it.
 pub fn keep() -> Bool {
   :built(code) = @level.id else return false
-  add_to_shelf(Kept { name: @name, code }) catch Refusal(refusal) {
+  add_to_shelf(Kept { name: @level.name, code }) catch Refusal(refusal) {
     show(:not_kept(refusal))
     return false
   }

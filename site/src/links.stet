@@ -1,6 +1,7 @@
 // Links to creeks, and the one that's in the page's address.
 import browser
 import router
+import ./rules/layout { tidy_name }
 import ./rules/levels { Level }
 import ./rules/shelf { Kept }
 
@@ -18,6 +19,12 @@ pub fn forget() {
 // Puts a creek's link in the address, so that a reload brings it back.
 pub fn remember(kept: Kept) {
   router.replace(Href.on_this_site(path_to(kept)) else "/?creek={kept.code}&name={kept.name}")
+}
+
+// If the address has this creek's link, this stops a reload from bringing back an older name.
+pub fn correct_name(kept: Kept) {
+  if router.query("creek") != kept.code { return }
+  if tidy_name(router.query("name") else "") != kept.name { remember(kept) }
 }
 
 pub fn link_to(kept: Kept) -> Text { "{window.origin}{path_to(kept)}" }

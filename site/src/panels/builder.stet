@@ -11,6 +11,7 @@ import ./spots { Mark, Spots }
 pub view Builder(start: Draft, on.close) {
   var layout = start.layout
   var name = start.name
+  var unchanged_name = start.name
   var refusal: Refusal? = none
 
   live verdict = Verdict.of(@layout)
@@ -20,6 +21,17 @@ pub view Builder(start: Draft, on.close) {
     game.shelf.stars.get(code)?.size else 0
   } else {
     0
+  }
+
+  live kept_name = if start.replaces is some(code) { game.shelf.name_of(code) } else { none }
+
+  // Unless the player has typed another name here, saving mustn't undo another tab's renaming.
+  task follow_renaming {
+    restart on @kept_name
+
+    latest = @kept_name else return
+    if @name == @unchanged_name { @name = latest }
+    @unchanged_name = latest
   }
 
   fn turn(spot: Int) {
@@ -44,7 +56,7 @@ pub view Builder(start: Draft, on.close) {
   action ask_to_close() {
     skip if running
 
-    if @layout != start.layout or tidy_name(@name) != tidy_name(start.name) {
+    if @layout != start.layout or tidy_name(@name) != tidy_name(@unchanged_name) {
       is_sure = await dialog.confirm(
         "Lose your changes?",
         accept: "Lose the changes",

@@ -19,7 +19,7 @@ pub view Picker(on.close) {
 
   fn copy_this_creek() {
     layout = Layout.of(game.level.creek.start.spots) else panic("no creek is outside the widths")
-    game.show(:builder(Draft { layout, name: game.name }))
+    game.show(:builder(Draft { layout, name: game.level.name }))
   }
 
   <dialog.Dialog class="picker" aria-label="Creeks" on.close={on.close()}>

@@ -15,7 +15,7 @@ pub view Toolbar() {
     >
       if game.level.id is :numbered(number) { <b>"{number}"</b> }
       <div>
-        <span>{game.name}</span>
+        <span>{game.level.name}</span>
         if game.level.is_swapped {
           <small id="swapped"><Icon name={icons.arrow_left_right}/>"Banks swapped"</small>
         }
