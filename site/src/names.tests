@@ -1,8 +1,8 @@
 // The names of built creeks, wherever they come from.
 import test_tabs { BrowserTab, css }
 import ./app { open_game }
-import ./links { is_playing, open_link }
-import ./panels/builder { change, listed, press_spots }
+import ./links { is_playing, open_link, short_link }
+import ./panels/builder { change, listed, make_a_creek, press_spots }
 import ./panels/keep { open_list }
 import ./panels/picker { delete_mine }
 import ./sounds { Silence, Speaker }
@@ -68,4 +68,33 @@ test "a builder that was open meanwhile doesn't put an old name back, but saves 
   expect first.value("Name") == name
   first.click("Save and play")
   expect listed(second) == [(name, 0)]
+}
+
+test "a link's invisible name is My Creek, and an emoji stays whole" {
+  (query, name) = each(
+    ("%E2%80%8B", "My Creek"),
+    ("%20%E2%80%8D%E2%81%A0%20", "My Creek"),
+    ("%F0%9F%91%A9%E2%80%8D%F0%9F%9A%80", "👩\u{200d}🚀"),
+  )
+
+  tab = open_link("{short_link}&name={query}")
+  expect is_playing(tab, name, 6)
+  tab.click("Keep this creek")
+  open_list(tab)
+  tab.click("Delete")
+  expect tab.is_visible("Delete “{name}”?")
+}
+
+test "an invisible name from the builder or from a save is My Creek" {
+  tab = open_game()
+  if each(true, false) {
+    make_a_creek(tab)
+    press_spots(tab, [3, 7, 11])
+    tab.paste("Name", "\u{200b} \u{2060}")
+    tab.click("Save and play")
+  } else {
+    tab.store(:local, "pogo-creeks", `{"creeks":[{"name":"\u200b","code":"4-wwsw"}]}`)
+  }
+
+  expect listed(tab) == [("My Creek", 0)]
 }
