@@ -31,7 +31,10 @@ claim never uses progress.Progress.record except [game.record_finish]
 
 // Nothing is saved except by the steps that point out a failure.
 claim never uses Storage.set except [
-  settings.change, game.change_progress, game.change_shelf, game.hear_other_tab,
+  settings.change,
+  game.change_progress,
+  game.change_shelf,
+  game.hear_other_tab,
 ]
 
 view Page() {

@@ -84,8 +84,24 @@ table ground_of(letter: u8) -> Ground? {
   else => none
 }
 
+// Anything that's played or kept has one of these, so it always shows.
+pub type Name = Text where not is_invisible(it)
+
+// The ranges are the control characters, and the marks for annotations and objects. U+2800 is the
+// blank of braille.
+fn is_invisible(text: Str) -> Bool {
+  for c in text.chars {
+    is_blank = c.is_space()
+      or unicode.is_default_ignorable(c)
+      or c is '\u{0}'..='\u{1f}' | '\u{7f}'..='\u{9f}' | '\u{fff9}'..='\u{fffc}' | '\u{2800}'
+    if not is_blank { return false }
+  }
+
+  true
+}
+
 // A character is what a reader would count as one, so a cut never splits an accent or an emoji.
-pub fn tidy_name(typed: Str) -> Text {
+pub fn tidy_name(typed: Str) -> Name {
   name = unicode.trim(unicode.first_graphemes(unicode.trim(typed), longest_name))
   if name.is_empty() { "My Creek" } else { name }
 }

@@ -2,7 +2,7 @@
 // the rest are made up. Players build the others.
 import ./creek { Creek }
 import ./landing { Landing, spots_from }
-import ./layout { Flaw, Layout, is_code_of, tidy_name }
+import ./layout { Flaw, Layout, Name, is_code_of, tidy_name }
 import ./route { is_doomed, shortest_route }
 import ./wild { wild_creek }
 
@@ -14,9 +14,9 @@ pub type LevelId = numbered(LevelNumber) | built(code: Text)
 
 // `creek` has the stones as they now lie. The rest describe it the usual way round, even while its
 // banks are swapped.
-pub data Level { id: LevelId, name: Text, tip: Text, creek: Creek, is_swapped: Bool = false }
+pub data Level { id: LevelId, name: Name, tip: Text, creek: Creek, is_swapped: Bool = false }
 
-data Plan { name: Text, stones: Text, tip: Text }
+data Plan { name: Name, stones: Text, tip: Text }
 
 const plans: List<Plan> = [
   Plan {
@@ -87,7 +87,7 @@ const wild_tip = "Nobody chose these stones, but there's a way there and back. I
 
 const built_tip = "A player laid these stones, and there's a way there and back. It's been checked."
 
-pub fn name_of(number: LevelNumber) -> Text { plans.get(number - 1)?.name else "Wild Creek" }
+pub fn name_of(number: LevelNumber) -> Name { plans.get(number - 1)?.name else "Wild Creek" }
 
 // The day wears on every three creeks.
 pub fn light_of(id: LevelId) -> Light {

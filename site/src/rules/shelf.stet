@@ -1,12 +1,12 @@
 // "My creeks": the ones that the player has kept, and their stars.
 import json { Json }
-import ./layout { tidy_name }
+import ./layout { Name, tidy_name }
 import ./progress { Star }
 
 pub const most_kept = 30
 
 // `code` is a layout's, unless the save has been damaged. It's checked when the creek is opened.
-pub data Kept is Json { name: Text, code: Text }
+pub data Kept is Json { name: Name, code: Text }
 
 pub type Refusal = full | same_stones(name: Text)
 
@@ -34,7 +34,7 @@ pub fn Shelf.new() -> Shelf { Shelf {} }
 
 pub fn Shelf.has(self, code: Str) -> Bool { @creeks.any(kept => kept.code == code) }
 
-pub fn Shelf.name_of(self, code: Str) -> Text? {
+pub fn Shelf.name_of(self, code: Str) -> Name? {
   @creeks.first_where(kept => kept.code == code)?.name
 }
 
