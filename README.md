@@ -60,7 +60,12 @@ presses one.
 - **The list of creeks leads to a builder,** by "Make a creek" (12 spots of water) or "Copy this
   creek" (the one being played, with nothing sunk). Pressing a spot turns it from water to bare, to
   mossy, to water. The width goes from 4 to 42, and spots come and go at the far end.
-- **A name** is plain text, trimmed, of at most 20 characters. A blank one becomes "My Creek".
+- **A name** is plain text, trimmed, of at most 20 characters. A blank one becomes "My Creek", whether
+  it comes from a link, the builder or a save. It's blank if it has nothing but white space, control
+  characters, Unicode's default ignorable characters (the zero-width spaces and joiners, direction
+  marks, soft hyphen, variation selectors, Hangul fillers and tags), U+FFF9 to U+FFFC and the braille
+  blank, U+2800. A name that isn't blank keeps those, so emoji stay whole.
+- **A name changes only as the player changes it,** and is never blank once saved.
 - **After every change there's one verdict.** It's "Par N" if there's a round trip, and only then
   can the creek be saved. "Nobody can reach the far bank" marks the furthest stone that any presses
   can reach, or else the near bank. "The moss leaves no way back" marks mossy stones which, made

@@ -103,7 +103,7 @@ fn is_invisible(text: Str) -> Bool {
 // A character is what a reader would count as one, so a cut never splits an accent or an emoji.
 pub fn tidy_name(typed: Str) -> Name {
   name = unicode.trim(unicode.first_graphemes(unicode.trim(typed), longest_name))
-  if name.is_empty() { "My Creek" } else { name }
+  if is_invisible(name) { "My Creek" } else { name }
 }
 
 // Returns as much of the text before the caret as leaves room for all that's after it. What was
