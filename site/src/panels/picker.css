@@ -1,7 +1,7 @@
 /* Only the choices scroll, so Close stays in view and never covers the one that has the focus. */
 .picker { --edge: 1.5rem; width: 52rem; max-width: calc(100vw - 1.5rem); padding: var(--edge) var(--edge) 0; }
 .picker[open] { display: flex; flex-direction: column; gap: 0.75rem; }
-.picker > * { margin-block: 0; }
+.picker > :global(*) { margin-block: 0; }
 .choices { min-height: 0; margin-inline: calc(-1 * var(--edge)); padding: 0.25rem var(--edge) var(--edge); overflow-y: auto; }
 
 ol {
