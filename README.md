@@ -116,6 +116,13 @@ presses one.
 - **"Copy this creek" copies the stones as they now lie.** "Keep this creek", Change and "Copy link"
   take the creek the usual way round.
 
+## Limits
+
+- With several tabs, a reload opens the creek that was last opened in any of them, unless the address
+  has a link.
+- The smallest screens are for the browser's usual size of type.
+- Forced colors aren't catered for.
+
 ## What was decided where the brief is silent
 
 - Strides go from 0 to 6. Early at 0 and late at 6 keep the stride.
@@ -208,6 +215,8 @@ a bounce on the spot, and the last chance is the last landing that still had a w
   two reasons, and otherwise goes last, with no stars. A refusal changes nothing. Changing or deleting
   one leaves the others in order, with their stars. Renaming keeps its stars, and new stones have
   none. Recording stars adds them to the creek with that code, and to no other. (shelf.stet)
+- **No creek that's played or kept has a blank name.** Which characters count as blank, and that a
+  name is otherwise left as it was typed, are only tested. (layout.stet)
 - **Swapping only reverses the stones,** and is refused just when they'd have no round trip. Swapping
   back is never refused, and gives the same stones, start, par, name and tip. (levels.stet)
 - **The gaps** run from bank to bank, between neighboring spots that bear weight. (landing.stet)
@@ -258,6 +267,11 @@ experimental model of a page.
 - Names, the address in a link, when it's forgotten, which creek a reload opens, and which trips
   survive a save. So is reading a damaged save, and that a built creek's stars never go to a numbered
   one.
+- That a creek is called kept only once it's saved, and has its link in the address if that failed.
+  Drawn series of steps are compared with what the browser holds. The compiler checks that only four
+  functions write to storage, but that each points out its failure is only tested.
+- What the name field takes and where its caret goes, and that the creek being played has its name
+  from My creeks. No test step can use an input method, so that has only been tried by hand.
 - What keeps a swap and what ends it, that it starts a fresh trip, and which way round copying,
   keeping, changing and a link take the creek.
 - That a wild creek has moss and a wide gap, and that seven sample ones keep their stones.

@@ -1,5 +1,8 @@
 # Reviews
 
+Both bugs below have since been fixed, and so have the questions about a full storage, its notice and
+Space after a click. The owner has settled the other questions as the game stands.
+
 ## 2027-01-09, at fc635eb
 
 One small bug, and none in the game's rules. The built site was played in Chromium, by keys, mouse
