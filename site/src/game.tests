@@ -1,6 +1,6 @@
 import test_tabs { becomes_true, css, wait }
 import ./app { bounce, child_spot, open_game, wait_for_replay }
-import ./panels/finish { best_route, wait_for_result }
+import ./panels/finish { first_hops_route, wait_for_result }
 import ./rules/landing { Press }
 import ./sounds { Silence }
 
@@ -43,7 +43,7 @@ test "trying again from a paused replay ends the pause" {
 
 test "fetching the lunchbox earns nothing until it's home" {
   tab = open_game()
-  bounce(tab, best_route[..8])
+  bounce(tab, first_hops_route[..8])
   expect tab.is_visible("Got it! Now bring it home")
   tab.click("Choose a creek")
   expect tab.has_text(css("[data-level='1']"), "Not crossed yet")
@@ -52,7 +52,7 @@ test "fetching the lunchbox earns nothing until it's home" {
 test "a key that's pressed just after coming home neither skips the result nor pauses it" {
   set_time_limit(120s)
   tab = open_game()
-  bounce(tab, best_route)
+  bounce(tab, first_hops_route)
   expect becomes_true(2s, () => tab.is_visible("There and back again"))
   wait(400ms)
   tab.press("space")
@@ -66,7 +66,7 @@ test "stars go to the creek that was played, though another tab has since chosen
   (first, second) = (open_game(), open_game())
   second.click("Choose a creek")
   second.click(css("[data-level='7']"))
-  bounce(first, best_route)
+  bounce(first, first_hops_route)
   wait_for_result(first)
 
   second.click("Choose a creek")

@@ -6,7 +6,7 @@ import ./panels/builder { change, listed, make_a_creek, press_spots }
 import ./panels/keep { open_list }
 import ./panels/picker { delete_mine }
 import ./sounds { Silence, Speaker }
-import ./swap { dash_link }
+import ./swap { ford_link }
 
 with test_tabs, Speaker = Silence {}
 
@@ -24,9 +24,9 @@ fn delete(tab: BrowserTab, name: Str) {
 
 test "a creek that another tab deletes keeps its last name, whichever tab gave it that" {
   set_time_limit(120s)
-  (first, second) = (open_link(dash_link), open_game())
+  (first, second) = (open_link(ford_link), open_game())
   first.click("Keep this creek")
-  for (renamer, from, to) in [(first, "Dash", "Dart"), (second, "Dart", "Darted")] {
+  for (renamer, from, to) in [(first, "Ford", "Dart"), (second, "Dart", "Darted")] {
     rename(renamer, from, to)
     delete(second, to)
     expect is_playing(first, to, 7)
@@ -37,15 +37,15 @@ test "a creek that another tab deletes keeps its last name, whichever tab gave i
 
 test "an old name doesn't come back from a link, a swap or a reload" {
   set_time_limit(120s)
-  (first, second) = (open_link(dash_link), open_game())
+  (first, second) = (open_link(ford_link), open_game())
   first.click("Keep this creek")
-  rename(second, "Dash", "Dart")
+  rename(second, "Ford", "Dart")
   way = each("link", "link and reload", "swap")
   if way == "swap" {
     open_list(first)
     first.click("Swap banks")
   } else {
-    first.visit(dash_link)
+    first.visit(ford_link)
   }
 
   delete(second, "Dart")
@@ -57,13 +57,13 @@ test "an old name doesn't come back from a link, a swap or a reload" {
 
 test "a builder that was open meanwhile doesn't put an old name back, but saves one that's typed" {
   set_time_limit(120s)
-  (first, second) = (open_link(dash_link), open_game())
+  (first, second) = (open_link(ford_link), open_game())
   first.click("Keep this creek")
-  change(first, "Dash")
+  change(first, "Ford")
   press_spots(first, [1])
   name = each("Dart", "Typed")
   if name == "Typed" { first.type("Name", name) }
-  rename(second, "Dash", "Dart")
+  rename(second, "Ford", "Dart")
   if each(false, true) { delete(second, "Dart") }
   expect first.value("Name") == name
   first.click("Save and play")

@@ -3,13 +3,13 @@ import json
 import test_tabs { BoundingBox, BrowserTab, css, open_blank_tab, wait }
 import ./app { bounce, splash_in, wait_for_replay }
 import ./links { bring_home, is_playing, short_link, short_route }
-import ./panels/finish { best_route, wait_for_result }
+import ./panels/finish { first_hops_route, wait_for_result }
 import ./panels/map { expect_to_stand_apart }
 import ./picture/marks { far_from_the_moss }
 import ./rules/landing { Press }
 import ./rules/shelf { Kept, full_shelf }
 import ./sounds { Silence, Speaker }
-import ./swap { dash_link, swapped_dash_route, swapped_run_up_route }
+import ./swap { ford_link, swapped_ford_route, swapped_run_up_route }
 
 with test_tabs, Speaker = Silence {}
 
@@ -93,7 +93,7 @@ test "a trip fits too, with numbers that can be read and labels that stand apart
 test "the result fits, and hides neither the cheering child nor the meter" {
   set_time_limit(120s)
   tab = open_by_touch(1)
-  bounce(tab, best_route)
+  bounce(tab, first_hops_route)
   wait_for_result(tab)
   expect_result_to_fit(tab)
 }
@@ -306,10 +306,10 @@ fn reach_by_keys(tab: BrowserTab, button: Str) {
 test "a swapped trip and its result fit" {
   set_time_limit(120s)
   is_linked = each(true, false)
-  tab = if is_linked { visit_by_touch(dash_link) } else { open_by_touch(3) }
+  tab = if is_linked { visit_by_touch(ford_link) } else { open_by_touch(3) }
   for button in ["Choose a creek", "Swap banks"] { tab.tap(button) }
   for (width, height) in sizes { expect_to_fit(tab, width, height, game_parts) }
-  bring_home(tab, if is_linked { swapped_dash_route } else { swapped_run_up_route })
+  bring_home(tab, if is_linked { swapped_ford_route } else { swapped_run_up_route })
   expect_result_to_fit(tab)
 }
 
@@ -341,7 +341,7 @@ test "the warning of a failed save hides nothing in the result, the next trip or
   tab = visit_by_touch("/")
   tab.resize(width, height)
   tab.set_storage_full(true)
-  bounce(tab, best_route)
+  bounce(tab, first_hops_route)
   wait_for_result(tab)
   wait(1s)
   expect_warning_to_be_clear(tab, width, height)

@@ -18,9 +18,9 @@ pub const swapped_run_up_route: List<Press> = [
   :late, :early, :late,
 ]
 
-pub const dash_link = "/?creek=10-wwswwmmwsw&name=Dash"
+pub const ford_link = "/?creek=10-wwswwmmwsw&name=Ford"
 
-pub const swapped_dash_route: List<Press> = [
+pub const swapped_ford_route: List<Press> = [
   :late, :late, :square, :late, :square, :square, :square, :late, :square,
 ]
 
@@ -166,8 +166,8 @@ test "a swapped trip over the last wild creek doesn't open the next" {
   expect tab.count(css(".tile")) == 15 and all_saved(tab) == saved
 }
 
-fn open_kept_dash() -> BrowserTab {
-  tab = open_link(dash_link)
+fn open_kept_ford() -> BrowserTab {
+  tab = open_link(ford_link)
   tab.click("Keep this creek")
   from_list(tab, "Swap banks")
   tab
@@ -175,14 +175,14 @@ fn open_kept_dash() -> BrowserTab {
 
 test "once the child is home, playing again or choosing the same creek keeps the swap" {
   set_time_limit(120s)
-  tab = open_kept_dash()
+  tab = open_kept_ford()
   saved = all_saved(tab)
-  bring_home(tab, swapped_dash_route)
+  bring_home(tab, swapped_ford_route)
   if each(true, false) {
     tab.click("Play again")
   } else {
     open_list(tab)
-    play_mine(tab, "Dash")
+    play_mine(tab, "Ford")
   }
 
   expect is_at_start(tab, 9) and looks_swapped(tab) and all_saved(tab) == saved
@@ -190,27 +190,27 @@ test "once the child is home, playing again or choosing the same creek keeps the
 
 test "a swapped link is kept the usual way round, without the swapped trip's stars" {
   set_time_limit(120s)
-  tab = open_link(dash_link)
-  expect is_playing(tab, "Dash", 7)
+  tab = open_link(ford_link)
+  expect is_playing(tab, "Ford", 7)
   from_list(tab, "Swap banks")
-  expect is_playing(tab, "Dash", 9)
-  bring_home(tab, swapped_dash_route)
+  expect is_playing(tab, "Ford", 9)
+  bring_home(tab, swapped_ford_route)
   expect tab.count(css(".finish .star.won")) == 3 and all_saved(tab).is_empty()
 
   tab.click("Keep this creek")
   open_list(tab)
-  expect my_creeks(tab) == [("Dash", 0)] and tab.has_text(css(".mine"), "Not crossed yet")
+  expect my_creeks(tab) == [("Ford", 0)] and tab.has_text(css(".mine"), "Not crossed yet")
   tab.click("Copy link")
-  expect tab.value("Link to Dash").ends_with(dash_link) and tab.is_visible("Swap back")
+  expect tab.value("Link to Ford").ends_with(ford_link) and tab.is_visible("Swap back")
   tab.reload()
-  expect is_playing(tab, "Dash", 7) and looks_usual(tab)
+  expect is_playing(tab, "Ford", 7) and looks_usual(tab)
 }
 
 test "a reload brings a swapped link back the usual way round" {
-  tab = open_link(dash_link)
+  tab = open_link(ford_link)
   from_list(tab, "Swap banks")
   tab.reload()
-  expect is_playing(tab, "Dash", 7) and looks_usual(tab)
+  expect is_playing(tab, "Ford", 7) and looks_usual(tab)
 }
 
 test "a link's stars wait through a swap, and the swapped trip adds none" {
@@ -235,25 +235,25 @@ fn laid(tab: BrowserTab, kind: Str) -> List<Int> {
 }
 
 test "a copy has the stones as they now lie, and saving it plays it with no swap" {
-  tab = open_kept_dash()
+  tab = open_kept_ford()
   from_list(tab, "Copy this creek")
   expect tab.is_visible("10 spots") and tab.is_visible("Par 9")
   expect laid(tab, "stone:not(.moss)") == [2, 8] and laid(tab, "moss") == [4, 5]
-  tab.type("Name", "Hsad")
+  tab.type("Name", "Drof")
   tab.click("Save and play")
-  expect is_playing(tab, "Hsad", 9) and looks_usual(tab)
+  expect is_playing(tab, "Drof", 9) and looks_usual(tab)
 
   open_list(tab)
-  expect my_creeks(tab) == [("Dash", 0), ("Hsad", 0)] and tab.is_visible("Swap banks")
-  play_mine(tab, "Dash")
-  expect is_playing(tab, "Dash", 7)
+  expect my_creeks(tab) == [("Ford", 0), ("Drof", 0)] and tab.is_visible("Swap banks")
+  play_mine(tab, "Ford")
+  expect is_playing(tab, "Ford", 7)
 }
 
 test "Change takes the creek the usual way round, and even a new name ends the swap" {
-  tab = open_kept_dash()
+  tab = open_kept_ford()
   bounce(tab, [:late, :late])
   open_list(tab)
-  tab.click(in_row("Dash", "Change"))
+  tab.click(in_row("Ford", "Change"))
   expect laid(tab, "stone:not(.moss)") == [3, 9] and laid(tab, "moss") == [6, 7]
   tab.type("Name", "Dart")
   tab.click("Save and play")
@@ -261,7 +261,7 @@ test "Change takes the creek the usual way round, and even a new name ends the s
 }
 
 test "a save that's refused keeps the swap and the trip" {
-  tab = open_kept_dash()
+  tab = open_kept_ford()
   bounce(tab, [:late, :late])
   make_a_creek(tab)
   for _ in 0..2 { tab.click("Narrower") }
@@ -285,15 +285,15 @@ test "a creek that's the same both ways is still only practice when it's swapped
 }
 
 test "deleting the swapped creek ends the swap, but another tab's deleting it doesn't" {
-  tab = open_kept_dash()
+  tab = open_kept_ford()
   is_here = each(true, false)
   deleter = if is_here { tab } else { open_link("/") }
   open_list(deleter)
-  delete_mine(deleter, "Dash")
+  delete_mine(deleter, "Ford")
   deleter.click("Close")
   if is_here {
     expect is_playing(tab, "First Hops", 10) and looks_usual(tab)
   } else {
-    expect is_playing(tab, "Dash", 9) and looks_swapped(tab) and tab.is_visible("Keep this creek")
+    expect is_playing(tab, "Ford", 9) and looks_swapped(tab) and tab.is_visible("Keep this creek")
   }
 }

@@ -7,7 +7,7 @@ import ./coach { chosen_in_replay, open_creek }
 with test_tabs, Speaker = Silence {}
 
 // The strides are 1 2 2 2 2 2 3 3 4 4, which is as short as the first creek allows.
-pub const best_route: List<Press> = [
+pub const first_hops_route: List<Press> = [
   :late, :late, :square, :square, :square, :square, :late, :square, :late, :square,
 ]
 
@@ -18,7 +18,7 @@ pub fn wait_for_result(tab: BrowserTab) {
 test "a perfect trip earns three stars, which are kept, and leads to the next creek" {
   set_time_limit(120s)
   tab = open_game()
-  bounce(tab, best_route)
+  bounce(tab, first_hops_route)
   wait_for_result(tab)
   expect tab.texts(css(".finish small")) == ["0 splashes", "0 wobbles", "10 bounces, par 10"]
   expect tab.count(css(".finish .star.won")) == 3
@@ -97,7 +97,7 @@ test "choosing a creek in a second tab neither disturbs the first nor loses its 
   set_time_limit(120s)
   (first, second) = (open_game(), open_game())
   second.click("Choose a creek")
-  bounce(first, best_route)
+  bounce(first, first_hops_route)
   wait_for_result(first)
   second.click(css("[data-level='7']"))
   expect first.has_text(css(".level"), "First Hops")

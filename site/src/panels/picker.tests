@@ -3,7 +3,7 @@ import ../app { bounce, child_spot, open_game, splash_in, wait_for_replay }
 import ../links { is_playing, open_link, short_link }
 import ../rules/shelf { full_shelf }
 import ../sounds { Silence, Speaker }
-import ./finish { best_route, wait_for_result }
+import ./finish { first_hops_route, wait_for_result }
 import ./keep { my_creeks, open_list, open_with, play_mine }
 
 with test_tabs, Speaker = Silence {}
@@ -25,7 +25,7 @@ fn play_until(tab: BrowserTab, stage: Stage) {
     :waiting => wait(500ms)
     :under_way => bounce(tab, [:late, :late])
     :splashing | :replay_begun | :replay_seen => splash_in(tab)
-    :nearly_home => bounce(tab, best_route)
+    :nearly_home => bounce(tab, first_hops_route)
   }
 
   if stage is :replay_begun | :replay_seen { wait_for_replay(tab) }
@@ -48,7 +48,7 @@ test "until the child is home, choosing the same creek leaves the page just as C
 test "once the child is home, choosing the same creek starts it afresh" {
   set_time_limit(120s)
   tab = open_game()
-  bounce(tab, best_route)
+  bounce(tab, first_hops_route)
   expect becomes_true(2s, () => tab.is_visible("There and back again"))
   if each(false, true) { wait_for_result(tab) }
   tab.press("c")

@@ -2,7 +2,7 @@ import test_tabs { BrowserTab, css, open_blank_tab, role, wait }
 import ../app { bounce, splash_in, wait_for_replay }
 import ../links { bring_home, open_link, short_link, short_route }
 import ../sounds { Silence, Speaker }
-import ./finish { best_route }
+import ./finish { first_hops_route }
 
 with test_tabs, Speaker = Silence {}
 
@@ -21,7 +21,7 @@ fn play_until(tab: BrowserTab, awaited: Wait) {
       wait_for_replay(tab)
       wait(3s)
     }
-    :result => bring_home(tab, best_route)
+    :result => bring_home(tab, first_hops_route)
   }
 }
 

@@ -1,7 +1,8 @@
 import ./landing { Press }
 import ./ride { play, ride_over, run }
 
-const best_route: List<Press> = [:late, :late, :late, :square, :square, :square]
+// This is the shortest round trip over "..o..".
+const one_stone_route: List<Press> = [:late, :late, :late, :square, :square, :square]
 
 fn finished(take ride: Ride) -> List<Star> {
   _ = run(edit ride, 1100)
@@ -11,13 +12,13 @@ fn finished(take ride: Ride) -> List<Star> {
 
 test "a perfect trip earns all three stars" {
   var ride = ride_over("..o..")
-  play(edit ride, best_route)
+  play(edit ride, one_stone_route)
   expect finished(ride) == [:dry, :steady, :direct]
 }
 
 test "a wobble costs only the star for keeping the beat" {
   var ride = ride_over("..o..")
-  play(edit ride, best_route[..5])
+  play(edit ride, one_stone_route[..5])
   _ = run(edit ride, 1500)
   expect finished(ride) == [:dry, :direct]
 }
@@ -44,7 +45,7 @@ test "a splash costs only the star for dry socks, since the bounces after the la
   _ = run(edit ride, 2300)
   _ = ride.push()
   _ = run(edit ride, 200)
-  play(edit ride, best_route[3..])
+  play(edit ride, one_stone_route[3..])
   expect finished(ride) == [:steady, :direct]
 }
 
