@@ -1,22 +1,8 @@
-import test_tabs { BrowserTab, becomes_true, css, open_tab, wait }
+import test_tabs { becomes_true, css, wait }
+import ./helpers { Silence, bounce, child_spot, open_game, splash_in, wait_for_replay }
 import ./rules/landing { Press }
-import ./sounds { Silence }
 
 with test_tabs, Speaker = Silence {}
-
-// Every frame has to be run, so a low frame rate keeps the tests quick.
-pub fn open_game() -> BrowserTab {
-  tab = open_tab("/")
-  tab.set_frame_rate(20)
-  tab
-}
-
-// Where the child is drawn, in units along the creek. The transform begins "translate(X Y)".
-pub fn child_spot(tab: BrowserTab) -> F64 {
-  transform = tab.attribute(css(".child"), "transform") else panic("the child has no transform")
-  (x, _) = transform.replace("translate(", "").cut(' ')
-  (x.to_float() else panic("the transform has another form")) / 50.0
-}
 
 test "the first creek is drawn with its stones and its gaps" {
   tab = open_game()
@@ -32,15 +18,6 @@ test "the child waits on the bank until a late press" {
   tab.press("space")
   wait(1300ms)
   expect child_spot(tab) == -3.0
-}
-
-// Waits for a window to light up, presses Space, and waits for the child to take off.
-pub fn bounce(tab: BrowserTab, presses: [Press]) {
-  for press in presses {
-    expect becomes_true(4s, () => tab.count(css(".window.{press.name}.lit")) == 1)
-    tab.press("space")
-    expect becomes_true(2s, () => tab.count(css(".window.chosen")) == 0)
-  }
 }
 
 test "the meter and the pins give the stride that each window leads to" {
@@ -140,10 +117,6 @@ test "the map has the same stones and gaps as the creek" {
   expect tab.texts(css(".map text")) == ["2", "2", "2", "2", "2"]
 }
 
-pub fn wait_for_replay(tab: BrowserTab) {
-  expect becomes_true(20s, () => tab.is_visible("Try from here"))
-}
-
 test "a splash is followed by a replay of the last chance, which can be tried again" {
   set_time_limit(120s)
   tab = open_game()
@@ -181,12 +154,6 @@ test "pressing Space all through the splash doesn't skip the replay" {
   wait_for_replay(tab)
   tab.click("Start over")
   expect child_spot(tab) == -4.0 and tab.texts(css(".stride")) == ["0"]
-}
-
-// Plays three late presses on the first creek, and returns at the moment of the splash.
-pub fn splash_in(tab: BrowserTab) {
-  bounce(tab, [:late, :late, :late])
-  expect becomes_true(2s, () => tab.is_visible("Splash!"))
 }
 
 test "a player who is still tapping when the replay begins gets to see it" {

@@ -1,7 +1,5 @@
 import test_tabs { BrowserTab, becomes_true, css, role, wait }
-import ./app { bounce, child_spot, open_game, splash_in, wait_for_replay }
-import ./panels/coach { open_creek }
-import ./sounds { Silence }
+import ./helpers { Silence, bounce, child_spot, open_creek, open_game, splash_in, wait_for_replay }
 
 with test_tabs, Speaker = Silence {}
 

@@ -1,8 +1,8 @@
 import test_tabs { becomes_true, css, wait }
-import ./app { bounce, child_spot, open_game, wait_for_replay }
-import ./panels/finish { first_hops_route, wait_for_result }
+import ./helpers {
+  Silence, bounce, child_spot, first_hops_route, open_game, wait_for_replay, wait_for_result,
+}
 import ./rules/landing { Press }
-import ./sounds { Silence }
 
 with test_tabs, Speaker = Silence {}
 

@@ -1,38 +1,11 @@
-import test_tabs { BrowserTab, becomes_true, css, open_blank_tab, open_tab, role, wait }
-import ./app { bounce }
-import ./panels/coach { open_creek }
-import ./rules/landing { Press }
-import ./sounds { Silence, Speaker }
+import test_tabs { css, open_blank_tab, role, wait }
+import ./helpers {
+  Silence, all_saved, bring_home, is_playing, open_creek, open_link, short_link, short_route,
+  twin_link, twin_route,
+}
+import ./sounds { Speaker }
 
 with test_tabs, Speaker = Silence {}
-
-pub const twin_link = "/?creek=14-wwmmwwmmwwmmww&name=Twin"
-
-pub const twin_route: List<Press> = [
-  :late, :late, :late, :late, :square, :square, :early, :late, :square, :square,
-]
-
-pub const short_link = "/?creek=4-wwsw"
-pub const short_route: List<Press> = [:late, :late, :late, :square, :square, :square]
-
-pub fn open_link(link: Str, browser: Str = "tab") -> BrowserTab {
-  tab = open_tab(link, browser: browser)
-  tab.set_frame_rate(20)
-  tab
-}
-
-pub fn bring_home(tab: BrowserTab, route: [Press]) {
-  bounce(tab, route)
-  expect becomes_true(20s, () => tab.is_visible("Lunch is home!"))
-}
-
-pub fn is_playing(tab: BrowserTab, name: Str, par: Int) -> Bool {
-  tab.texts(css(".level span")) == [name] and tab.has_text(css(".tally"), "par {par}")
-}
-
-pub fn all_saved(tab: BrowserTab) -> List<(Text, Text?)> {
-  tab.stored_keys(:local).map(key => (key, tab.stored(:local, key)))
-}
 
 test "a link plays at once, and neither it nor its stars are saved" {
   set_time_limit(120s)

@@ -1,20 +1,12 @@
 // The names of built creeks, wherever they come from.
 import test_tabs { BrowserTab, css }
-import ./app { open_game }
-import ./links { is_playing, open_link, short_link }
-import ./panels/builder { change, listed, make_a_creek, press_spots }
-import ./panels/keep { open_list }
-import ./panels/picker { delete_mine }
-import ./sounds { Silence, Speaker }
-import ./swap { ford_link }
+import ./helpers {
+  Silence, change, delete_mine, ford_link, is_playing, listed, make_a_creek, open_game, open_link,
+  open_list, press_spots, rename, short_link,
+}
+import ./sounds { Speaker }
 
 with test_tabs, Speaker = Silence {}
-
-fn rename(tab: BrowserTab, from: Str, to: Str) {
-  change(tab, from)
-  tab.type("Name", to)
-  tab.click("Save and play")
-}
 
 fn delete(tab: BrowserTab, name: Str) {
   open_list(tab)

@@ -1,18 +1,16 @@
 // What the page does when the browser can't save.
 import json
 import test_tabs { BrowserTab, css, role }
-import ./app { open_game }
-import ./links { bring_home, is_playing, open_link, short_link, short_route }
-import ./panels/keep { my_creeks, open_list, play_mine }
-import ./panels/picker { delete_mine }
+import ./helpers {
+  Silence, bring_home, dash_link, delete_mine, is_playing, my_creeks, open_game, open_link,
+  open_list, play_mine, rename, short_link, short_route,
+}
 import ./rules/shelf { Kept, Shelf }
-import ./sounds { Silence, Speaker }
+import ./sounds { Speaker }
 
 with test_tabs, Speaker = Silence {}
 
-const dash_link = "/?creek=4-ssss&name=Dash"
-
-pub fn is_warning(tab: BrowserTab) -> Bool {
+fn is_warning(tab: BrowserTab) -> Bool {
   tab.texts(role(:alert)).any(text => text.contains("couldn't be saved on this device"))
 }
 

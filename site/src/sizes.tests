@@ -1,15 +1,14 @@
 // What can be seen and read on each size of screen, from the smallest that README.md supports.
 import json
 import test_tabs { BoundingBox, BrowserTab, css, open_blank_tab, wait }
-import ./app { bounce, splash_in, wait_for_replay }
-import ./links { bring_home, is_playing, short_link, short_route }
-import ./panels/finish { first_hops_route, wait_for_result }
-import ./panels/map { expect_to_stand_apart }
-import ./picture/marks { far_from_the_moss }
+import ./helpers {
+  Silence, bounce, bring_home, expect_to_stand_apart, far_from_the_moss, first_hops_route,
+  ford_link, is_playing, short_link, short_route, splash_in, swapped_ford_route,
+  swapped_run_up_route, wait_for_replay, wait_for_result,
+}
 import ./rules/landing { Press }
 import ./rules/shelf { Kept, full_shelf }
-import ./sounds { Silence, Speaker }
-import ./swap { ford_link, swapped_ford_route, swapped_run_up_route }
+import ./sounds { Speaker }
 
 with test_tabs, Speaker = Silence {}
 

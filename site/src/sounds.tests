@@ -1,12 +1,5 @@
 import test_tabs { wait }
-import ./app { bounce, open_game, wait_for_replay }
-
-pub data Silence {}
-
-pub Silence is Speaker {
-  fn wake(self) {}
-  fn play(self, _cue: Cue) {}
-}
+import ./helpers { Silence, bounce, open_game, wait_for_replay }
 
 test "a landing is heard, until the sound is turned off" with test_tabs, Speaker = Silence {} {
   tab = open_game()

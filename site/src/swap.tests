@@ -1,38 +1,17 @@
 // Crossing a creek from its other bank.
 import test_tabs { BrowserTab, css, in_row, role }
-import ./app { bounce, child_spot, wait_for_replay }
-import ./links { all_saved, bring_home, is_playing, open_link, short_link, short_route }
-import ./panels/builder { make_a_creek, press_spots }
-import ./panels/coach { open_creek }
-import ./panels/keep { my_creeks, open_list, open_with, play_mine }
-import ./panels/picker { delete_mine }
+import ./helpers {
+  Silence, all_saved, bounce, bring_home, child_spot, choose_number, delete_mine, ford_link,
+  from_list, is_playing, make_a_creek, my_creeks, open_creek, open_link, open_list, open_with,
+  play_mine, press_spots, short_link, short_route, swapped_ford_route, swapped_run_up_route,
+  wait_for_replay,
+}
 import ./rules/landing { Press }
 import ./rules/levels { Level }
 import ./rules/shelf { full_shelf }
-import ./sounds { Silence, Speaker }
+import ./sounds { Speaker }
 
 with test_tabs, Speaker = Silence {}
-
-pub const swapped_run_up_route: List<Press> = [
-  :late, :late, :square, :late, :late, :late, :early, :late, :square, :square, :square, :early,
-  :late, :early, :late,
-]
-
-pub const ford_link = "/?creek=10-wwswwmmwsw&name=Ford"
-
-pub const swapped_ford_route: List<Press> = [
-  :late, :late, :square, :late, :square, :square, :square, :late, :square,
-]
-
-fn from_list(tab: BrowserTab, button: Str) {
-  open_list(tab)
-  tab.click(button)
-}
-
-fn choose_number(tab: BrowserTab, number: Int) {
-  open_list(tab)
-  tab.click(css("[data-level='{number}']"))
-}
 
 fn open_swapped(number: Int) -> BrowserTab {
   tab = open_creek(number)

@@ -1,22 +1,14 @@
-import test_tabs { BrowserTab, css, in_row, role, wait }
-import ../app { bounce, child_spot, open_game, wait_for_replay }
-import ../links { bring_home, is_playing, open_link, twin_link, twin_route }
+import test_tabs { BrowserTab, css, role, wait }
+import ../helpers {
+  Silence, bounce, bring_home, change, child_spot, is_playing, listed, make_a_creek, my_creeks,
+  open_creek, open_game, open_link, open_list, open_with, press_spots, twin_link, twin_route,
+  wait_for_replay,
+}
 import ../rules/landing { Press }
 import ../rules/shelf { full_shelf }
-import ../sounds { Silence, Speaker }
-import ./coach { open_creek }
-import ./keep { my_creeks, open_list, open_with }
+import ../sounds { Speaker }
 
 with test_tabs, Speaker = Silence {}
-
-pub fn make_a_creek(tab: BrowserTab) {
-  open_list(tab)
-  tab.click("Make a creek")
-}
-
-pub fn press_spots(tab: BrowserTab, spots: [Int]) {
-  for spot in spots { tab.click(css("#spot-{spot}")) }
-}
 
 fn click_times(tab: BrowserTab, button: Str, times: Int) {
   for _ in 0..times { tab.click(button) }
@@ -215,18 +207,6 @@ fn build_three_steps() -> BrowserTab {
   tab.type("Name", "Three Steps")
   tab.click("Save and play")
   tab
-}
-
-pub fn change(tab: BrowserTab, name: Str) {
-  open_list(tab)
-  tab.click(in_row(name, "Change"))
-}
-
-pub fn listed(tab: BrowserTab) -> List<(Text, Int)> {
-  open_list(tab)
-  creeks = my_creeks(tab)
-  tab.click("Close")
-  creeks
 }
 
 test "a built creek plays like any other, and its stars are its own" {

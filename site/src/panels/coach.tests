@@ -1,16 +1,11 @@
-import test_tabs { BrowserTab, becomes_true, css, wait }
-import ../app { bounce, open_game, wait_for_replay }
+import test_tabs { becomes_true, css, wait }
+import ../helpers {
+  Silence, bounce, chosen_in_replay, open_creek, resume_at_creek, wait_for_replay,
+}
 import ../rules/landing { Press }
-import ../sounds { Silence, Speaker }
+import ../sounds { Speaker }
 
 with test_tabs, Speaker = Silence {}
-
-pub fn open_creek(number: Int) -> BrowserTab {
-  tab = open_game()
-  tab.click("Choose a creek")
-  tab.click(css("[data-level='{number}']"))
-  tab
-}
 
 // Soft Spots has mossy stones at 2, 3, 6, 7, 10 and 11, and its far bank is at 14. This trip lands
 // on 2, 6, 10 and 14, and then keeps its stride of 4 and comes down on sunken 10.
@@ -79,14 +74,6 @@ test "a trip that splashes on the way back may have been lost on the way out" {
   expect tab.count(css(".pin .tick")) == 0
 }
 
-// Opens the page at a saved creek, which may be a wild one that the list doesn't offer yet.
-pub fn resume_at_creek(number: Int) -> BrowserTab {
-  tab = open_game()
-  tab.store(:local, "pogo-progress", "\{\"level\":{number}}")
-  tab.reload()
-  tab
-}
-
 test "the replay doesn't blame sunken moss when none has sunk" {
   set_time_limit(120s)
 
@@ -148,22 +135,6 @@ test "a rest on moss is a splash with no bounce to count" {
   expect tab.texts(css(".coach p")) == [
     "You bounced on the spot, and the moss sank under you. Late (2) would have kept a way home.",
   ]
-}
-
-// Watches a replay through once, and returns the windows and pins that it shows as chosen.
-pub fn chosen_in_replay(tab: BrowserTab) -> List<Text> {
-  var chosen = Set<Text>()
-  for _ in 0..27 {
-    for part in ["window", "target"] {
-      for press in Press.all {
-        if tab.count(css(".{part}.{press.name}.chosen")) > 0 { chosen.add("{press.name} {part}") }
-      }
-    }
-
-    wait(200ms)
-  }
-
-  chosen.keys()
 }
 
 test "a missed press is called a miss in the replay, and isn't shown as a choice" {

@@ -1,19 +1,11 @@
-import test_tabs { BrowserTab, becomes_true, css, role }
-import ../app { bounce, child_spot, open_game, wait_for_replay }
-import ../rules/landing { Press }
-import ../sounds { Silence, Speaker }
-import ./coach { chosen_in_replay, open_creek }
+import test_tabs { css, role }
+import ../helpers {
+  Silence, bounce, child_spot, chosen_in_replay, first_hops_route, open_creek, open_game,
+  wait_for_replay, wait_for_result,
+}
+import ../sounds { Speaker }
 
 with test_tabs, Speaker = Silence {}
-
-// The strides are 1 2 2 2 2 2 3 3 4 4, which is as short as the first creek allows.
-pub const first_hops_route: List<Press> = [
-  :late, :late, :square, :square, :square, :square, :late, :square, :late, :square,
-]
-
-pub fn wait_for_result(tab: BrowserTab) {
-  expect becomes_true(20s, () => tab.is_visible("Next creek"))
-}
 
 test "a perfect trip earns three stars, which are kept, and leads to the next creek" {
   set_time_limit(120s)

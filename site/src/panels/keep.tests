@@ -1,30 +1,13 @@
 import json
-import test_tabs { BrowserTab, css, role }
-import ../app { bounce, open_game, wait_for_replay }
-import ../links {
-  all_saved, bring_home, is_playing, open_link, short_link, short_route, twin_link, twin_route,
+import test_tabs { css, role }
+import ../helpers {
+  Silence, all_saved, bounce, bring_home, is_playing, my_creeks, open_game, open_link, open_list,
+  open_with, play_mine, short_link, short_route, twin_link, twin_route, wait_for_replay,
 }
-import ../rules/shelf { Shelf, full_shelf }
-import ../sounds { Silence, Speaker }
+import ../rules/shelf { full_shelf }
+import ../sounds { Speaker }
 
 with test_tabs, Speaker = Silence {}
-
-pub fn open_with(shelf: Shelf) -> BrowserTab {
-  tab = open_game()
-  tab.store(:local, "pogo-creeks", json.encode(shelf))
-  tab.reload()
-  tab
-}
-
-pub fn open_list(tab: BrowserTab) { tab.click(css(".level")) }
-
-pub fn play_mine(tab: BrowserTab, name: Str) { tab.click(css(".mine .tile b", text: name)) }
-
-// Reads back each of My creeks from the list, which has to be open, with its count of stars.
-pub fn my_creeks(tab: BrowserTab) -> List<(Text, Int)> {
-  names = tab.texts(css(".mine .tile b"))
-  List.filled_by(names.size, i => (names[i], tab.count(css(".mine li:nth-child({i + 1}) .won"))))
-}
 
 test "a linked creek is kept with its stars, and its link then opens mine" {
   set_time_limit(120s)

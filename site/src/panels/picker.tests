@@ -1,10 +1,11 @@
 import test_tabs { BrowserTab, becomes_true, css, in_row, role, wait }
-import ../app { bounce, child_spot, open_game, splash_in, wait_for_replay }
-import ../links { is_playing, open_link, short_link }
+import ../helpers {
+  Silence, bounce, child_spot, delete_mine, first_hops_route, is_playing, my_creeks, open_game,
+  open_link, open_list, open_with, play_mine, short_link, splash_in, wait_for_replay,
+  wait_for_result,
+}
 import ../rules/shelf { full_shelf }
-import ../sounds { Silence, Speaker }
-import ./finish { first_hops_route, wait_for_result }
-import ./keep { my_creeks, open_list, open_with, play_mine }
+import ../sounds { Speaker }
 
 with test_tabs, Speaker = Silence {}
 
@@ -64,11 +65,6 @@ test "choosing another creek in the middle of a trip opens it" {
   tab.click(css("[data-level='2']"))
   expect tab.has_text(css(".level"), "The Long Gap") and not tab.is_visible("Paused")
   expect child_spot(tab) == -4.0
-}
-
-pub fn delete_mine(tab: BrowserTab, name: Str) {
-  tab.click(in_row(name, "Delete"))
-  tab.click(css(".confirm .danger"))
 }
 
 test "deleting asks first, and deleting another creek leaves the trip alone" {

@@ -1,8 +1,9 @@
 import test_tabs { BrowserTab, css, open_blank_tab, role, wait }
-import ../app { bounce, splash_in, wait_for_replay }
-import ../links { bring_home, open_link, short_link, short_route }
-import ../sounds { Silence, Speaker }
-import ./finish { first_hops_route }
+import ../helpers {
+  Silence, bounce, bring_home, first_hops_route, open_link, short_link, short_route, splash_in,
+  wait_for_replay,
+}
+import ../sounds { Speaker }
 
 with test_tabs, Speaker = Silence {}
 

@@ -1,19 +1,12 @@
 import test_tabs { BrowserTab, becomes_true, css, wait }
-import ../app { bounce, wait_for_replay }
-import ../panels/coach { open_creek }
+import ../helpers { Silence, bounce, far_from_the_moss, middles, open_creek, wait_for_replay }
 import ../rules/landing { Press }
-import ../sounds { Silence, Speaker }
-import ./scene { middles }
+import ../sounds { Speaker }
 
 with test_tabs, Speaker = Silence {}
 
 // In creek 5 this sinks the stones at 2 and 6, and is lost on leaving 6 for 11.
 const over_the_pairs: List<Press> = [:late, :late, :late, :late, :late, :early, :late, :early]
-
-// In creek 12 this sinks 2, 6, 10, 15 and 31, and is lost by missing the press at 37.
-pub const far_from_the_moss: List<Press> = [
-  :late, :late, :late, :late, :square, :late, :late, :early, :square, :late,
-]
 
 fn marked_in(tab: BrowserTab, part: Str) -> List<Int> {
   List

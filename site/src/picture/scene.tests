@@ -1,14 +1,9 @@
-import test_tabs { BrowserTab, css, wait }
-import ../app { bounce, open_game, wait_for_replay }
-import ../panels/coach { open_creek }
+import test_tabs { css, wait }
+import ../helpers { Silence, bounce, middles, open_creek, open_game, wait_for_replay }
 import ../rules/landing { Press }
-import ../sounds { Silence, Speaker }
+import ../sounds { Speaker }
 
 with test_tabs, Speaker = Silence {}
-
-pub fn middles(tab: BrowserTab, selector: Str) -> List<F64> {
-  tab.bounding_boxes(css(selector)).map(box => box.x + box.width / 2.0)
-}
 
 test "the child lands on the stone that's drawn, in the creek and on the map" {
   set_time_limit(120s)
