@@ -1,6 +1,7 @@
 import test_tabs { becomes_true, css, wait }
 import ./helpers {
-  Silence, bounce, child_spot, first_hops_route, open_game, wait_for_replay, wait_for_result,
+  Silence, bounce, child_spot, choose_number, first_hops_route, open_game, stars_won, tile,
+  wait_for_replay, wait_for_result,
 }
 import ./rules/landing { Press }
 
@@ -46,7 +47,7 @@ test "fetching the lunchbox earns nothing until it's home" {
   bounce(tab, first_hops_route[..8])
   expect tab.is_visible("Got it! Now bring it home")
   tab.click("Choose a creek")
-  expect tab.has_text(css("[data-level='1']"), "Not crossed yet")
+  expect tab.has_text(tile(1), "Not crossed yet")
 }
 
 test "a key that's pressed just after coming home neither skips the result nor pauses it" {
@@ -64,12 +65,11 @@ test "a key that's pressed just after coming home neither skips the result nor p
 test "stars go to the creek that was played, though another tab has since chosen another" {
   set_time_limit(120s)
   (first, second) = (open_game(), open_game())
-  second.click("Choose a creek")
-  second.click(css("[data-level='7']"))
+  choose_number(second, 7)
   bounce(first, first_hops_route)
   wait_for_result(first)
 
   second.click("Choose a creek")
-  expect second.count(css("[data-level='1'] .star.won")) == 3
-  expect second.has_text(css("[data-level='7']"), "Not crossed yet")
+  expect stars_won(second, 1) == 3
+  expect second.has_text(tile(7), "Not crossed yet")
 }

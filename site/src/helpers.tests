@@ -1,6 +1,6 @@
 // What the page tests share. A helper that only one file needs stays in that file.
 import json
-import test_tabs { BoundingBox, BrowserTab, becomes_true, css, in_row, open_tab, wait }
+import test_tabs { BoundingBox, BrowserTab, becomes_true, css, in_row, open_blank_tab, wait }
 import ./rules/landing { Press }
 import ./rules/ride { Cue }
 import ./rules/shelf { Shelf }
@@ -50,22 +50,24 @@ pub const far_from_the_moss: List<Press> = [
 // Opening the page.
 
 // Every frame has to be run, so a low frame rate keeps the tests quick.
-pub fn open_game() -> BrowserTab {
-  tab = open_tab("/")
+pub fn open_game(
+  address: Str = "/",
+  is_by_touch: Bool = false,
+  browser: Str = "tab",
+) -> BrowserTab {
+  tab = open_blank_tab(browser: browser)
+  if is_by_touch { tab.add_touch_screen() }
+  tab.visit(address)
   tab.set_frame_rate(20)
   tab
 }
 
-pub fn open_link(link: Str, browser: Str = "tab") -> BrowserTab {
-  tab = open_tab(link, browser: browser)
-  tab.set_frame_rate(20)
-  tab
-}
+pub fn open_creek(number: Int, is_by_touch: Bool = false) -> BrowserTab {
+  tab = open_game(is_by_touch: is_by_touch)
+  for target in ["Choose a creek", tile(number)] {
+    if is_by_touch { tab.tap(target) } else { tab.click(target) }
+  }
 
-pub fn open_creek(number: Int) -> BrowserTab {
-  tab = open_game()
-  tab.click("Choose a creek")
-  tab.click(css("[data-level='{number}']"))
   tab
 }
 
@@ -114,6 +116,31 @@ pub fn bring_home(tab: BrowserTab, route: [Press]) {
   expect becomes_true(20s, () => tab.is_visible("Lunch is home!"))
 }
 
+pub type Milestone =
+  | waiting
+  | under_way
+  | paused
+  | splashing
+  | replay_begun
+  | replay_seen
+  | nearly_home
+  | result
+
+// Plays the first creek from its start.
+pub fn play_until(tab: BrowserTab, milestone: Milestone) {
+  match milestone {
+    :waiting => wait(500ms)
+    :under_way | :paused => bounce(tab, [:late, :late])
+    :splashing | :replay_begun | :replay_seen => splash_in(tab)
+    :nearly_home => bounce(tab, first_hops_route)
+    :result => bring_home(tab, first_hops_route)
+  }
+
+  if milestone == :paused { tab.press("p") }
+  if milestone is :replay_begun | :replay_seen { wait_for_replay(tab) }
+  if milestone == :replay_seen { wait(3s) }
+}
+
 // Using the list of creeks and the builder.
 
 pub fn open_list(tab: BrowserTab) { tab.click(css(".level")) }
@@ -123,9 +150,12 @@ pub fn from_list(tab: BrowserTab, button: Str) {
   tab.click(button)
 }
 
+// A numbered creek's button in the list.
+pub fn tile(number: Int) -> Text { css("[data-level='{number}']") }
+
 pub fn choose_number(tab: BrowserTab, number: Int) {
   open_list(tab)
-  tab.click(css("[data-level='{number}']"))
+  tab.click(tile(number))
 }
 
 pub fn play_mine(tab: BrowserTab, name: Str) { tab.click(css(".mine .tile b", text: name)) }
@@ -135,10 +165,7 @@ pub fn delete_mine(tab: BrowserTab, name: Str) {
   tab.click(css(".confirm .danger"))
 }
 
-pub fn make_a_creek(tab: BrowserTab) {
-  open_list(tab)
-  tab.click("Make a creek")
-}
+pub fn make_a_creek(tab: BrowserTab) { from_list(tab, "Make a creek") }
 
 pub fn change(tab: BrowserTab, name: Str) {
   open_list(tab)
@@ -184,17 +211,38 @@ pub fn chosen_in_replay(tab: BrowserTab) -> List<Text> {
   chosen.keys()
 }
 
+// Counts a numbered creek's stars in the list, which has to be open.
+pub fn stars_won(tab: BrowserTab, number: Int) -> Int {
+  tab.count(css("[data-level='{number}'] .star.won"))
+}
+
 // Reads back each of My creeks from the list, which has to be open, with its count of stars.
-pub fn my_creeks(tab: BrowserTab) -> List<(Text, Int)> {
+pub fn read_mine(tab: BrowserTab) -> List<(Text, Int)> {
   names = tab.texts(css(".mine .tile b"))
   List.filled_by(names.size, i => (names[i], tab.count(css(".mine li:nth-child({i + 1}) .won"))))
 }
 
+// Does the same from the game, by opening the list and closing it again.
 pub fn listed(tab: BrowserTab) -> List<(Text, Int)> {
   open_list(tab)
-  creeks = my_creeks(tab)
+  creeks = read_mine(tab)
   tab.click("Close")
   creeks
+}
+
+// Reads back the stones that the builder draws, in a link's letters.
+pub fn laid(tab: BrowserTab) -> Text {
+  letters = List.filled_by(tab.count(css("button.face")), i => {
+    if tab.count(css("#spot-{i + 1} .moss")) == 1 {
+      "m"
+    } else if tab.count(css("#spot-{i + 1} .stone")) == 1 {
+      "s"
+    } else {
+      "w"
+    }
+  })
+
+  letters.join("")
 }
 
 pub fn all_saved(tab: BrowserTab) -> List<(Text, Text?)> {

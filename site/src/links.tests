@@ -1,7 +1,7 @@
-import test_tabs { css, open_blank_tab, role, wait }
+import test_tabs { css, role, wait }
 import ./helpers {
-  Silence, all_saved, bring_home, is_playing, open_creek, open_link, short_link, short_route,
-  twin_link, twin_route,
+  Silence, all_saved, bring_home, choose_number, is_playing, open_creek, open_game, short_link,
+  short_route, tile, twin_link, twin_route,
 }
 import ./sounds { Speaker }
 
@@ -9,7 +9,7 @@ with test_tabs, Speaker = Silence {}
 
 test "a link plays at once, and neither it nor its stars are saved" {
   set_time_limit(120s)
-  tab = open_link(twin_link)
+  tab = open_game(twin_link)
   expect is_playing(tab, "Twin", 10)
   bring_home(tab, twin_route)
   expect tab.count(css(".finish .star.won")) == 3 and all_saved(tab).is_empty()
@@ -17,7 +17,7 @@ test "a link plays at once, and neither it nor its stars are saved" {
   expect not tab.is_visible("Next creek")
     and tab.is_focused(css(".finish button", text: "Choose a creek"))
   tab.press("space")
-  expect tab.has_text(css("[data-level='5']"), "Not crossed yet")
+  expect tab.has_text(tile(5), "Not crossed yet")
 }
 
 test "a link's name is plain text, and may be missing or too long" {
@@ -28,11 +28,11 @@ test "a link's name is plain text, and may be missing or too long" {
     ("&name=The%20longest%20name%20of%20them%20all", "The longest name of"),
   )
 
-  expect is_playing(open_link(short_link + query), name, 6)
+  expect is_playing(open_game(short_link + query), name, 6)
 }
 
 test "a link whose name isn't proper text still plays" {
-  expect open_link(short_link + each("&name=%", "&name=%E0%A4%A")).has_text(css(".tally"), "par 6")
+  expect open_game(short_link + each("&name=%", "&name=%E0%A4%A")).has_text(css(".tally"), "par 6")
 }
 
 test "a bad link says why, and the game opens where it would have" {
@@ -59,19 +59,15 @@ test "a reload brings the link back only until another creek is opened" {
   tab.visit(short_link)
   tab.reload()
   expect is_playing(tab, "My Creek", 6)
-  tab.click("Choose a creek")
-  tab.click(css("[data-level='2']"))
+  choose_number(tab, 2)
   tab.reload()
   expect is_playing(tab, "The Long Gap", 13) and tab.address() == "/"
 }
 
 test "a tap on the meter goes from the result to the list, and presses nothing in it" {
   set_time_limit(120s)
-  tab = open_blank_tab()
-  tab.add_touch_screen()
+  tab = open_game(short_link, is_by_touch: true)
   tab.resize(360, 640)
-  tab.visit(short_link)
-  tab.set_frame_rate(20)
   bring_home(tab, short_route)
   if each(true, false) { tab.tap("Bounce") } else { tab.click("Bounce") }
   wait(500ms)

@@ -1,7 +1,7 @@
 // The names of built creeks, wherever they come from.
 import test_tabs { BrowserTab, css }
 import ./helpers {
-  Silence, change, delete_mine, ford_link, is_playing, listed, make_a_creek, open_game, open_link,
+  Silence, change, delete_mine, ford_link, from_list, is_playing, listed, make_a_creek, open_game,
   open_list, press_spots, rename, short_link,
 }
 import ./sounds { Speaker }
@@ -16,7 +16,7 @@ fn delete(tab: BrowserTab, name: Str) {
 
 test "a creek that another tab deletes keeps its last name, whichever tab gave it that" {
   set_time_limit(120s)
-  (first, second) = (open_link(ford_link), open_game())
+  (first, second) = (open_game(ford_link), open_game())
   first.click("Keep this creek")
   for (renamer, from, to) in [(first, "Ford", "Dart"), (second, "Dart", "Darted")] {
     rename(renamer, from, to)
@@ -29,16 +29,11 @@ test "a creek that another tab deletes keeps its last name, whichever tab gave i
 
 test "an old name doesn't come back from a link, a swap or a reload" {
   set_time_limit(120s)
-  (first, second) = (open_link(ford_link), open_game())
+  (first, second) = (open_game(ford_link), open_game())
   first.click("Keep this creek")
   rename(second, "Ford", "Dart")
   way = each("link", "link and reload", "swap")
-  if way == "swap" {
-    open_list(first)
-    first.click("Swap banks")
-  } else {
-    first.visit(ford_link)
-  }
+  if way == "swap" { from_list(first, "Swap banks") } else { first.visit(ford_link) }
 
   delete(second, "Dart")
   if way == "link and reload" { first.reload() }
@@ -49,7 +44,7 @@ test "an old name doesn't come back from a link, a swap or a reload" {
 
 test "a builder that was open meanwhile doesn't put an old name back, but saves one that's typed" {
   set_time_limit(120s)
-  (first, second) = (open_link(ford_link), open_game())
+  (first, second) = (open_game(ford_link), open_game())
   first.click("Keep this creek")
   change(first, "Ford")
   press_spots(first, [1])
@@ -69,11 +64,10 @@ test "a link's invisible name is My Creek, and an emoji stays whole" {
     ("%F0%9F%91%A9%E2%80%8D%F0%9F%9A%80", "👩\u{200d}🚀"),
   )
 
-  tab = open_link("{short_link}&name={query}")
+  tab = open_game("{short_link}&name={query}")
   expect is_playing(tab, name, 6)
   tab.click("Keep this creek")
-  open_list(tab)
-  tab.click("Delete")
+  from_list(tab, "Delete")
   expect tab.is_visible("Delete “{name}”?")
 }
 

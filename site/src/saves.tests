@@ -2,8 +2,8 @@
 import json
 import test_tabs { BrowserTab, css, role }
 import ./helpers {
-  Silence, bring_home, dash_link, delete_mine, is_playing, my_creeks, open_game, open_link,
-  open_list, play_mine, rename, short_link, short_route,
+  Silence, bring_home, choose_number, dash_link, delete_mine, from_list, is_playing, open_game,
+  open_list, play_mine, read_mine, short_link, short_route, tile,
 }
 import ./rules/shelf { Kept, Shelf }
 import ./sounds { Speaker }
@@ -15,7 +15,7 @@ fn is_warning(tab: BrowserTab) -> Bool {
 }
 
 test "a creek that the browser can't save isn't called kept, and can be kept once there's room" {
-  tab = open_link(dash_link)
+  tab = open_game(dash_link)
   tab.set_storage_full(true)
   tab.click("Keep this creek")
   expect is_warning(tab) and not tab.is_visible("Kept in My creeks") and tab.address() == dash_link
@@ -28,14 +28,13 @@ test "a creek that the browser can't save isn't called kept, and can be kept onc
   tab.reload()
   expect is_playing(tab, "Dash", 6)
   open_list(tab)
-  expect my_creeks(tab) == [("Dash", 0)]
+  expect read_mine(tab) == [("Dash", 0)]
 }
 
 test "a new creek that the browser can't save is played, and its link is put in the address" {
   tab = open_game()
   tab.set_storage_full(true)
-  open_list(tab)
-  tab.click("Copy this creek")
+  from_list(tab, "Copy this creek")
   tab.type("Name", "Hops")
   tab.click("Save and play")
   expect is_playing(tab, "Hops", 10) and is_warning(tab)
@@ -45,7 +44,7 @@ test "a new creek that the browser can't save is played, and its link is put in 
 }
 
 test "each kind of failed save is pointed out once, and again after the warning is dismissed" {
-  tab = open_link(dash_link)
+  tab = open_game(dash_link)
   tab.set_storage_full(true)
   kind = each("pace", "sound", "creek", "keep")
   for round in 0..2 {
@@ -54,10 +53,7 @@ test "each kind of failed save is pointed out once, and again after the warning 
       "pace" => tab.click(["Gentle pace", "Quick pace"][round])
       "sound" => tab.press("m")
       "keep" => tab.click("Keep this creek")
-      else => {
-        open_list(tab)
-        tab.click(css("[data-level='{round + 2}']"))
-      }
+      else => choose_number(tab, round + 2)
     }
 
     expect is_warning(tab) and tab.count(role(:alert)) == 1
@@ -66,13 +62,13 @@ test "each kind of failed save is pointed out once, and again after the warning 
 }
 
 test "the list warns too, and marks a creek that's only there for this visit" {
-  tab = open_link(dash_link)
+  tab = open_game(dash_link)
   tab.set_storage_full(true)
   open_list(tab)
   tab.click(css(".ways-in button", text: "Keep this creek"))
   expect tab.count(css(".picker [role=alert]")) == 1 and not tab.is_visible("Kept in My creeks")
   expect tab.has_text(css(".mine li"), "Not saved on this device")
-  tab.click(css("[data-level='2']"))
+  tab.click(tile(2))
   expect tab.address() == "/"
   open_list(tab)
   play_mine(tab, "Dash")
@@ -81,15 +77,15 @@ test "the list warns too, and marks a creek that's only there for this visit" {
   tab.set_storage_full(false)
   tab.click("Keep this creek")
   open_list(tab)
-  expect my_creeks(tab) == [("Dash", 0)] and not tab.is_visible("Not saved on this device")
+  expect read_mine(tab) == [("Dash", 0)] and not tab.is_visible("Not saved on this device")
 }
 
 test "making room in another tab saves the creek that couldn't be, with its stars" {
   set_time_limit(120s)
-  second = open_link(dash_link)
+  second = open_game(dash_link)
   second.click("Keep this creek")
   open_list(second)
-  first = open_link(short_link)
+  first = open_game(short_link)
   first.set_storage_full(true)
   bring_home(first, short_route)
   first.click("Keep this creek")
@@ -97,7 +93,7 @@ test "making room in another tab saves the creek that couldn't be, with its star
 
   first.set_storage_full(false)
   delete_mine(second, "Dash")
-  expect my_creeks(second) == [("My Creek", 3)]
+  expect read_mine(second) == [("My Creek", 3)]
   expect not is_warning(first) and not first.is_visible("Keep this creek")
 }
 
@@ -138,8 +134,7 @@ fn take_step(tab: BrowserTab, step: Step, new_name: Str) -> Bool {
       return true
     }
     :save_a_copy if tab.is_visible("Keep this creek") => {
-      open_list(tab)
-      tab.click("Copy this creek")
+      from_list(tab, "Copy this creek")
       return save_as(tab, new_name)
     }
     :rename(is_first) if press_in_row(tab, is_first, "Change") => return save_as(tab, new_name)
@@ -162,7 +157,7 @@ fn take_step(tab: BrowserTab, step: Step, new_name: Str) -> Bool {
 // With no label, this presses the creek itself.
 fn press_in_row(tab: BrowserTab, is_first: Bool, label: Str?) -> Bool {
   open_list(tab)
-  if my_creeks(tab).is_empty() {
+  if read_mine(tab).is_empty() {
     tab.click("Close")
     return false
   }
@@ -182,7 +177,7 @@ test "whenever storage fills, the creek in play is either saved or in the addres
   steps: [Step; 10],
 ) {
   set_time_limit(120s)
-  tab = open_link(dash_link)
+  tab = open_game(dash_link)
   var is_full = false
   for i, step in steps {
     if step is :fill_storage(wanted) { is_full = wanted }

@@ -1,10 +1,11 @@
 // What can be seen and read on each size of screen, from the smallest that README.md supports.
+// Buttons are larger on a touch screen, so that's the harder case.
 import json
-import test_tabs { BoundingBox, BrowserTab, css, open_blank_tab, wait }
+import test_tabs { BoundingBox, BrowserTab, css, wait }
 import ./helpers {
   Silence, bounce, bring_home, expect_to_stand_apart, far_from_the_moss, first_hops_route,
-  ford_link, is_playing, short_link, short_route, splash_in, swapped_ford_route,
-  swapped_run_up_route, wait_for_replay, wait_for_result,
+  ford_link, is_playing, open_creek, open_game, short_link, short_route, splash_in,
+  swapped_ford_route, swapped_run_up_route, wait_for_replay, wait_for_result,
 }
 import ./rules/landing { Press }
 import ./rules/shelf { Kept, full_shelf }
@@ -17,22 +18,6 @@ const sizes: List<(Int, Int)> = [
   (360, 640), (390, 800), (568, 320), (640, 360), (740, 360), (932, 430), (568, 500), (705, 481),
   (768, 1024), (1366, 650), (1280, 800),
 ]
-
-// Buttons are larger on a touch screen, so that's the harder case.
-fn visit_by_touch(address: Str) -> BrowserTab {
-  tab = open_blank_tab()
-  tab.add_touch_screen()
-  tab.visit(address)
-  tab.set_frame_rate(20)
-  tab
-}
-
-fn open_by_touch(creek: Int) -> BrowserTab {
-  tab = visit_by_touch("/")
-  tab.tap("Choose a creek")
-  tab.tap(css("[data-level='{creek}']"))
-  tab
-}
 
 fn is_within(inner: BoundingBox, outer: BoundingBox) -> Bool {
   outer.x <= inner.x
@@ -63,7 +48,7 @@ const wordy_splashes: List<(Int, List<Press>)> = [
 test "a replay's words, its buttons and the meter fit without scrolling" {
   set_time_limit(120s)
   (creek, presses) = wordy_splashes[each(0..wordy_splashes.size)]
-  tab = open_by_touch(creek)
+  tab = open_creek(creek, is_by_touch: true)
   bounce(tab, presses)
   wait_for_replay(tab)
   for (width, height) in sizes { expect_to_fit(tab, width, height, game_parts) }
@@ -71,7 +56,7 @@ test "a replay's words, its buttons and the meter fit without scrolling" {
 
 test "a trip fits too, with numbers that can be read and labels that stand apart" {
   set_time_limit(120s)
-  tab = open_by_touch(each(6, 12))
+  tab = open_creek(each(6, 12), is_by_touch: true)
   bounce(tab, [:late, :late])
   wait(200ms)
   tab.press("space")
@@ -91,7 +76,7 @@ test "a trip fits too, with numbers that can be read and labels that stand apart
 
 test "the result fits, and hides neither the cheering child nor the meter" {
   set_time_limit(120s)
-  tab = open_by_touch(1)
+  tab = open_creek(1, is_by_touch: true)
   bounce(tab, first_hops_route)
   wait_for_result(tab)
   expect_result_to_fit(tab)
@@ -108,7 +93,7 @@ fn expect_result_to_fit(tab: BrowserTab) {
 
 test "at the top of the highest bounce, neither the toolbar nor a callout hides the child's head" {
   set_time_limit(120s)
-  tab = open_by_touch(5)
+  tab = open_creek(5, is_by_touch: true)
   bounce(tab, [:late, :late, :late, :late, :late, :square, :late])
   wait(450ms)
   tab.press("space")
@@ -134,7 +119,7 @@ test "the widest creek can be built by touch or by keys on the smallest screens"
   set_time_limit(300s)
   (width, height) = each((360, 640), (568, 320))
   is_by_touch = each(true, false)
-  tab = visit_by_touch("/")
+  tab = open_game(is_by_touch: true)
   tab.resize(width, height)
   if is_by_touch { build_by_touch(tab) } else { build_by_keys(tab) }
   expect tab.count(css(".spots .moss")) == 42 and tab.texts(css(".verdict h3")) == ["Par 19"]
@@ -172,7 +157,7 @@ fn build_by_keys(tab: BrowserTab) {
 
 test "the builder's verdict stays in view with its warning and a refusal" {
   set_time_limit(120s)
-  tab = visit_by_touch("/")
+  tab = open_game(is_by_touch: true)
   tab.store(:local, "pogo-creeks", json.encode(full_shelf()).replace("Creek 29", widest_name))
   tab.reload()
   tab.tap("Choose a creek")
@@ -196,7 +181,7 @@ test "the builder's verdict stays in view with its warning and a refusal" {
 test "a copied link is brought into view" {
   set_time_limit(120s)
   (width, height) = each((360, 640), (568, 320))
-  tab = visit_by_touch("/?creek=42-{"m".repeat(42)}&name={widest_name}")
+  tab = open_game("/?creek=42-{"m".repeat(42)}&name={widest_name}", is_by_touch: true)
   tab.resize(width, height)
   for button in ["Keep this creek", "Choose a creek", "Copy link"] { tab.tap(button) }
   wait(500ms)
@@ -205,8 +190,8 @@ test "a copied link is brought into view" {
 
 test "the widest link fits in play, with its name and the button that keeps it" {
   set_time_limit(120s)
-  tab = visit_by_touch("/?creek=42-{"m".repeat(42)}&name={widest_name}")
-  usual = visit_by_touch("/")
+  tab = open_game("/?creek=42-{"m".repeat(42)}&name={widest_name}", is_by_touch: true)
+  usual = open_game(is_by_touch: true)
   for (width, height) in sizes {
     expect_to_fit(tab, width, height, game_parts)
     expect_to_stand_apart(tab)
@@ -219,7 +204,7 @@ test "the widest link fits in play, with its name and the button that keeps it" 
 
 test "a link's result fits, with its third button" {
   set_time_limit(120s)
-  tab = visit_by_touch(short_link)
+  tab = open_game(short_link, is_by_touch: true)
   bring_home(tab, short_route)
   expect_result_to_fit(tab)
   tab.tap("Keep this creek")
@@ -230,7 +215,7 @@ test "a link's result fits, with its third button" {
 fn play_last_kept(width: Int, height: Int) -> BrowserTab {
   var shelf = full_shelf()
   shelf.replace(shelf.creeks[29].code, Kept { name: widest_name, code: "10-wwswwmmwsw" })
-  tab = visit_by_touch("/")
+  tab = open_game(is_by_touch: true)
   tab.resize(width, height)
   tab.store(:local, "pogo-creeks", json.encode(shelf))
   tab.reload()
@@ -305,7 +290,12 @@ fn reach_by_keys(tab: BrowserTab, button: Str) {
 test "a swapped trip and its result fit" {
   set_time_limit(120s)
   is_linked = each(true, false)
-  tab = if is_linked { visit_by_touch(ford_link) } else { open_by_touch(3) }
+  tab = if is_linked {
+    open_game(ford_link, is_by_touch: true)
+  } else {
+    open_creek(3, is_by_touch: true)
+  }
+
   for button in ["Choose a creek", "Swap banks"] { tab.tap(button) }
   for (width, height) in sizes { expect_to_fit(tab, width, height, game_parts) }
   bring_home(tab, if is_linked { swapped_ford_route } else { swapped_run_up_route })
@@ -315,7 +305,7 @@ test "a swapped trip and its result fit" {
 test "the list's four buttons fit, and so does the reason for refusing a swap" {
   set_time_limit(120s)
   (width, height) = each((360, 640), (568, 320))
-  tab = visit_by_touch("/?creek=22-swwswswwswwswwswwwswsw")
+  tab = open_game("/?creek=22-swwswswwswwswwswwwswsw", is_by_touch: true)
   tab.resize(width, height)
   tab.tap("Choose a creek")
   expect tab.count(css(".ways-in button")) == 4
@@ -337,7 +327,7 @@ fn expect_warning_to_be_clear(tab: BrowserTab, width: Int, height: Int) {
 test "the warning of a failed save hides nothing in the result, the next trip or its replay" {
   set_time_limit(120s)
   (width, height) = each((360, 640), (568, 320))
-  tab = visit_by_touch("/")
+  tab = open_game(is_by_touch: true)
   tab.resize(width, height)
   tab.set_storage_full(true)
   bounce(tab, first_hops_route)
@@ -359,7 +349,7 @@ fn fail_to_save(tab: BrowserTab) {
 test "the warning leaves room for a trip's numbers, a pause and the wordiest replays, at every size" {
   set_time_limit(120s)
   (creek, presses) = wordy_splashes[each(0..wordy_splashes.size)]
-  tab = open_by_touch(creek)
+  tab = open_creek(creek, is_by_touch: true)
   fail_to_save(tab)
   bounce(tab, presses[..2])
   for (width, height) in sizes {
@@ -380,7 +370,7 @@ test "the warning leaves room for a trip's numbers, a pause and the wordiest rep
 
 test "the warning leaves room for a link's result and for the list, at every size" {
   set_time_limit(120s)
-  tab = visit_by_touch(short_link)
+  tab = open_game(short_link, is_by_touch: true)
   fail_to_save(tab)
   bring_home(tab, short_route)
   expect_result_to_fit(tab)

@@ -2,8 +2,8 @@
 import test_tabs { BrowserTab, css, in_row, role }
 import ./helpers {
   Silence, all_saved, bounce, bring_home, child_spot, choose_number, delete_mine, ford_link,
-  from_list, is_playing, make_a_creek, my_creeks, open_creek, open_link, open_list, open_with,
-  play_mine, press_spots, short_link, short_route, swapped_ford_route, swapped_run_up_route,
+  from_list, is_playing, laid, make_a_creek, open_creek, open_game, open_list, open_with, play_mine,
+  press_spots, read_mine, short_link, short_route, swapped_ford_route, swapped_run_up_route, tile,
   wait_for_replay,
 }
 import ./rules/landing { Press }
@@ -63,7 +63,7 @@ test "a swapped trip shows its stars, saves none, and leads to the list" {
   expect tab.count(css(".finish .star.won")) == 3 and tab.is_visible("15 bounces, par 15")
   expect tab.texts(css(".finish button")) == ["Choose a creek", "Play again"]
   if each(true, false) { tab.press("space") } else { tab.click("Bounce") }
-  expect tab.has_text(css("[data-level='3']"), "Not crossed yet") and all_saved(tab) == saved
+  expect tab.has_text(tile(3), "Not crossed yet") and all_saved(tab) == saved
 }
 
 test "a swapped splash has its replay and its guide, and starting over keeps the swap" {
@@ -146,7 +146,7 @@ test "a swapped trip over the last wild creek doesn't open the next" {
 }
 
 fn open_kept_ford() -> BrowserTab {
-  tab = open_link(ford_link)
+  tab = open_game(ford_link)
   tab.click("Keep this creek")
   from_list(tab, "Swap banks")
   tab
@@ -169,7 +169,7 @@ test "once the child is home, playing again or choosing the same creek keeps the
 
 test "a swapped link is kept the usual way round, without the swapped trip's stars" {
   set_time_limit(120s)
-  tab = open_link(ford_link)
+  tab = open_game(ford_link)
   expect is_playing(tab, "Ford", 7)
   from_list(tab, "Swap banks")
   expect is_playing(tab, "Ford", 9)
@@ -178,7 +178,7 @@ test "a swapped link is kept the usual way round, without the swapped trip's sta
 
   tab.click("Keep this creek")
   open_list(tab)
-  expect my_creeks(tab) == [("Ford", 0)] and tab.has_text(css(".mine"), "Not crossed yet")
+  expect read_mine(tab) == [("Ford", 0)] and tab.has_text(css(".mine"), "Not crossed yet")
   tab.click("Copy link")
   expect tab.value("Link to Ford").ends_with(ford_link) and tab.is_visible("Swap back")
   tab.reload()
@@ -186,7 +186,7 @@ test "a swapped link is kept the usual way round, without the swapped trip's sta
 }
 
 test "a reload brings a swapped link back the usual way round" {
-  tab = open_link(ford_link)
+  tab = open_game(ford_link)
   from_list(tab, "Swap banks")
   tab.reload()
   expect is_playing(tab, "Ford", 7) and looks_usual(tab)
@@ -194,7 +194,7 @@ test "a reload brings a swapped link back the usual way round" {
 
 test "a link's stars wait through a swap, and the swapped trip adds none" {
   set_time_limit(120s)
-  tab = open_link(short_link)
+  tab = open_game(short_link)
 
   // The last press is missed, which costs one star.
   bring_home(tab, short_route[..5])
@@ -205,25 +205,20 @@ test "a link's stars wait through a swap, and the swapped trip adds none" {
   if each(true, false) { from_list(tab, "Swap back") }
   tab.click("Keep this creek")
   open_list(tab)
-  expect my_creeks(tab) == [("My Creek", 2)]
-}
-
-// Reads back the builder's spots that have this kind of stone.
-fn laid(tab: BrowserTab, kind: Str) -> List<Int> {
-  List.filled_by(42, i => i + 1).filter(spot => tab.count(css("#spot-{spot} .{kind}")) == 1)
+  expect read_mine(tab) == [("My Creek", 2)]
 }
 
 test "a copy has the stones as they now lie, and saving it plays it with no swap" {
   tab = open_kept_ford()
   from_list(tab, "Copy this creek")
   expect tab.is_visible("10 spots") and tab.is_visible("Par 9")
-  expect laid(tab, "stone:not(.moss)") == [2, 8] and laid(tab, "moss") == [4, 5]
+  expect laid(tab) == "wswmmwwsww"
   tab.type("Name", "Drof")
   tab.click("Save and play")
   expect is_playing(tab, "Drof", 9) and looks_usual(tab)
 
   open_list(tab)
-  expect my_creeks(tab) == [("Ford", 0), ("Drof", 0)] and tab.is_visible("Swap banks")
+  expect read_mine(tab) == [("Ford", 0), ("Drof", 0)] and tab.is_visible("Swap banks")
   play_mine(tab, "Ford")
   expect is_playing(tab, "Ford", 7)
 }
@@ -233,7 +228,7 @@ test "Change takes the creek the usual way round, and even a new name ends the s
   bounce(tab, [:late, :late])
   open_list(tab)
   tab.click(in_row("Ford", "Change"))
-  expect laid(tab, "stone:not(.moss)") == [3, 9] and laid(tab, "moss") == [6, 7]
+  expect laid(tab) == "wwswwmmwsw"
   tab.type("Name", "Dart")
   tab.click("Save and play")
   expect is_playing(tab, "Dart", 7) and is_at_start(tab, 7) and looks_usual(tab)
@@ -266,7 +261,7 @@ test "a creek that's the same both ways is still only practice when it's swapped
 test "deleting the swapped creek ends the swap, but another tab's deleting it doesn't" {
   tab = open_kept_ford()
   is_here = each(true, false)
-  deleter = if is_here { tab } else { open_link("/") }
+  deleter = if is_here { tab } else { open_game() }
   open_list(deleter)
   delete_mine(deleter, "Ford")
   deleter.click("Close")

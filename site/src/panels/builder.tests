@@ -1,8 +1,8 @@
 import test_tabs { BrowserTab, css, role, wait }
 import ../helpers {
-  Silence, bounce, bring_home, change, child_spot, is_playing, listed, make_a_creek, my_creeks,
-  open_creek, open_game, open_link, open_list, open_with, press_spots, twin_link, twin_route,
-  wait_for_replay,
+  Silence, bounce, bring_home, change, child_spot, from_list, is_playing, laid, listed,
+  make_a_creek, open_creek, open_game, open_list, open_with, press_spots, read_mine, rename,
+  twin_link, twin_route, wait_for_replay,
 }
 import ../rules/landing { Press }
 import ../rules/shelf { full_shelf }
@@ -18,25 +18,10 @@ fn verdict(tab: BrowserTab) -> Text { tab.texts(css(".verdict h3")).join("|") }
 
 fn marked(tab: BrowserTab) -> List<Text> { tab.texts(css(".marked .face")) }
 
-// Reads back the stones that are drawn, in a link's letters.
-fn stones(tab: BrowserTab) -> Text {
-  letters = List.filled_by(tab.count(css("button.face")), i => {
-    if tab.count(css("#spot-{i + 1} .moss")) == 1 {
-      "m"
-    } else if tab.count(css("#spot-{i + 1} .stone")) == 1 {
-      "s"
-    } else {
-      "w"
-    }
-  })
-
-  letters.join("")
-}
-
 test "the verdict and its mark follow every change" {
   tab = open_game()
   make_a_creek(tab)
-  expect stones(tab) == "wwwwwwwwwwww" and tab.texts(css(".ruler small")) == ["13"]
+  expect laid(tab) == "wwwwwwwwwwww" and tab.texts(css(".ruler small")) == ["13"]
   for _ in 0..2 {
     expect verdict(tab) == "Nobody can reach the far bank" and marked(tab) == ["Near bank"]
     expect tab.is_disabled("Save and play") and tab.has_text(css(".verdict"), "marks the near bank")
@@ -52,7 +37,7 @@ test "the verdict and its mark follow every change" {
   click_times(tab, "Narrower", 2)
   expect verdict(tab) == "Par 8"
   click_times(tab, "Wider", 2)
-  expect stones(tab) == "wwswwwswwwww" and marked(tab) == ["7"]
+  expect laid(tab) == "wwswwwswwwww" and marked(tab) == ["7"]
 }
 
 test "the width stops at 4 and at 42" {
@@ -61,7 +46,7 @@ test "the width stops at 4 and at 42" {
   (button, presses, width) = each(("Narrower", 8, 4), ("Wider", 30, 42))
   click_times(tab, button, presses)
   tab.press("enter")
-  expect stones(tab).size == width and tab.texts(css("output")) == ["{width} spots"]
+  expect laid(tab).size == width and tab.texts(css("output")) == ["{width} spots"]
 }
 
 test "moss that leaves no way back is marked" {
@@ -81,13 +66,13 @@ test "a copy has nothing sunk, and closing it asks first and leaves the trip pau
   open_list(tab)
   spot = child_spot(tab)
   tab.click("Copy this creek")
-  expect stones(tab) == "wwmmwwmmwwmmww" and verdict(tab) == "Par 10"
+  expect laid(tab) == "wwmmwwmmwwmmww" and verdict(tab) == "Par 10"
   press_spots(tab, [12])
   expect marked(tab) == ["11"]
 
   tab.press("escape")
   tab.click("Keep building")
-  expect stones(tab) == "wwmmwwmmwwmwww"
+  expect laid(tab) == "wwmmwwmmwwmwww"
   tab.click("Close")
   tab.click("Lose the changes")
   wait(2s)
@@ -113,7 +98,7 @@ test "the builder's keys never reach the game" {
   make_a_creek(tab)
   tab.type("Name", "Three Steps? cpm")
   for key in ["r", "p", "c", "m", "?", "space"] { tab.press_in(css("#spot-1"), key) }
-  expect tab.value("Name") == "Three Steps? cpm" and stones(tab).starts_with("sw")
+  expect tab.value("Name") == "Three Steps? cpm" and laid(tab).starts_with("sw")
   tab.click("Close")
   tab.click("Lose the changes")
   expect tab.is_visible("Paused") and tab.texts(css(".tally")) == ["2 bounces so far · par 10"]
@@ -126,7 +111,7 @@ test "Escape never loses the work without a yes, and Space then resumes the trip
   make_a_creek(tab)
   press_spots(tab, [3])
   for _ in 0..5 { tab.press("escape") }
-  expect tab.is_visible("Lose your changes?") and stones(tab) == "wwswwwwwwwww"
+  expect tab.is_visible("Lose your changes?") and laid(tab) == "wwswwwwwwwww"
   tab.press_in("Lose the changes", "enter")
   tab.press("space")
   expect not tab.is_visible("Paused") and not tab.is_visible(role(:dialog))
@@ -224,7 +209,7 @@ test "a built creek plays like any other, and its stars are its own" {
   tab.reload()
   expect is_playing(tab, "Three Steps", 10)
   open_list(tab)
-  expect my_creeks(tab) == [("Three Steps", 3)] and tab.count(css("[data-level] .star")) == 0
+  expect read_mine(tab) == [("Three Steps", 3)] and tab.count(css("[data-level] .star")) == 0
   expect tab.count(css("[data-level]")) == 13
   tab.click("Copy link")
   expect tab.copied()?.ends_with("/?creek=12-wwswwwswwwsw&name=Three%20Steps") == true
@@ -236,9 +221,7 @@ test "a new name keeps the stars and the trip, and new stones clear both after a
   bring_home(tab, steps_route)
   tab.click("Play again")
   bounce(tab, [:late, :late])
-  change(tab, "Three Steps")
-  tab.type("Name", "Tom & Jo <3")
-  tab.click("Save and play")
+  rename(tab, "Three Steps", "Tom & Jo <3")
   expect is_playing(tab, "Tom & Jo <3", 10) and listed(tab) == [("Tom & Jo <3", 3)]
 
   change(tab, "Tom & Jo <3")
@@ -255,11 +238,11 @@ test "a new name keeps the stars and the trip, and new stones clear both after a
   tab.reload()
   expect is_playing(tab, "Tom & Jo <3", 8)
   open_list(tab)
-  expect my_creeks(tab).size == 1 and tab.has_text(css(".mine .tile"), "Not crossed yet")
+  expect read_mine(tab).size == 1 and tab.has_text(css(".mine .tile"), "Not crossed yet")
 }
 
 test "the same stones as another of My creeks are refused by its name" {
-  tab = open_link(twin_link)
+  tab = open_game(twin_link)
   tab.click("Keep this creek")
   make_a_creek(tab)
   click_times(tab, "Wider", 2)
@@ -275,10 +258,9 @@ test "the same stones as another of My creeks are refused by its name" {
 
 test "saving a linked creek's own stones keeps its stars" {
   set_time_limit(120s)
-  tab = open_link(twin_link)
+  tab = open_game(twin_link)
   bring_home(tab, twin_route)
-  open_list(tab)
-  tab.click("Copy this creek")
+  from_list(tab, "Copy this creek")
   tab.click("Save and play")
   expect listed(tab) == [("Twin", 3)] and tab.address() == "/"
 }
@@ -288,8 +270,7 @@ test "a 31st creek is refused and stays in the builder, but one of the 30 can be
   make_a_creek(tab)
   press_spots(tab, [3, 7, 11])
   tab.click("Save and play")
-  expect tab.has_text(css(".verdict"), "My creeks is full, at 30.")
-    and stones(tab) == "wwswwwswwwsw"
+  expect tab.has_text(css(".verdict"), "My creeks is full, at 30.") and laid(tab) == "wwswwwswwwsw"
   tab.click("Close")
   tab.click("Lose the changes")
 
@@ -318,9 +299,8 @@ test "a change isn't lost if another tab deletes that creek meanwhile" {
   change(first, "Three Steps")
   first.type("Name", "Saved anyway")
   second = open_game()
-  open_list(second)
-  second.click("Delete")
+  from_list(second, "Delete")
   second.click(css(".confirm .danger"))
   first.click("Save and play")
-  expect my_creeks(second) == [("Saved anyway", 0)]
+  expect read_mine(second) == [("Saved anyway", 0)]
 }

@@ -1,7 +1,7 @@
 import test_tabs { css, role }
 import ../helpers {
-  Silence, bounce, child_spot, chosen_in_replay, first_hops_route, open_creek, open_game,
-  wait_for_replay, wait_for_result,
+  Silence, bounce, child_spot, chosen_in_replay, first_hops_route, open_creek, open_game, stars_won,
+  tile, wait_for_replay, wait_for_result,
 }
 import ../sounds { Speaker }
 
@@ -22,8 +22,8 @@ test "a perfect trip earns three stars, which are kept, and leads to the next cr
   tab.reload()
   expect tab.has_text(css(".level"), "The Long Gap")
   tab.click("Choose a creek")
-  expect tab.count(css("[data-level='1'] .star.won")) == 3
-  expect tab.has_text(css("[data-level='2']"), "Not crossed yet")
+  expect stars_won(tab, 1) == 3
+  expect tab.has_text(tile(2), "Not crossed yet")
 }
 
 test "coasting all the way keeps only the socks dry" {
@@ -77,7 +77,7 @@ test "any creek can be chosen, and a saved game that's been damaged starts afres
   tab = open_game()
   tab.click("Choose a creek")
   expect tab.count(css(".tile")) == 13
-  tab.click(css("[data-level='13']"))
+  tab.click(tile(13))
   expect tab.has_text(css(".level"), "Wild Creek") and not tab.is_visible(role(:dialog))
 
   tab.store(:local, "pogo-progress", `{"level":0}`)
@@ -91,10 +91,10 @@ test "choosing a creek in a second tab neither disturbs the first nor loses its 
   second.click("Choose a creek")
   bounce(first, first_hops_route)
   wait_for_result(first)
-  second.click(css("[data-level='7']"))
+  second.click(tile(7))
   expect first.has_text(css(".level"), "First Hops")
 
   first.reload()
   first.click("Choose a creek")
-  expect first.count(css("[data-level='1'] .star.won")) == 3
+  expect stars_won(first, 1) == 3
 }

@@ -1,8 +1,8 @@
 import json
 import test_tabs { css, role }
 import ../helpers {
-  Silence, all_saved, bounce, bring_home, is_playing, my_creeks, open_game, open_link, open_list,
-  open_with, play_mine, short_link, short_route, twin_link, twin_route, wait_for_replay,
+  Silence, all_saved, bounce, bring_home, is_playing, open_game, open_list, open_with, play_mine,
+  read_mine, short_link, short_route, stars_won, tile, twin_link, twin_route, wait_for_replay,
 }
 import ../rules/shelf { full_shelf }
 import ../sounds { Speaker }
@@ -11,9 +11,9 @@ with test_tabs, Speaker = Silence {}
 
 test "a linked creek is kept with its stars, and its link then opens mine" {
   set_time_limit(120s)
-  tab = open_link(twin_link)
+  tab = open_game(twin_link)
   open_list(tab)
-  expect my_creeks(tab).is_empty()
+  expect read_mine(tab).is_empty()
   tab.click("Close")
   bring_home(tab, twin_route)
   tab.click("Keep this creek")
@@ -25,13 +25,13 @@ test "a linked creek is kept with its stars, and its link then opens mine" {
   tab.visit(twin_link.replace("Twin", "Other"))
   expect is_playing(tab, "Twin", 10) and not tab.is_visible("Keep this creek")
   open_list(tab)
-  expect my_creeks(tab) == [("Twin", 3)] and all_saved(tab) == saved
-  expect tab.has_text(css("[data-level='5']"), "Not crossed yet")
+  expect read_mine(tab) == [("Twin", 3)] and all_saved(tab) == saved
+  expect tab.has_text(tile(5), "Not crossed yet")
 }
 
 test "keeping a creek keeps the trip, and the stars of every trip since it was opened" {
   set_time_limit(120s)
-  tab = open_link(short_link)
+  tab = open_game(short_link)
 
   // The first trip has a wobble, and the second a splash.
   bring_home(tab, short_route[..5])
@@ -47,7 +47,7 @@ test "keeping a creek keeps the trip, and the stars of every trip since it was o
   tab.click("Keep this creek")
   expect tab.texts(css(".tally")) == ["2 bounces so far · par 6"]
   open_list(tab)
-  expect my_creeks(tab) == [("My Creek", 3)]
+  expect read_mine(tab) == [("My Creek", 3)]
 }
 
 test "a link's stars don't follow the player to another creek" {
@@ -61,16 +61,16 @@ test "a link's stars don't follow the player to another creek" {
   // Another tab's save is when any stars that are waiting get recorded.
   tab.store(:local, "pogo-creeks", json.encode(full_shelf()) + " ")
   open_list(tab)
-  expect my_creeks(tab).all(((_, stars)) => stars == 1)
+  expect read_mine(tab).all(((_, stars)) => stars == 1)
 }
 
 test "a link's stars aren't lost if another tab keeps it" {
   set_time_limit(120s)
-  (first, second) = (open_link(short_link), open_link(short_link + "&name=Second"))
+  (first, second) = (open_game(short_link), open_game(short_link + "&name=Second"))
   bring_home(first, short_route)
   second.click("Keep this creek")
   open_list(first)
-  expect my_creeks(first) == [("Second", 3)] and first.texts(css(".level span")) == ["Second"]
+  expect read_mine(first) == [("Second", 3)] and first.texts(css(".level span")) == ["Second"]
 }
 
 test "with 30 creeks kept, a link plays but can't be kept" {
@@ -101,7 +101,7 @@ test "a damaged creek can't be played, and the others and their stars are intact
   open_list(tab)
   expect tab.is_disabled(css(".mine li:nth-child(2) .tile"))
     and tab.count(css(".tile:disabled")) == 1
-  expect my_creeks(tab) == List.filled_by(30, i => ("Creek {i + 1}", if i == 1 { 0 } else { 1 }))
+  expect read_mine(tab) == List.filled_by(30, i => ("Creek {i + 1}", if i == 1 { 0 } else { 1 }))
 }
 
 test "a save from before there were built creeks still opens" {
@@ -110,5 +110,5 @@ test "a save from before there were built creeks still opens" {
   tab.reload()
   expect is_playing(tab, "Run-Up", 14)
   open_list(tab)
-  expect tab.count(css("[data-level='1'] .won")) == 2 and tab.count(css(".tile")) == 14
+  expect stars_won(tab, 1) == 2 and tab.count(css(".tile")) == 14
 }

@@ -1,7 +1,7 @@
-import test_tabs { BrowserTab, becomes_true, css, in_row, role, wait }
+import test_tabs { becomes_true, css, in_row, role }
 import ../helpers {
-  Silence, bounce, child_spot, delete_mine, first_hops_route, is_playing, my_creeks, open_game,
-  open_link, open_list, open_with, play_mine, short_link, splash_in, wait_for_replay,
+  Milestone, Silence, bounce, child_spot, choose_number, delete_mine, first_hops_route, from_list,
+  is_playing, open_game, open_list, open_with, play_mine, play_until, read_mine, short_link, tile,
   wait_for_result,
 }
 import ../rules/shelf { full_shelf }
@@ -19,24 +19,11 @@ test "C and then Space keeps the trip, and leaves it paused" {
   expect tab.texts(css(".tally")) == ["3 bounces so far · par 10"]
 }
 
-type Stage = waiting | under_way | splashing | replay_begun | replay_seen | nearly_home
-
-fn play_until(tab: BrowserTab, stage: Stage) {
-  match stage {
-    :waiting => wait(500ms)
-    :under_way => bounce(tab, [:late, :late])
-    :splashing | :replay_begun | :replay_seen => splash_in(tab)
-    :nearly_home => bounce(tab, first_hops_route)
-  }
-
-  if stage is :replay_begun | :replay_seen { wait_for_replay(tab) }
-  if stage == :replay_seen { wait(3s) }
-}
-
 test "until the child is home, choosing the same creek leaves the page just as Close does" {
   set_time_limit(120s)
+  milestones = Milestone.all.filter(milestone => milestone != :result)
   tab = open_game()
-  play_until(tab, Stage.all[each(0..Stage.all.size)])
+  play_until(tab, milestones[each(0..milestones.size)])
   tab.press("c")
   tab.click("Close")
   (screen, spot) = (tab.screen(), child_spot(tab))
@@ -62,7 +49,7 @@ test "choosing another creek in the middle of a trip opens it" {
   tab = open_game()
   bounce(tab, [:late, :late])
   tab.press("c")
-  tab.click(css("[data-level='2']"))
+  tab.click(tile(2))
   expect tab.has_text(css(".level"), "The Long Gap") and not tab.is_visible("Paused")
   expect child_spot(tab) == -4.0
 }
@@ -74,18 +61,17 @@ test "deleting asks first, and deleting another creek leaves the trip alone" {
   tab.click(in_row("Creek 3", "Delete"))
   expect tab.is_visible("Delete “Creek 3”?")
   tab.press("escape")
-  expect my_creeks(tab).size == 30
+  expect read_mine(tab).size == 30
 
   delete_mine(tab, "Creek 3")
-  expect my_creeks(tab).size == 29 and not tab.is_visible("Creek 3")
+  expect read_mine(tab).size == 29 and not tab.is_visible("Creek 3")
   tab.press("escape")
   expect tab.is_visible("Paused") and tab.texts(css(".tally")) == ["2 bounces so far · par 10"]
 }
 
 test "deleting the creek being played opens the numbered one that was last played" {
   tab = open_with(full_shelf())
-  open_list(tab)
-  tab.click(css("[data-level='7']"))
+  choose_number(tab, 7)
   if each(true, false) {
     open_list(tab)
     play_mine(tab, "Creek 3")
@@ -101,7 +87,7 @@ test "deleting the creek being played opens the numbered one that was last playe
 
   open_list(tab)
   others = List.filled_by(30, i => i + 1).filter(number => number != 3)
-  expect my_creeks(tab) == others.map(number => ("Creek {number}", 1))
+  expect read_mine(tab) == others.map(number => ("Creek {number}", 1))
   for i, number in others {
     won = css(".mine li:nth-child({i + 1}) .star:nth-child({number % 3 + 1}).won")
     expect tab.count(won) == 1
@@ -109,16 +95,15 @@ test "deleting the creek being played opens the numbered one that was last playe
 }
 
 test "a link is copied and shown, and gives just that creek in a fresh browser" {
-  tab = open_link("{short_link}&name=Tom+%26+Jo+%3C3")
+  tab = open_game("{short_link}&name=Tom+%26+Jo+%3C3")
   tab.click("Keep this creek")
-  open_list(tab)
-  tab.click("Copy link")
+  from_list(tab, "Copy link")
   link = tab.value("Link to Tom & Jo <3")
   expect link.starts_with("http") and link.ends_with("/?creek=4-wwsw&name=Tom%20%26%20Jo%20%3C3")
   expect tab.copied() == link and tab.is_visible("Copied.")
 
   (_, some(query)) = link.cut('?') else panic("it has a query")
-  expect is_playing(open_link("/?{query}", browser: "friend"), "Tom & Jo <3", 6)
+  expect is_playing(open_game("/?{query}", browser: "friend"), "Tom & Jo <3", 6)
 }
 
 data NoClipboard {}
@@ -128,10 +113,9 @@ NoClipboard is Copier {
 }
 
 test "a link is still shown when the browser won't copy it" with Copier = NoClipboard {} {
-  tab = open_link(short_link)
+  tab = open_game(short_link)
   tab.click("Keep this creek")
-  open_list(tab)
-  tab.click("Copy link")
+  from_list(tab, "Copy link")
   expect tab.value("Link to My Creek").ends_with("/?creek=4-wwsw&name=My%20Creek")
   expect tab.has_text(css(".mine"), "wouldn't copy it") and not tab.is_visible("Copied.")
 }

@@ -1,48 +1,22 @@
-import test_tabs { BrowserTab, css, open_blank_tab, role, wait }
-import ../helpers {
-  Silence, bounce, bring_home, first_hops_route, open_link, short_link, short_route, splash_in,
-  wait_for_replay,
-}
+import test_tabs { BrowserTab, css, role }
+import ../helpers { Milestone, Silence, bounce, open_game, play_until, short_link, short_route }
 import ../sounds { Speaker }
 
 with test_tabs, Speaker = Silence {}
 
-// The times when the game waits for the player.
-type Wait = pause | seen_replay | result
-
-fn play_until(tab: BrowserTab, awaited: Wait) {
-  tab.press("r")
-  match awaited {
-    :pause => {
-      bounce(tab, [:late, :late])
-      tab.press("p")
-    }
-    :seen_replay => {
-      splash_in(tab)
-      wait_for_replay(tab)
-      wait(3s)
-    }
-    :result => bring_home(tab, first_hops_route)
-  }
-}
-
-fn has_gone_on(tab: BrowserTab, awaited: Wait) -> Bool {
-  match awaited {
-    :pause | :seen_replay => {
-      not tab.is_visible("Paused") and tab.texts(css(".tally")) == ["2 bounces so far · par 10"]
-    }
-    :result => tab.has_text(css(".level"), "The Long Gap")
-  }
+fn has_gone_on(tab: BrowserTab, from: Milestone) -> Bool {
+  if from == :result { return tab.has_text(css(".level"), "The Long Gap") }
+  not tab.is_visible("Paused") and tab.texts(css(".tally")) == ["2 bounces so far · par 10"]
 }
 
 test "whichever of the toolbar's buttons have been clicked or tapped, Space goes on with the game" {
   set_time_limit(120s)
-  awaited = Wait.all[each(0..Wait.all.size)]
+
+  // These are the times when the game waits for the player.
+  awaited = each(Milestone.paused, Milestone.replay_seen, Milestone.result)
   is_by_touch = each(false, true)
-  tab = open_blank_tab()
-  if is_by_touch { tab.add_touch_screen() }
-  tab.visit("/")
-  tab.set_frame_rate(20)
+  tab = open_game(is_by_touch: is_by_touch)
+  tab.press("r")
   play_until(tab, awaited)
   focus = tab.texts(css("button:focus"))
 
@@ -66,7 +40,7 @@ test "whichever of the toolbar's buttons have been clicked or tapped, Space goes
 
 test "Space goes on with the game after a click on Keep too, whether or not that worked" {
   set_time_limit(120s)
-  tab = open_link(short_link)
+  tab = open_game(short_link)
   tab.set_storage_full(each(false, true))
   bounce(tab, short_route[..2])
   tab.press("p")
