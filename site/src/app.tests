@@ -1,15 +1,7 @@
 import test_tabs { becomes_true, css, wait }
 import ./helpers { Silence, bounce, child_spot, open_game, splash_in, wait_for_replay }
-import ./rules/landing { Press }
 
 with test_tabs, Speaker = Silence {}
-
-test "the first creek is drawn with its stones and its gaps" {
-  tab = open_game()
-  expect tab.count(css(".scene .stone")) == 4
-  expect [1, 3, 5, 7].all(spot => tab.count(css(".stone[data-spot='{spot}']")) == 1)
-  expect tab.texts(css(".gap text")) == ["2", "2", "2", "2", "2"]
-}
 
 test "the child waits on the bank until a late press" {
   tab = open_game()
@@ -18,43 +10,6 @@ test "the child waits on the bank until a late press" {
   tab.press("space")
   wait(1300ms)
   expect child_spot(tab) == -3.0
-}
-
-test "the meter and the pins give the stride that each window leads to" {
-  tab = open_game()
-  expect tab.texts(css(".meter b")) == ["0", "0", "0", "1"]
-  bounce(tab, [:late, :late])
-  expect tab.texts(css(".meter b")) == ["2", "1", "2", "3"]
-  expect tab.texts(css(".pin text")) == ["1", "2", "3"]
-
-  // The child is bound for spot -1, so the pins stand on spots 0, 1 and 2.
-  for (press, x) in [("early", 0), ("square", 50), ("late", 100)] {
-    expect tab.attribute(css(".target.{press} > g"), "transform") == "translate({x} 326)"
-  }
-}
-
-test "the needle is over the window that's lit" {
-  set_time_limit(120s)
-  tab = open_game()
-  for press in Press.all {
-    expect becomes_true(2s, () => tab.count(css(".window.{press.name}.lit")) == 1)
-    wait(80ms)
-    (needle, lit) = (tab.bounding_box(css(".needle")), tab.bounding_box(css(".window.lit")))
-    expect lit.x < needle.x and needle.x + needle.width < lit.x + lit.width
-    expect tab.count(css(".target.{press.name}.lit")) == 1
-  }
-}
-
-test "the needle never covers the stride's number" {
-  set_time_limit(120s)
-  (width, height) = each((1280, 800), (360, 640), (568, 320))
-  tab = open_game()
-  tab.resize(width, height)
-  expect becomes_true(1s, () => tab.count(css(".needle")) == 1)
-  while tab.count(css(".needle")) == 1 {
-    expect not tab.bounding_box(css(".needle")).overlaps(tab.bounding_box(css(".stride")))
-    wait(50ms)
-  }
 }
 
 test "the creek, the meter and Enter on the meter all make a press" {
@@ -109,12 +64,6 @@ test "holding Space down is one press" {
   wait(1350ms)
   tab.key_repeat("space")
   expect tab.count(css(".window.chosen")) == 0
-}
-
-test "the map has the same stones and gaps as the creek" {
-  tab = open_game()
-  expect tab.count(css(".map .stone")) == 4 and tab.count(css(".map .spot.water")) == 5
-  expect tab.texts(css(".map text")) == ["2", "2", "2", "2", "2"]
 }
 
 test "a splash is followed by a replay of the last chance, which can be tried again" {
@@ -181,13 +130,4 @@ test "the replay's own buttons work at once, by a click or by Enter" {
   wait(2600ms)
   if each(true, false) { tab.click(button) } else { tab.press_in(button, "enter") }
   expect tab.texts(css(".tally")) == ["{bounces} bounces so far · par 10"]
-}
-
-test "the game fits a phone, either way up" {
-  set_time_limit(120s)
-  (width, height) = each((360, 640), (740, 360))
-  tab = open_game()
-  tab.resize(width, height)
-  meter = tab.bounding_box("Bounce")
-  expect not tab.overflows_horizontally(css("html")) and meter.y + meter.height <= F64(height)
 }

@@ -1,7 +1,6 @@
 import test_tabs { becomes_true, css, wait }
 import ./helpers {
-  Silence, bounce, child_spot, choose_number, first_hops_route, open_game, stars_won, tile,
-  wait_for_replay, wait_for_result,
+  Silence, bounce, child_spot, first_hops_route, open_game, tile, wait_for_replay, wait_for_result,
 }
 import ./rules/landing { Press }
 
@@ -60,16 +59,4 @@ test "a key that's pressed just after coming home neither skips the result nor p
   tab.press("p")
   wait_for_result(tab)
   expect tab.has_text(css(".level"), "First Hops") and not tab.is_visible("Paused")
-}
-
-test "stars go to the creek that was played, though another tab has since chosen another" {
-  set_time_limit(120s)
-  (first, second) = (open_game(), open_game())
-  choose_number(second, 7)
-  bounce(first, first_hops_route)
-  wait_for_result(first)
-
-  second.click("Choose a creek")
-  expect stars_won(second, 1) == 3
-  expect second.has_text(tile(7), "Not crossed yet")
 }

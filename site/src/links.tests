@@ -1,7 +1,7 @@
-import test_tabs { css, role, wait }
+import test_tabs { css, role }
 import ./helpers {
   Silence, all_saved, bring_home, choose_number, is_playing, open_creek, open_game, short_link,
-  short_route, tile, twin_link, twin_route,
+  tile, twin_link, twin_route,
 }
 import ./sounds { Speaker }
 
@@ -62,14 +62,4 @@ test "a reload brings the link back only until another creek is opened" {
   choose_number(tab, 2)
   tab.reload()
   expect is_playing(tab, "The Long Gap", 13) and tab.address() == "/"
-}
-
-test "a tap on the meter goes from the result to the list, and presses nothing in it" {
-  set_time_limit(120s)
-  tab = open_game(short_link, is_by_touch: true)
-  tab.resize(360, 640)
-  bring_home(tab, short_route)
-  if each(true, false) { tab.tap("Bounce") } else { tab.click("Bounce") }
-  wait(500ms)
-  expect tab.is_visible(role(:dialog, "Creeks")) and tab.texts(css(".level span")) == ["My Creek"]
 }

@@ -38,6 +38,15 @@ fn expect_to_fit(tab: BrowserTab, width: Int, height: Int, parts: Str) {
 
 const game_parts = "button, .map, .coach h2, .coach p, .coach small"
 
+test "the first screen fits without scrolling, with a mouse or a touch screen" {
+  set_time_limit(120s)
+  tab = open_game(is_by_touch: each(false, true))
+  for (width, height) in sizes {
+    expect_to_fit(tab, width, height, game_parts)
+    expect not tab.overflows_horizontally(css("html"))
+  }
+}
+
 // Each blames moss. The second has two saving presses and the third a miss, which take more words.
 const wordy_splashes: List<(Int, List<Press>)> = [
   (5, List.filled(5, Press.late) + [:early, :late, :early]),

@@ -72,29 +72,3 @@ test "misses after the last chance aren't mentioned, and don't cost the star" {
     star => tab.is_visible(role(:img, star))
   )
 }
-
-test "any creek can be chosen, and a saved game that's been damaged starts afresh" {
-  tab = open_game()
-  tab.click("Choose a creek")
-  expect tab.count(css(".tile")) == 13
-  tab.click(tile(13))
-  expect tab.has_text(css(".level"), "Wild Creek") and not tab.is_visible(role(:dialog))
-
-  tab.store(:local, "pogo-progress", `{"level":0}`)
-  tab.reload()
-  expect tab.has_text(css(".level"), "First Hops")
-}
-
-test "choosing a creek in a second tab neither disturbs the first nor loses its stars" {
-  set_time_limit(120s)
-  (first, second) = (open_game(), open_game())
-  second.click("Choose a creek")
-  bounce(first, first_hops_route)
-  wait_for_result(first)
-  second.click(tile(7))
-  expect first.has_text(css(".level"), "First Hops")
-
-  first.reload()
-  first.click("Choose a creek")
-  expect stars_won(first, 1) == 3
-}

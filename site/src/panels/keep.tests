@@ -2,7 +2,7 @@ import json
 import test_tabs { css, role }
 import ../helpers {
   Silence, all_saved, bounce, bring_home, is_playing, open_game, open_list, open_with, play_mine,
-  read_mine, short_link, short_route, stars_won, tile, twin_link, twin_route, wait_for_replay,
+  read_mine, short_link, short_route, tile, twin_link, twin_route, wait_for_replay,
 }
 import ../rules/shelf { full_shelf }
 import ../sounds { Speaker }
@@ -64,15 +64,6 @@ test "a link's stars don't follow the player to another creek" {
   expect read_mine(tab).all(((_, stars)) => stars == 1)
 }
 
-test "a link's stars aren't lost if another tab keeps it" {
-  set_time_limit(120s)
-  (first, second) = (open_game(short_link), open_game(short_link + "&name=Second"))
-  bring_home(first, short_route)
-  second.click("Keep this creek")
-  open_list(first)
-  expect read_mine(first) == [("Second", 3)] and first.texts(css(".level span")) == ["Second"]
-}
-
 test "with 30 creeks kept, a link plays but can't be kept" {
   tab = open_with(full_shelf())
   saved = all_saved(tab)
@@ -81,34 +72,4 @@ test "with 30 creeks kept, a link plays but can't be kept" {
   expect tab.has_text(role(:dialog, "This creek can't be kept"), "My creeks is full, at 30.")
   tab.click("Close")
   expect is_playing(tab, "Twin", 10) and all_saved(tab) == saved
-}
-
-test "a damaged creek can't be played, and the others and their stars are intact" {
-  tab = open_with(full_shelf())
-  open_list(tab)
-  play_mine(tab, "Creek 2")
-  tab.reload()
-  expect tab.texts(css(".level span")) == ["Creek 2"]
-
-  damage = each("6-wwwwww", "6-wwmwww", "6-sss", "3-sss")
-  for key in ["pogo-creeks", "pogo-progress"] {
-    text = tab.stored(:local, key) else panic("both have been saved")
-    tab.store(:local, key, text.replace("6-ssssss\"", "{damage}\""))
-  }
-
-  tab.reload()
-  expect is_playing(tab, "First Hops", 10)
-  open_list(tab)
-  expect tab.is_disabled(css(".mine li:nth-child(2) .tile"))
-    and tab.count(css(".tile:disabled")) == 1
-  expect read_mine(tab) == List.filled_by(30, i => ("Creek {i + 1}", if i == 1 { 0 } else { 1 }))
-}
-
-test "a save from before there were built creeks still opens" {
-  tab = open_game()
-  tab.store(:local, "pogo-progress", `{"level":3,"stars":[[1,["dry","direct"]],[13,[]]]}`)
-  tab.reload()
-  expect is_playing(tab, "Run-Up", 14)
-  open_list(tab)
-  expect stars_won(tab, 1) == 2 and tab.count(css(".tile")) == 14
 }

@@ -9,6 +9,14 @@ import ../sounds { Speaker }
 
 with test_tabs, Speaker = Silence {}
 
+test "any named creek can be chosen, and so can the first wild one" {
+  tab = open_game()
+  open_list(tab)
+  expect tab.count(css(".tile")) == 13
+  tab.click(tile(13))
+  expect tab.has_text(css(".level"), "Wild Creek") and not tab.is_visible(role(:dialog))
+}
+
 test "C and then Space keeps the trip, and leaves it paused" {
   tab = open_game()
   bounce(tab, [:late, :late, :square])

@@ -5,6 +5,13 @@ import ../sounds { Speaker }
 
 with test_tabs, Speaker = Silence {}
 
+test "the first creek is drawn with its stones and its gaps" {
+  tab = open_game()
+  expect tab.count(css(".scene .stone")) == 4
+  expect [1, 3, 5, 7].all(spot => tab.count(css(".stone[data-spot='{spot}']")) == 1)
+  expect tab.texts(css(".gap text")) == ["2", "2", "2", "2", "2"]
+}
+
 test "the child lands on the stone that's drawn, in the creek and on the map" {
   set_time_limit(120s)
   tab = open_game()

@@ -1,0 +1,44 @@
+// Playing in several tabs at once.
+import test_tabs { css }
+import ./helpers {
+  Silence, bounce, bring_home, choose_number, first_hops_route, open_game, open_list, read_mine,
+  short_link, short_route, stars_won, tile, wait_for_result,
+}
+import ./sounds { Speaker }
+
+with test_tabs, Speaker = Silence {}
+
+test "choosing a creek in a second tab neither disturbs the first nor loses its stars" {
+  set_time_limit(120s)
+  (first, second) = (open_game(), open_game())
+  second.click("Choose a creek")
+  bounce(first, first_hops_route)
+  wait_for_result(first)
+  second.click(tile(7))
+  expect first.has_text(css(".level"), "First Hops")
+
+  first.reload()
+  first.click("Choose a creek")
+  expect stars_won(first, 1) == 3
+}
+
+test "stars go to the creek that was played, though another tab has since chosen another" {
+  set_time_limit(120s)
+  (first, second) = (open_game(), open_game())
+  choose_number(second, 7)
+  bounce(first, first_hops_route)
+  wait_for_result(first)
+
+  second.click("Choose a creek")
+  expect stars_won(second, 1) == 3
+  expect second.has_text(tile(7), "Not crossed yet")
+}
+
+test "a link's stars aren't lost if another tab keeps it" {
+  set_time_limit(120s)
+  (first, second) = (open_game(short_link), open_game(short_link + "&name=Second"))
+  bring_home(first, short_route)
+  second.click("Keep this creek")
+  open_list(first)
+  expect read_mine(first) == [("Second", 3)] and first.texts(css(".level span")) == ["Second"]
+}
