@@ -26,6 +26,7 @@ pub const swapped_run_up_route: List<Press> = [
 ]
 
 pub const dash_link = "/?creek=4-ssss&name=Dash"
+pub const dash_route: List<Press> = [:late, :late, :square, :late, :square, :square]
 
 pub const short_link = "/?creek=4-wwsw"
 pub const short_route: List<Press> = [:late, :late, :late, :square, :square, :square]

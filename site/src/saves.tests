@@ -2,8 +2,9 @@
 import json
 import test_tabs { BrowserTab, css, role }
 import ./helpers {
-  Silence, bring_home, choose_number, dash_link, delete_mine, from_list, is_playing, open_game,
-  open_list, play_mine, read_mine, short_link, short_route, tile,
+  Silence, bring_home, change, choose_number, dash_link, dash_route, delete_mine, first_hops_route,
+  from_list, is_playing, listed, open_game, open_list, play_mine, press_spots, read_mine,
+  short_link, short_route, stars_won, tile,
 }
 import ./rules/shelf { Kept, Shelf }
 import ./sounds { Speaker }
@@ -41,6 +42,56 @@ test "a new creek that the browser can't save is played, and its link is put in 
   expect tab.address() == "/?creek=9-wswswswsw&name=Hops"
   tab.reload()
   expect is_playing(tab, "Hops", 10) and tab.is_visible("Keep this creek")
+}
+
+test "new stones that the browser can't save are played, and the old ones keep their stars" {
+  set_time_limit(120s)
+  tab = open_game(dash_link)
+  tab.click("Keep this creek")
+  bring_home(tab, dash_route)
+  tab.set_storage_full(true)
+  change(tab, "Dash")
+  press_spots(tab, [1])
+  tab.click("Save and play")
+  expect is_warning(tab) and tab.address() == "/?creek=4-msss&name=Dash"
+  open_list(tab)
+  expect read_mine(tab) == [("Dash", 0)] and tab.has_text(css(".mine li"), "Not crossed yet")
+  expect tab.has_text(css(".mine li"), "Not saved on this device")
+
+  tab.reload()
+  expect tab.count(css(".scene .moss[data-spot='0']")) == 1 and tab.is_visible("Keep this creek")
+  expect listed(tab) == [("Dash", 3)]
+}
+
+test "the warning stays until the save that failed has worked" {
+  tab = open_game()
+  tab.set_storage_full(true)
+  tab.click("Gentle pace")
+  expect is_warning(tab)
+  tab.set_storage_full(false)
+  choose_number(tab, 2)
+  expect is_warning(tab)
+  tab.press("m")
+  expect not is_warning(tab)
+
+  tab.reload()
+  expect is_playing(tab, "The Long Gap", 13) and tab.is_visible("Turn the sound on")
+  expect tab.attribute("Gentle pace", "aria-pressed") == "true"
+}
+
+test "stars that couldn't be saved go with the next creek's save" {
+  set_time_limit(120s)
+  tab = open_game()
+  tab.set_storage_full(true)
+  bring_home(tab, first_hops_route)
+  expect is_warning(tab)
+  tab.set_storage_full(false)
+  tab.click("Next creek")
+  expect not is_warning(tab)
+
+  tab.reload()
+  open_list(tab)
+  expect stars_won(tab, 1) == 3
 }
 
 test "each kind of failed save is pointed out once, and again after the warning is dismissed" {

@@ -1,8 +1,8 @@
 import test_tabs { BrowserTab, css, role, wait }
 import ../helpers {
-  Silence, bounce, bring_home, change, child_spot, from_list, is_playing, laid, listed,
-  make_a_creek, open_creek, open_game, open_list, open_with, press_spots, read_mine, rename,
-  twin_link, twin_route, wait_for_replay,
+  Silence, bounce, bring_home, change, child_spot, dash_link, dash_route, from_list, is_playing,
+  laid, listed, make_a_creek, open_creek, open_game, open_list, open_with, press_spots, read_mine,
+  rename, twin_link, twin_route, wait_for_replay,
 }
 import ../rules/landing { Press }
 import ../rules/shelf { full_shelf }
@@ -47,6 +47,16 @@ test "the width stops at 4 and at 42" {
   click_times(tab, button, presses)
   tab.press("enter")
   expect laid(tab).size == width and tab.texts(css("output")) == ["{width} spots"]
+}
+
+test "the arrows, Home and End move among the spots, and stop at each end" {
+  tab = open_game()
+  make_a_creek(tab)
+  tab.focus(css("#spot-5"))
+  for (key, spot) in [("left", 4), ("home", 1), ("left", 1), ("end", 12), ("right", 12)] {
+    tab.press(key)
+    expect tab.is_focused(css("#spot-{spot}"))
+  }
 }
 
 test "moss that leaves no way back is marked" {
@@ -239,6 +249,16 @@ test "a new name keeps the stars and the trip, and new stones clear both after a
   expect is_playing(tab, "Tom & Jo <3", 8)
   open_list(tab)
   expect read_mine(tab).size == 1 and tab.has_text(css(".mine .tile"), "Not crossed yet")
+}
+
+test "renaming a creek whose child is home starts it afresh, with its stars" {
+  set_time_limit(120s)
+  tab = open_game(dash_link)
+  tab.click("Keep this creek")
+  bring_home(tab, dash_route)
+  rename(tab, "Dash", "Dart")
+  expect not tab.is_visible("Lunch is home!") and is_playing(tab, "Dart", 6)
+  expect tab.texts(css(".tally")) == ["0 bounces so far · par 6"] and listed(tab) == [("Dart", 3)]
 }
 
 test "the same stones as another of My creeks are refused by its name" {

@@ -17,6 +17,16 @@ test "the meter and the pins give the stride that each window leads to" {
   }
 }
 
+test "at the longest stride, late keeps it, and shares a pin with square" {
+  tab = open_game("/?creek=42-{"s".repeat(42)}")
+  bounce(tab, List.filled(6, Press.late))
+  expect tab.texts(css(".meter b")) == ["6", "5", "6", "6"]
+  expect tab.count(css(".window.lit")) == 0 and tab.texts(css(".pin text")) == ["5", "6"]
+  bounce(tab, [:late])
+  expect tab.texts(css(".stride")) == ["6"]
+  expect tab.texts(css(".tally")) == ["7 bounces so far · par 19"]
+}
+
 test "the needle is over the window that's lit" {
   set_time_limit(120s)
   tab = open_game()
