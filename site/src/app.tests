@@ -92,6 +92,16 @@ test "a splash is followed by a replay of the last chance, which can be tried ag
   expect child_spot(tab) == 3.0
 }
 
+test "the bounce that tries again has no wobble, though the one before it was missed" {
+  set_time_limit(120s)
+  tab = open_game()
+  bounce(tab, [:late])
+  wait_for_replay(tab)
+  tab.click("Try from here")
+  expect tab.texts(css(".tally")) == ["3 bounces so far · par 10"]
+  expect tab.texts(css(".callout")) == []
+}
+
 test "pressing Space all through the splash doesn't skip the replay" {
   tab = open_game()
   bounce(tab, [:late, :late, :late])

@@ -18,6 +18,19 @@ test "a pause holds the child still, ignores presses, and then takes the bounce 
   expect not tab.is_visible("Paused") and child_spot(tab) < -2.8
 }
 
+test "a wobble outlasts a pause, but a press after the pause isn't too late" {
+  tab = open_game()
+  bounce(tab, [:late])
+  wait(1600ms)
+  tab.press("space")
+  expect tab.texts(css(".callout")) == ["Too late!"]
+  tab.press("p")
+  tab.press("p")
+  expect tab.texts(css(".callout")) == ["Wobble!"]
+  tab.press("space")
+  expect tab.texts(css(".callout")) == ["Not yet!"]
+}
+
 test "a press that was made just before a pause stays chosen" {
   tab = open_game()
   bounce(tab, [:late, :late])

@@ -1,8 +1,8 @@
 // Playing in several tabs at once.
-import test_tabs { css }
+import test_tabs { css, role }
 import ./helpers {
-  Silence, bounce, bring_home, choose_number, first_hops_route, open_game, open_list, read_mine,
-  short_link, short_route, stars_won, tile, wait_for_result,
+  Silence, bounce, bring_home, choose_number, dash_link, dash_route, first_hops_route, listed,
+  open_game, open_list, read_mine, short_link, short_route, stars_won, tile, wait_for_result,
 }
 import ./sounds { Speaker }
 
@@ -41,4 +41,16 @@ test "a link's stars aren't lost if another tab keeps it" {
   second.click("Keep this creek")
   open_list(first)
   expect read_mine(first) == [("Second", 3)] and first.texts(css(".level span")) == ["Second"]
+}
+
+test "a tab that slept through another's save catches up before it changes My creeks" {
+  set_time_limit(120s)
+  tab = open_game(dash_link)
+  bring_home(tab, dash_route)
+  tab.store(:local, "pogo-creeks", `{"creeks":[{"name":"Dart","code":"4-ssss"}]}`, is_heard: false)
+  tab.click("Keep this creek")
+  expect tab.has_text(role(:dialog), "You already have these stones, as “Dart”.")
+  tab.click("Close")
+  expect tab.texts(css(".level span")) == ["Dart"] and tab.address() == "/?creek=4-ssss&name=Dart"
+  expect not tab.is_visible("Keep this creek") and listed(tab) == [("Dart", 3)]
 }

@@ -2,7 +2,7 @@ import test_tabs { BrowserTab, css, role, wait }
 import ../helpers {
   Silence, bounce, bring_home, change, child_spot, dash_link, dash_route, from_list, is_playing,
   laid, listed, make_a_creek, open_creek, open_game, open_list, open_with, press_spots, read_mine,
-  rename, twin_link, twin_route, wait_for_replay,
+  rename, short_link, twin_link, twin_route, wait_for_replay,
 }
 import ../rules/landing { Press }
 import ../rules/shelf { full_shelf }
@@ -283,6 +283,21 @@ test "saving a linked creek's own stones keeps its stars" {
   from_list(tab, "Copy this creek")
   tab.click("Save and play")
   expect listed(tab) == [("Twin", 3)] and tab.address() == "/"
+}
+
+test "another creek that's changed to a linked creek's stones takes neither its trip nor its stars" {
+  set_time_limit(120s)
+  tab = open_game(short_link)
+  tab.click("Keep this creek")
+  tab.visit(dash_link)
+  bring_home(tab, dash_route)
+  tab.click("Play again")
+  bounce(tab, [:late, :late])
+  change(tab, "My Creek")
+  press_spots(tab, [1, 2, 4])
+  tab.click("Save and play")
+  expect tab.texts(css(".tally")) == ["0 bounces so far · par 6"] and tab.address() == "/"
+  expect is_playing(tab, "My Creek", 6) and listed(tab) == [("My Creek", 0)]
 }
 
 test "a 31st creek is refused and stays in the builder, but one of the 30 can be changed" {
