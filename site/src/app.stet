@@ -18,6 +18,8 @@ import ./panels/warning { Warning }
 import ./picture/scene { Scene }
 import ./rules/levels { light_of }
 import ./rules/progress
+import ./saves/my_creeks
+import ./saves/saved_game
 import ./settings
 import ./sounds { Speaker, WebAudio }
 
@@ -32,9 +34,9 @@ claim never uses progress.Progress.record except [game.record_finish]
 // Nothing is saved except by the steps that point out a failure.
 claim never uses Storage.set except [
   settings.change,
-  game.change_progress,
-  game.change_shelf,
-  game.hear_other_tab,
+  saved_game.change,
+  my_creeks.change,
+  my_creeks.merge_with_other_tab,
 ]
 
 view Page() {

@@ -1,13 +1,13 @@
 // The game's state, and all that the player can do to it.
-import storage
 import ./links
 import ./picture/shot { Shot }
 import ./rules/layout { Flaw, Layout }
 import ./rules/levels { Level, LevelNumber }
-import ./rules/progress { Progress, Star, stars_of }
+import ./rules/progress { Star, stars_of }
 import ./rules/ride { Cue, Ride }
-import ./rules/shelf { Kept, Refusal, Shelf }
-import ./saves
+import ./rules/shelf { Kept, Refusal }
+import ./saves/my_creeks
+import ./saves/saved_game
 import ./settings
 import ./sounds { Speaker }
 
@@ -25,26 +25,6 @@ pub data Draft { layout: Layout, name: Text = "", replaces: Text? = none }
 
 pub type Dialog = creeks | help | builder(Draft) | bad_link(Flaw) | not_kept(Refusal) | not_swapped
 
-live saved = storage.slot("pogo-progress", Progress {}, shows_notice: false)
-pub live progress = @saved.value
-
-const shelf_key = "pogo-creeks"
-
-live saved_shelf = storage.slot(
-  shelf_key,
-  Shelf(),
-  from_text: Shelf.read,
-  shows_notice: false,
-  on.outside_change: follow_shelf(),
-)
-
-// My creeks as they're listed, with any changes that the browser has refused to save.
-pub live shelf = @saved_shelf.value
-
-// My creeks as the browser has them. Nothing else says whether a creek is kept.
-var stored_shelf = read_stored_shelf()
-live other_tabs = storage.watch(shelf_key, on.outside_change: hear_other_tab())
-
 pub var level = first_level()
 pub var ride = Ride(@level.creek)
 pub var camera = Shot.of(@ride).focus()
@@ -57,12 +37,13 @@ var unsaved_stars: List<Star>? = none
 tested claim @ride.trip.creek == @level.creek
 
 // This is none unless the creek being played is one of My creeks.
-live kept_name = if @level.id is :built(code) { @shelf.name_of(code) } else { none }
+live kept_name = if @level.id is :built(code) { my_creeks.shelf.name_of(code) } else { none }
 
 // The creek being played has to know its name already, since another tab may delete it at any time.
 tested claim if @kept_name is some(kept) { @level.name == kept }
 
-pub live can_keep = @level.id is :built(code) and not is_saved(Kept { name: @level.name, code })
+pub live can_keep =
+  @level.id is :built(code) and not my_creeks.is_saved(Kept { name: @level.name, code })
 
 // The creek that the result leads to. This is none if it leads to the list.
 pub live next_number: LevelNumber? = if @level.id is :numbered(number) and not @level.is_swapped {
@@ -80,14 +61,14 @@ pub live is_asking =
 
 fn first_level() -> Level {
   linked = links.linked_level() catch Flaw(_) { none }
-  code = if linked?.id is some(:built(sent)) { some(sent) } else { @progress.built }
-  kept_level(code) else linked else Level.numbered(@progress.level)
+  code = if linked?.id is some(:built(sent)) { some(sent) } else { saved_game.progress.built }
+  kept_level(code) else linked else Level.numbered(saved_game.progress.level)
 }
 
 // Returns none if My creeks has no such creek, or if it's damaged.
 fn kept_level(wanted: Str?) -> Level? {
   code = try wanted
-  Level.built(code, try @shelf.name_of(code)) catch Flaw(_) { none }
+  Level.built(code, try my_creeks.shelf.name_of(code)) catch Flaw(_) { none }
 }
 
 fn first_dialog() -> Dialog? {
@@ -95,48 +76,15 @@ fn first_dialog() -> Dialog? {
   none
 }
 
-pub fn is_saved(kept: Kept) -> Bool { @stored_shelf.creeks.has(kept) }
-
-fn read_stored_shelf() -> Shelf {
-  Shelf.read(Storage.get(:local, shelf_key) else return Shelf()) else Shelf()
-}
-
-fn change_progress(make_change: pure fn(edit Progress)) {
-  @saved.change(make_change)
-  saves.report(:progress, @saved.has_failed)
-}
-
-fn change_shelf<E>(make_change: pure fn(edit Shelf) fails E) fails E {
-  @saved_shelf.change(make_change)
-  check_shelf()
-}
-
-fn check_shelf() {
-  saves.report(:my_creeks, @saved_shelf.has_failed)
-  @stored_shelf = read_stored_shelf()
-  take_kept_name()
-}
-
 fn take_kept_name() {
   if @kept_name is some(name) { @level.name = name }
 }
 
 // Brings the creek being played up to date with what another tab has done to My creeks.
-fn follow_shelf() {
+pub fn follow_my_creeks() {
   take_kept_name()
   if @level.id is :built(code) { links.correct_name(Kept { name: @level.name, code }) }
   save_stars()
-}
-
-// After a failed save, the slot would refuse every change rather than erase another tab's. But that
-// tab may be where the player has made room.
-fn hear_other_tab() {
-  before = replace(edit @stored_shelf, read_stored_shelf())
-  if @saved_shelf.has_failed and @stored_shelf != before {
-    @saved_shelf.set(@stored_shelf.with_changes(from: before, to: @shelf))
-    check_shelf()
-    follow_shelf()
-  }
 }
 
 task play {
@@ -170,7 +118,7 @@ fn react_to(cue: Cue) {
 fn record_finish(finished: Level) {
   stars = stars_of(@ride)
   match finished.id {
-    :numbered(number) => change_progress(it => it.record(number, stars))
+    :numbered(number) => saved_game.record(number, stars)
     :built(_) => {
       earlier = @unsaved_stars else []
       @unsaved_stars = Star.all.filter(star => stars.has(star) or earlier.has(star))
@@ -182,8 +130,8 @@ fn record_finish(finished: Level) {
 fn save_stars() {
   :built(code) = @level.id else return
   stars = @unsaved_stars else return
-  if not @shelf.has(code) { return }
-  change_shelf(it => it.record(code, stars))
+  if not my_creeks.shelf.has(code) { return }
+  my_creeks.record(code, stars)
   @unsaved_stars = none
 }
 
@@ -203,11 +151,7 @@ fn begin(take chosen: Level) {
 fn remember_level() {
   id = @level.id
   if id is :built(code) and @can_keep { return links.remember(Kept { name: @level.name, code }) }
-  change_progress(it => match id {
-    :numbered(number) => it = Progress { ..it, level: number, built: none }
-    :built(code) => it.built = copy code
-  })
-
+  saved_game.remember(id)
   links.forget()
 }
 
@@ -226,16 +170,10 @@ pub fn swap_banks() {
   close_dialog()
 }
 
-// A creek that's listed but was never saved gives way to the next try at saving its stones.
-fn add_to_shelf(kept: Kept) {
-  is_retry = @shelf.name_of(kept.code) is some(name) and not is_saved(Kept { ..kept, name })
-  change_shelf(it => if is_retry { it.replace(kept.code, kept) } else { it.add(kept) })
-}
-
 // Adds the creek that's being played to My creeks, and returns whether the browser has saved it.
 pub fn keep() -> Bool {
   :built(code) = @level.id else return false
-  add_to_shelf(Kept { name: @level.name, code }) catch Refusal(refusal) {
+  my_creeks.add(Kept { name: @level.name, code }) catch Refusal(refusal) {
     show(:not_kept(refusal))
     return false
   }
@@ -251,11 +189,12 @@ pub fn save_and_play(draft: Draft) {
   built = Level.built(code, draft.name) catch Flaw(_) { panic("only a creek with a par is saved") }
   kept = Kept { name: built.name, code }
   if draft.replaces is some(replaced) {
-    change_shelf(it => it.replace(replaced, kept))
+    my_creeks.replace(replaced, kept)
   } else {
-    add_to_shelf(kept)
+    my_creeks.add(kept)
   }
 
+  take_kept_name()
   has_same_stones = (draft.replaces else code) == code
   if has_same_stones { save_stars() }
   if has_same_stones and not @level.is_swapped { choose(built) } else { open(built) }
@@ -263,8 +202,8 @@ pub fn save_and_play(draft: Draft) {
 }
 
 pub fn delete(code: Str) {
-  change_shelf(it => it.delete(code))
-  if @level.id == :built(code) { open(Level.numbered(@progress.level)) }
+  my_creeks.delete(code)
+  if @level.id == :built(code) { open(Level.numbered(saved_game.progress.level)) }
 }
 
 pub fn push() {

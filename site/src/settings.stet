@@ -1,7 +1,7 @@
 // The player's preferences, which are kept between visits.
 import json { Json }
 import storage
-import ./saves
+import ./saves/failures
 
 pub type Pace = gentle | usual | quick
 Pace is Json
@@ -16,7 +16,7 @@ pub live is_muted = @saved.value.is_muted
 
 fn change(make_change: pure fn(edit Settings)) {
   @saved.change(make_change)
-  saves.report(:settings, @saved.has_failed)
+  failures.report(:settings, @saved.has_failed)
 }
 
 pub fn set_pace(chosen: Pace) { change(it => it.pace = chosen) }

@@ -5,6 +5,7 @@ import ../game { Draft }
 import ../rules/layout { Width, fit_before_caret, narrowest, tidy_name, widest }
 import ../rules/shelf { Refusal }
 import ../rules/verdict { Verdict }
+import ../saves/my_creeks
 import ./notices { why_refused }
 import ./spots { Mark, Spots }
 
@@ -18,12 +19,12 @@ pub view Builder(start: Draft, on.close) {
   live width = @layout.spots.size
   live title = if start.replaces is none { "Make a creek" } else { "Change a creek" }
   live stars_lost = if start.replaces is some(code) and code != @layout.code() {
-    game.shelf.stars.get(code)?.size else 0
+    my_creeks.shelf.stars.get(code)?.size else 0
   } else {
     0
   }
 
-  live kept_name = if start.replaces is some(code) { game.shelf.name_of(code) } else { none }
+  live kept_name = if start.replaces is some(code) { my_creeks.shelf.name_of(code) } else { none }
 
   // Unless the player has typed another name here, saving mustn't undo another tab's renaming.
   task follow_renaming {

@@ -7,6 +7,8 @@ import ../rules/layout { Flaw, Layout }
 import ../rules/levels { Level, LevelId, light_of, name_of }
 import ../rules/progress { Star }
 import ../rules/shelf { Kept, most_kept }
+import ../saves/my_creeks
+import ../saves/saved_game
 import ./finish { StarIcon }
 import ./keep { Keep }
 import ./warning { Warning }
@@ -38,12 +40,12 @@ pub view Picker(on.close) {
         <Keep key={game.level.id}/>
       </div>
       <ol>
-        for number in 1..=game.progress.last_open_level() {
+        for number in 1..=saved_game.progress.last_open_level() {
           <li>
             <Tile
               id={:numbered(number)}
               name={name_of(number)}
-              stars={game.progress.stars.get(number)}
+              stars={saved_game.progress.stars.get(number)}
               data-level="{number}"
               on.click={choose(Level.numbered(number))}
             />
@@ -53,13 +55,13 @@ pub view Picker(on.close) {
       <section class="mine" aria-labelledby="my-creeks" tabindex="-1">
         <header>
           <h3 id="my-creeks">"My creeks"</h3>
-          <small>"{game.shelf.creeks.size} of {most_kept}"</small>
+          <small>"{my_creeks.shelf.creeks.size} of {most_kept}"</small>
         </header>
-        if game.shelf.creeks.is_empty() {
+        if my_creeks.shelf.creeks.is_empty() {
           <p class="muted">"None yet. Make a creek, or keep one that a friend has sent you."</p>
         }
         <ol>
-          for kept in game.shelf.creeks key (kept.code, kept.name) {
+          for kept in my_creeks.shelf.creeks key (kept.code, kept.name) {
             <MyCreek kept={kept} on.choose={choose(value)}/>
           }
         </ol>
@@ -107,11 +109,11 @@ view MyCreek(kept: Kept, on.choose: Level) {
     <Tile
       id={:built(kept.code)}
       name={kept.name}
-      stars={game.shelf.stars.get(kept.code)}
+      stars={my_creeks.shelf.stars.get(kept.code)}
       is_damaged={@level is none}
       on.click={if @level is some(level) { on.choose(level) }}
     />
-    if not game.is_saved(kept) { <small class="warning">"Not saved on this device"</small> }
+    if not my_creeks.is_saved(kept) { <small class="warning">"Not saved on this device"</small> }
     <div class="row" role="group" aria-label={kept.name}>
       <button class="small ghost" on.click={change()}>"Change"</button>
       <button class="small ghost" on.click={ask_to_delete()}>"Delete"</button>

@@ -1,11 +1,11 @@
 // What the page makes of a save that's old or damaged.
 import test_tabs { css, in_row, role }
-import ./helpers {
+import ../helpers {
   Silence, delete_mine, is_playing, laid, open_creek, open_game, open_list, open_with, play_mine,
   read_mine, stars_won,
 }
-import ./rules/shelf { full_shelf }
-import ./sounds { Speaker }
+import ../rules/shelf { full_shelf }
+import ../sounds { Speaker }
 
 with test_tabs, Speaker = Silence {}
 

@@ -1,13 +1,13 @@
 // What the page does when the browser can't save.
 import json
 import test_tabs { BrowserTab, css, role }
-import ./helpers {
+import ../helpers {
   Silence, bring_home, change, choose_number, dash_link, dash_route, delete_mine, first_hops_route,
   from_list, is_playing, listed, open_game, open_list, play_mine, press_spots, read_mine,
   short_link, short_route, stars_won, tile,
 }
-import ./rules/shelf { Kept, Shelf }
-import ./sounds { Speaker }
+import ../rules/shelf { Kept, Shelf }
+import ../sounds { Speaker }
 
 with test_tabs, Speaker = Silence {}
 

@@ -1,10 +1,10 @@
 // The saves that the browser has refused, which the page has to point out.
 
-pub type Save = settings | progress | my_creeks
+pub type Save = settings | saved_game | my_creeks
 
 var failed: List<Save> = []
 
-pub var failure_count = 0
+pub var count = 0
 pub live needs_warning = not @failed.is_empty()
 
 // A save that works also has the changes of any earlier one of its kind that didn't.
@@ -12,7 +12,7 @@ pub fn report(save: Save, has_failed: Bool) {
   @failed.retain(other => other != save)
   if has_failed {
     @failed.push(save)
-    @failure_count += 1
+    @count += 1
   }
 }
 
