@@ -16,6 +16,7 @@ import ./panels/picker { Picker }
 import ./panels/toolbar { Toolbar }
 import ./panels/warning { Warning }
 import ./picture/scene { Scene }
+import ./playing
 import ./rules/levels { light_of }
 import ./rules/progress
 import ./saves/my_creeks
@@ -25,11 +26,11 @@ import ./sounds { Speaker, WebAudio }
 
 with Speaker = WebAudio {}, Copier = BrowserClipboard {}
 
-claim before game.delete(_) { dialog.confirm returned true }
+claim before my_creeks.delete(_) { dialog.confirm returned true }
 
 // A swapped trip is only practice.
-claim before game.record_finish(finished) { not finished.is_swapped }
-claim never uses progress.Progress.record except [game.record_finish]
+claim before playing.record_finish(finished) { not finished.is_swapped }
+claim never uses progress.Progress.record except [playing.record_finish]
 
 // Nothing is saved except by the steps that point out a failure.
 claim never uses Storage.set except [
@@ -41,7 +42,7 @@ claim never uses Storage.set except [
 
 view Page() {
   <main
-    class="game {light_of(game.level.id).name}"
+    class="game {light_of(playing.level.id).name}"
     on.pointerup={Speaker.wake()}
     on.keydown={commands.press_key(event)}
   >
@@ -72,7 +73,7 @@ view Page() {
 view Stage() {
   <div class="stage" on.pointerdown={if event.button == 0 { game.push() }}>
     <Scene
-      key={(game.level.id, game.level.is_swapped)}
+      key={(playing.level.id, playing.level.is_swapped)}
       trip={game.ride.trip}
       shot={game.shot}
       camera={game.camera}

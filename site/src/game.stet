@@ -1,13 +1,13 @@
-// The game's state, and all that the player can do to it.
+// The trip in hand, the frame loop that moves it on, and all that the player can do.
 import ./links
 import ./picture/shot { Shot }
+import ./playing
 import ./rules/layout { Flaw, Layout }
 import ./rules/levels { Level, LevelNumber }
-import ./rules/progress { Star, stars_of }
+import ./rules/progress { stars_of }
 import ./rules/ride { Cue, Ride }
 import ./rules/shelf { Kept, Refusal }
 import ./saves/my_creeks
-import ./saves/saved_game
 import ./settings
 import ./sounds { Speaker }
 
@@ -25,31 +25,17 @@ pub data Draft { layout: Layout, name: Text = "", replaces: Text? = none }
 
 pub type Dialog = creeks | help | builder(Draft) | bad_link(Flaw) | not_kept(Refusal) | not_swapped
 
-pub var level = first_level()
-pub var ride = Ride(@level.creek)
+pub var ride = Ride(playing.level.creek)
 pub var camera = Shot.of(@ride).focus()
 pub var is_paused = false
-pub var dialog: Dialog? = first_dialog()
+pub var dialog: Dialog? = if links.opened_with is :bad(flaw) { :bad_link(flaw) } else { none }
 
-// The stars that a built creek has given up since it was opened, which wait here until it's kept.
-var unsaved_stars: List<Star>? = none
-
-tested claim @ride.trip.creek == @level.creek
-
-// This is none unless the creek being played is one of My creeks.
-live kept_name = if @level.id is :built(code) { my_creeks.shelf.name_of(code) } else { none }
-
-// The creek being played has to know its name already, since another tab may delete it at any time.
-tested claim if @kept_name is some(kept) { @level.name == kept }
-
-pub live can_keep =
-  @level.id is :built(code) and not my_creeks.is_saved(Kept { name: @level.name, code })
+tested claim @ride.trip.creek == playing.level.creek
 
 // The creek that the result leads to. This is none if it leads to the list.
-pub live next_number: LevelNumber? = if @level.id is :numbered(number) and not @level.is_swapped {
-  number + 1
-} else {
-  none
+pub live next_number: LevelNumber? = match playing.level.id {
+  :numbered(number) if not playing.level.is_swapped => number + 1
+  else => none
 }
 
 pub live shot = Shot.of(@ride)
@@ -58,34 +44,6 @@ pub live shows_result = @ride.phase == :home and @ride.clock >= cheering_time
 // Whether the game is waiting for the player to press one of its buttons.
 pub live is_asking =
   not @ride.is_replay_unseen() and (@is_paused or @shows_result or @ride.phase is :replaying(_))
-
-fn first_level() -> Level {
-  linked = links.linked_level() catch Flaw(_) { none }
-  code = if linked?.id is some(:built(sent)) { some(sent) } else { saved_game.progress.built }
-  kept_level(code) else linked else Level.numbered(saved_game.progress.level)
-}
-
-// Returns none if My creeks has no such creek, or if it's damaged.
-fn kept_level(wanted: Str?) -> Level? {
-  code = try wanted
-  Level.built(code, try my_creeks.shelf.name_of(code)) catch Flaw(_) { none }
-}
-
-fn first_dialog() -> Dialog? {
-  _ = links.linked_level() catch Flaw(flaw) { return :bad_link(flaw) }
-  none
-}
-
-fn take_kept_name() {
-  if @kept_name is some(name) { @level.name = name }
-}
-
-// Brings the creek being played up to date with what another tab has done to My creeks.
-pub fn follow_my_creeks() {
-  take_kept_name()
-  if @level.id is :built(code) { links.correct_name(Kept { name: @level.name, code }) }
-  save_stars()
-}
 
 task play {
   run while not @is_paused and @dialog is none
@@ -111,76 +69,45 @@ fn advance(milliseconds: F64) {
 }
 
 fn react_to(cue: Cue) {
-  if cue == :came_home and not @level.is_swapped { record_finish(@level) }
+  if cue == :came_home and not playing.level.is_swapped {
+    playing.record_finish(playing.level, stars_of(@ride))
+  }
+
   if not settings.is_muted { Speaker.play(cue) }
 }
 
-fn record_finish(finished: Level) {
-  stars = stars_of(@ride)
-  match finished.id {
-    :numbered(number) => saved_game.record(number, stars)
-    :built(_) => {
-      earlier = @unsaved_stars else []
-      @unsaved_stars = Star.all.filter(star => stars.has(star) or earlier.has(star))
-      save_stars()
-    }
-  }
-}
-
-fn save_stars() {
-  :built(code) = @level.id else return
-  stars = @unsaved_stars else return
-  if not my_creeks.shelf.has(code) { return }
-  my_creeks.record(code, stars)
-  @unsaved_stars = none
-}
-
 fn open(take chosen: Level) {
-  @unsaved_stars = none
-  begin(chosen)
-  remember_level()
+  playing.open(chosen)
+  set_out()
 }
 
-fn begin(take chosen: Level) {
-  @level = chosen
+// Starts over on stones that may have changed, so the camera jumps back and doesn't glide.
+fn set_out() {
   start_over()
   @camera = @shot.focus()
 }
 
-// After this, a reload returns to the creek that's being played.
-fn remember_level() {
-  id = @level.id
-  if id is :built(code) and @can_keep { return links.remember(Kept { name: @level.name, code }) }
-  saved_game.remember(id)
-  links.forget()
-}
-
 // Choosing the creek that's being played throws away neither its trip nor its swap.
 pub fn choose(take chosen: Level) {
-  if chosen.id != @level.id {
+  if chosen.id != playing.level.id {
     open(chosen)
   } else if @ride.phase == :home {
-    open(if @level.is_swapped { @level } else { chosen })
+    open(if playing.level.is_swapped { playing.level } else { chosen })
   }
 }
 
-// It's still the same creek, so a link stays in the address, and its stars go on waiting.
 pub fn swap_banks() {
-  begin(@level.swapped() else return show(:not_swapped))
+  if not playing.swap_banks() { return show(:not_swapped) }
+  set_out()
   close_dialog()
 }
 
-// Adds the creek that's being played to My creeks, and returns whether the browser has saved it.
+// Returns whether the creek that's being played is now saved in My creeks.
 pub fn keep() -> Bool {
-  :built(code) = @level.id else return false
-  my_creeks.add(Kept { name: @level.name, code }) catch Refusal(refusal) {
+  playing.keep() catch Refusal(refusal) {
     show(:not_kept(refusal))
-    return false
+    false
   }
-
-  save_stars()
-  remember_level()
-  not @can_keep
 }
 
 // Fails with a Refusal, and changes nothing, if the creek can't be one of My creeks.
@@ -194,16 +121,20 @@ pub fn save_and_play(draft: Draft) {
     my_creeks.add(kept)
   }
 
-  take_kept_name()
-  has_same_stones = (draft.replaces else code) == code
-  if has_same_stones { save_stars() }
-  if has_same_stones and not @level.is_swapped { choose(built) } else { open(built) }
-  remember_level()
+  // New stones for one of My creeks make it another creek, even if they're the ones being played.
+  has_new_stones = draft.replaces is some(replaced) and replaced != code
+  if built.id != playing.level.id or has_new_stones { return open(built) }
+
+  // It's the creek being played, which has just been renamed or kept, so its stars carry over.
+  playing.follow_my_creeks()
+
+  // So does its trip, unless that's over. Saving also ends a swap, which takes a fresh trip.
+  if @ride.phase == :home or playing.level.is_swapped { open(built) } else { playing.remember() }
 }
 
 pub fn delete(code: Str) {
   my_creeks.delete(code)
-  if @level.id == :built(code) { open(Level.numbered(saved_game.progress.level)) }
+  if playing.level.id == :built(code) { open(playing.last_numbered()) }
 }
 
 pub fn push() {
@@ -231,7 +162,7 @@ pub fn carry_on(is_guided: Bool = false) {
 }
 
 pub fn start_over() {
-  @ride = Ride(@level.creek)
+  @ride = Ride(playing.level.creek)
   @is_paused = false
 }
 

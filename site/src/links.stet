@@ -1,13 +1,18 @@
 // Links to creeks, and the one that's in the page's address.
 import browser
 import router
-import ./rules/layout { tidy_name }
+import ./rules/layout { Flaw, tidy_name }
 import ./rules/levels { Level }
 import ./rules/shelf { Kept }
 
-// Returns none if the address has no creek, and fails with a Flaw if it has a bad one.
-pub fn linked_level() -> Level? {
-  Level.built(try router.query("creek"), router.query("name") else "")
+pub type Link = absent | playable(Level) | bad(Flaw)
+
+// The link that was in the address when the page opened.
+pub var opened_with = read_address()
+
+fn read_address() -> Link {
+  code = router.query("creek") else return :absent
+  :playable(Level.built(code, router.query("name") else "") catch Flaw(flaw) { return :bad(flaw) })
 }
 
 // Takes any link out of the address, so that a reload doesn't bring it back.

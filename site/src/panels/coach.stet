@@ -1,6 +1,7 @@
 // The words beside the meter, which say what to do next, or what went wrong.
 import ../game
 import ../picture/marks { DiamondIcon }
+import ../playing
 import ../rules/landing { Press }
 import ../rules/review { Cause, Review }
 import ../rules/trip { Trip }
@@ -21,9 +22,9 @@ pub view Coach() {
     if game.ride.phase == :riding {
       <div class="row">
         <small class="tally">
-          "{game.ride.trip.bounce_count().with_noun("bounce", "bounces")} so far · par {game.level.creek.par()}"
+          "{game.ride.trip.bounce_count().with_noun("bounce", "bounces")} so far · par {playing.level.creek.par()}"
         </small>
-        <Keep key={game.level.id} class="small"/>
+        <Keep key={playing.level.id} class="small"/>
       </div>
     }
     if game.ride.phase is :replaying(_) {
@@ -47,7 +48,11 @@ view Advice() {
     <h2>"Fetch the lunchbox from the far bank"</h2>
   }
   <p>
-    {if game.level.is_swapped { "You're starting from the other bank." } else { game.level.tip }}
+    if playing.level.is_swapped {
+      "You're starting from the other bank."
+    } else {
+      {playing.level.tip}
+    }
   </p>
 }
 

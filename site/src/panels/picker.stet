@@ -3,6 +3,7 @@ import icons { Icon }
 import widgets/dialog
 import ../game { Draft }
 import ../links { Copier }
+import ../playing
 import ../rules/layout { Flaw, Layout }
 import ../rules/levels { Level, LevelId, light_of, name_of }
 import ../rules/progress { Star }
@@ -20,8 +21,8 @@ pub view Picker(on.close) {
   }
 
   fn copy_this_creek() {
-    layout = Layout.of(game.level.creek.start.spots) else panic("no creek is outside the widths")
-    game.show(:builder(Draft { layout, name: game.level.name }))
+    layout = Layout.of(playing.level.creek.start.spots) else panic("no creek is outside the widths")
+    game.show(:builder(Draft { layout, name: playing.level.name }))
   }
 
   <dialog.Dialog class="picker" aria-label="Creeks" on.close={on.close()}>
@@ -35,9 +36,9 @@ pub view Picker(on.close) {
         <button on.click={copy_this_creek()}>"Copy this creek"</button>
         <button on.click={game.swap_banks()}>
           <Icon name={icons.arrow_left_right}/>
-          if game.level.is_swapped { "Swap back" } else { "Swap banks" }
+          if playing.level.is_swapped { "Swap back" } else { "Swap banks" }
         </button>
-        <Keep key={game.level.id}/>
+        <Keep key={playing.level.id}/>
       </div>
       <ol>
         for number in 1..=saved_game.progress.last_open_level() {
@@ -137,7 +138,7 @@ view MyCreek(kept: Kept, on.choose: Level) {
 }
 
 view Tile(id: LevelId, name: Str, stars: List<Star>?, is_damaged: Bool = false, ...button) {
-  live is_current = id == game.level.id
+  live is_current = id == playing.level.id
 
   <button
     class="tile plain {light_of(id).name}"

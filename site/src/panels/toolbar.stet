@@ -1,6 +1,7 @@
 // The title and the buttons that float in the sky.
 import icons { Icon }
 import ../game
+import ../playing
 import ../settings { Pace }
 
 pub view Toolbar() {
@@ -10,13 +11,13 @@ pub view Toolbar() {
     <button
       class="level"
       aria-label="Choose a creek"
-      aria-describedby={if game.level.is_swapped { "swapped" } else { none }}
+      aria-describedby={if playing.level.is_swapped { "swapped" } else { none }}
       on.click={game.show(:creeks)}
     >
-      if game.level.id is :numbered(number) { <b>"{number}"</b> }
+      if playing.level.id is :numbered(number) { <b>"{number}"</b> }
       <div>
-        <span>{game.level.name}</span>
-        if game.level.is_swapped {
+        <span>{playing.level.name}</span>
+        if playing.level.is_swapped {
           <small id="swapped"><Icon name={icons.arrow_left_right}/>"Banks swapped"</small>
         }
       </div>

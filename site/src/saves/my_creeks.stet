@@ -5,7 +5,7 @@
 // - After a failed save, the list has changes that the browser lacks. The slot then ignores the
 //   other tabs, and refuses to save over their work, so `merge_with_other_tab` joins the two.
 import storage
-import ../game
+import ../playing
 import ../rules/progress { Star }
 import ../rules/shelf { Kept, Shelf }
 import ./failures
@@ -17,7 +17,7 @@ live slot = storage.slot(
   Shelf(),
   from_text: Shelf.read,
   shows_notice: false,
-  on.outside_change: game.follow_my_creeks(),
+  on.outside_change: playing.follow_my_creeks(),
 )
 
 // My creeks as they're listed, with any changes that the browser has refused to save.
@@ -62,7 +62,7 @@ fn merge_with_other_tab() {
   if theirs == before { return }
   @slot.set(theirs.with_changes(from: before, to: @shelf))
   note_outcome()
-  game.follow_my_creeks()
+  playing.follow_my_creeks()
 }
 
 fn read_storage() -> Shelf {
