@@ -3,10 +3,10 @@
 import ./links
 import ./rules/layout { Flaw }
 import ./rules/levels { Level }
-import ./rules/progress { Star }
 import ./rules/shelf { Kept }
 import ./saves/my_creeks
 import ./saves/saved_game
+import ./rules/stars { Star, add_stars }
 
 pub var level = first_level()
 
@@ -74,8 +74,7 @@ pub fn record_finish(finished: Level, won: [Star]) {
   match finished.id {
     :numbered(number) => saved_game.record(number, won)
     :built(_) => {
-      earlier = @waiting_stars else []
-      @waiting_stars = Star.all.filter(star => won.has(star) or earlier.has(star))
+      @waiting_stars = add_stars(@waiting_stars, won)
       record_waiting_stars()
     }
   }

@@ -1,9 +1,9 @@
 // The card that greets the child at home, with the trip's stars.
 import icons { Icon }
 import ../game
-import ../rules/progress { Star, stars_of }
 import ../rules/ride { Ride }
 import ./keep { Keep }
+import ../rules/stars { Star, stars_of }
 
 pub table star_name(star: Star) -> Str {
   :dry    => "Dry socks"

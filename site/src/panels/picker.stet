@@ -6,13 +6,13 @@ import ../links { Copier }
 import ../playing
 import ../rules/layout { Flaw, Layout }
 import ../rules/levels { Level, LevelId, light_of, name_of }
-import ../rules/progress { Star }
 import ../rules/shelf { Kept, most_kept }
 import ../saves/my_creeks
 import ../saves/saved_game
 import ./finish { StarIcon }
 import ./keep { Keep }
 import ./warning { Warning }
+import ../rules/stars { Star }
 
 pub view Picker(on.close) {
   fn choose(level: Level) {

@@ -1,6 +1,6 @@
 import ../rules/levels { Level }
-import ../rules/progress { stars_of }
 import ../rules/ride { land, run }
+import ../rules/stars { stars_of }
 
 type Move = press(Press) | coast | carry_on(is_guided: Bool)
 type Number = Int where 1 <= it <= 14

@@ -1,7 +1,7 @@
 // "My creeks": the ones that the player has kept, and their stars.
 import json { Json }
 import ./layout { Name, tidy_name }
-import ./progress { Star }
+import ./stars { Star, add_stars, has_star }
 
 pub const most_kept = 30
 
@@ -36,10 +36,6 @@ pub fn Shelf.has(self, code: Str) -> Bool { @creeks.any(kept => kept.code == cod
 
 pub fn Shelf.name_of(self, code: Str) -> Name? {
   @creeks.first_where(kept => kept.code == code)?.name
-}
-
-pub fn Shelf.has_star(self, code: Str, star: Star) -> Bool {
-  @stars.get(code) is some(stars) and stars.has(star)
 }
 
 // Adds a creek as the newest, with no stars.
@@ -105,12 +101,13 @@ pub fn Shelf.record(edit self, finished: Str, won: [Star]) {
 
   claim if @has(finished) {
     every star: Star {
-      @has_star(finished, star) == ((old self).has_star(finished, star) or won.has(star))
+      has_star(@stars.get(finished), star)
+        == (has_star((old @stars).get(finished), star) or won.has(star))
     }
   }
 
   if not @has(finished) { return }
-  @stars[finished] = Star.all.filter(star => won.has(star) or @has_star(finished, star))
+  @stars[finished] = add_stars(@stars.get(finished), won)
 }
 
 // Returns these creeks, which another tab has saved, with the creeks, names and stars that were

@@ -57,7 +57,7 @@ test "deleting a creek takes its stars, and leaves the others in order" {
   shelf.delete(twin.code)
   shelf.add(twin)
   expect shelf.creeks == [steps, short, twin] and not shelf.stars.has(twin.code)
-  expect shelf.has_star(steps.code, :direct)
+  expect shelf.stars.get(steps.code) == [:dry, :steady, :direct]
 }
 
 test "unsaved creeks, names and stars join another tab's save, and undo none of it" {
@@ -70,7 +70,7 @@ test "unsaved creeks, names and stars join another tab's save, and undo none of 
   merged = theirs.with_changes(from: three_creeks(), to: mine)
   expect merged.creeks.map(kept => (kept.code, kept.name))
     == [(steps.code, "Theirs"), (short.code, "Mine"), (dash.code, "Mine")]
-  expect merged.has_star(dash.code, :direct) and not merged.stars.has(twin.code)
+  expect merged.stars.get(dash.code) == [:direct] and not merged.stars.has(twin.code)
 }
 
 test "a save reads back" {

@@ -6,9 +6,9 @@
 //   other tabs, and refuses to save over their work, so `merge_with_other_tab` joins the two.
 import storage
 import ../playing
-import ../rules/progress { Star }
 import ../rules/shelf { Kept, Shelf }
 import ./failures
+import ../rules/stars { Star }
 
 const storage_key = "pogo-creeks"
 

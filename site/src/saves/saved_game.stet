@@ -1,8 +1,9 @@
 // The save that has the numbered creeks' stars, and the creek that a reload opens.
 import storage
 import ../rules/levels { LevelId, LevelNumber }
-import ../rules/progress { Progress, Star }
+import ../rules/progress { Progress }
 import ./failures
+import ../rules/stars { Star }
 
 live slot = storage.slot("pogo-progress", Progress {}, shows_notice: false)
 
