@@ -1,8 +1,9 @@
 // Links to creeks, and the one that's in the page's address.
 import browser
 import router
-import ./rules/layout { Flaw, tidy_name }
+import ./rules/layout { Flaw }
 import ./rules/levels { Level }
+import ./rules/names { tidy_name }
 import ./rules/shelf { Kept }
 
 pub type Link = absent | playable(Level) | bad(Flaw)

@@ -2,7 +2,8 @@
 import icons { Icon }
 import widgets/dialog
 import ../game { Draft }
-import ../rules/layout { Width, fit_before_caret, narrowest, tidy_name, widest }
+import ../rules/layout { Width, narrowest, widest }
+import ../rules/names { default_name, fit_before_caret, tidy_name }
 import ../rules/shelf { Refusal }
 import ../rules/verdict { Verdict }
 import ../saves/my_creeks
@@ -144,7 +145,7 @@ view NameField(edit name: Text) {
     "Name"
     <input
       id="creek-name"
-      placeholder="My Creek"
+      placeholder={default_name}
       autocomplete="off"
       value={@unfinished else @name}
       on.input={take_edit(value, event)}

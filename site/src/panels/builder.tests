@@ -147,6 +147,7 @@ test "a name stops at 20 characters, and a blank one is My Creek" {
   )
   tab = open_game()
   make_a_creek(tab)
+  expect tab.attribute("Name", "placeholder") == "My Creek"
   press_spots(tab, [3, 7, 11])
   tab.type("Name", typed)
   expect tab.value("Name") == typed.first_bytes(20)

@@ -1,11 +1,8 @@
-// The stones of a creek that a player builds, its name, and the code that a link or a save has for
-// those stones.
-import unicode
+// The stones of a creek that a player builds, and the code that a link or a save has for them.
 import ./landing { Ground }
 
 pub const narrowest = 4
 pub const widest = 42
-pub const longest_name = 20
 
 pub type Width = Int where narrowest <= it <= widest
 
@@ -82,42 +79,6 @@ table ground_of(letter: u8) -> Ground? {
   's'  => :stone
   'm'  => :moss
   else => none
-}
-
-// Anything that's played or kept has one of these, so it always shows.
-pub type Name = Text where not is_invisible(it)
-
-// The ranges are the control characters, and the marks for annotations and objects. U+2800 is the
-// blank of braille.
-fn is_invisible(text: Str) -> Bool {
-  for c in text.chars {
-    is_blank = c.is_space()
-      or unicode.is_default_ignorable(c)
-      or c is '\u{0}'..='\u{1f}' | '\u{7f}'..='\u{9f}' | '\u{fff9}'..='\u{fffc}' | '\u{2800}'
-    if not is_blank { return false }
-  }
-
-  true
-}
-
-// A character is what a reader would count as one, so a cut never splits an accent or an emoji.
-pub fn tidy_name(typed: Str) -> Name {
-  name = unicode.trim(unicode.first_graphemes(unicode.trim(typed), longest_name))
-  if is_invisible(name) { "My Creek" } else { name }
-}
-
-// Returns as much of the text before the caret as leaves room for all that's after it. What was
-// just typed ends at the caret, and the rest fitted before that, so only what was typed is ever
-// cut.
-pub fn fit_before_caret(before: Str, after: Str) -> Str {
-  from before
-
-  for count in reverse 1..=longest_name {
-    fitting = unicode.first_graphemes(before, count)
-    if unicode.grapheme_count(fitting + after) <= longest_name { return fitting }
-  }
-
-  ""
 }
 
 // Stars are filed under codes, so two layouts must never share one.

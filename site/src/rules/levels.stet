@@ -2,7 +2,8 @@
 // the rest are made up. Players build the others.
 import ./creek { Creek }
 import ./landing { Landing, spots_from }
-import ./layout { Flaw, Layout, Name, is_code_of, tidy_name }
+import ./layout { Flaw, Layout, is_code_of }
+import ./names { Name, tidy_name }
 import ./route { is_doomed, shortest_route }
 import ./wild { wild_creek }
 

@@ -1,6 +1,6 @@
 // "My creeks": the ones that the player has kept, and their stars.
 import json { Json }
-import ./layout { Name, tidy_name }
+import ./names { Name, tidy_name }
 import ./stars { Star, add_stars, has_star }
 
 pub const most_kept = 30
