@@ -154,29 +154,40 @@ pub fn Landing.without_moss(self) -> Landing {
   Landing { ..self, spots }
 }
 
-pub fn Landing.sunken_spots(self) -> List<Int> {
+pub fn Landing.spots_with(self, wanted: Ground) -> List<Int> {
   claim result.size <= @spots.size
-  claim every spot: Int { result.has(spot) == (@ground_at(spot) == :sunken) }
+  claim every spot: Int { result.has(spot) == (@spots.get(spot) == some(wanted)) }
 
-  var sunken = List<Int>()
+  var found = List<Int>()
   for spot, ground in @spots {
-    if ground == :sunken { sunken.push(spot) }
+    if ground == wanted { found.push(spot) }
   }
 
-  sunken
+  found
 }
 
-// The same landing with these sunken stones standing again, as mossy as they were.
-pub fn Landing.with_stones_raised(self, raised: [Int]) -> Landing {
+// What could be done to a stone, to give a way home where there's none.
+pub table Remedy | from: Ground | to: Ground {
+  raise          | :sunken      | :moss
+  make_bare      | :moss        | :stone
+}
+
+// The same landing with the remedy used on these stones, wherever it suits them.
+pub fn Landing.with_remedy(self, remedy: Remedy, stones: [Int]) -> Landing {
   claim result.spot == @spot and result.stride == @stride and result.has_lunch == @has_lunch
   claim result.spots.size == @spots.size
+
+  // This doesn't read the table, so a slip there can't change what the other claims mean.
   claim every spot, ground in @spots {
-    result.spots[spot] == if ground == :sunken and raised.has(spot) { :moss } else { ground }
+    result.spots[spot] == match remedy {
+      :raise => if ground == :sunken and stones.has(spot) { :moss } else { ground }
+      :make_bare => if ground == :moss and stones.has(spot) { :stone } else { ground }
+    }
   }
 
   var spots = copy @spots
   for spot, ground in @spots {
-    if ground == :sunken and raised.has(spot) { spots[spot] = :moss }
+    if ground == remedy.from and stones.has(spot) { spots[spot] = remedy.to }
   }
 
   Landing { ..self, spots }

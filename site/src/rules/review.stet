@@ -1,9 +1,8 @@
 // What a replay has to say about a splash: where the trip was lost, why, and what would have saved
 // it.
+import ./just_enough { are_just_enough, stones_needed }
 import ./landing { Landing, Press }
-import ./route {
-  follow, gets_home, is_doomed, is_way_home, makes_a_way_home, raising_never_hurts, shortest_route,
-}
+import ./route { follow, is_doomed, is_way_home, makes_a_way_home, shortest_route }
 import ./trip { Trip }
 
 pub type Cause =
@@ -21,28 +20,11 @@ spec fn Cause.is_true_of(self, doomed: Landing) -> Bool {
     :open_water => is_in_creek and doomed.spots[doomed.spot] == :water
     :sunken_stone => is_in_creek and doomed.spots[doomed.spot] == :sunken
     :stopped => not doomed.is_splash() and doomed.stride == 0
-    :lost_moss(stones) => is_moving and are_just_enough(doomed, stones)
+    :lost_moss(stones) => is_moving and are_just_enough(doomed, :raise, stones)
     :scarce_moss => is_moving
-      and is_doomed(doomed.with_stones_raised(doomed.sunken_spots()))
+      and is_doomed(doomed.with_remedy(:raise, doomed.spots_with(:sunken)))
       and not is_doomed(doomed.without_moss())
     :dead_end => is_moving and is_doomed(doomed.without_moss())
-  }
-}
-
-// Whether these stones have all sunk, and raising them gives a way home, with none of them to
-// spare.
-spec fn are_just_enough(doomed: Landing, stones: [Int]) -> Bool {
-  not is_doomed(doomed.with_stones_raised(stones)) and every stone in stones {
-    doomed.ground_at(stone) == :sunken and is_needed(doomed, stones, stone)
-  }
-}
-
-// Whether there's no way home without this one of the stones, whichever of the others are raised.
-spec fn is_needed(doomed: Landing, stones: [Int], stone: Int) -> Bool {
-  every raised: List<Int> {
-    if (every other in raised { stones.has(other) and other != stone }) {
-      is_doomed(doomed.with_stones_raised(raised))
-    }
   }
 }
 
@@ -132,59 +114,9 @@ fn cause_of(doomed: Landing) -> Cause {
     :water => :open_water
     :sunken => :sunken_stone
     _ if doomed.stride == 0 => :stopped
-    _ if can_get_home(doomed.with_stones_raised(doomed.sunken_spots())) =>
-      :lost_moss(stones_needed(doomed))
+    _ if can_get_home(doomed.with_remedy(:raise, doomed.spots_with(:sunken))) =>
+      :lost_moss(stones_needed(doomed, :raise))
     _ if can_get_home(doomed.without_moss()) => :scarce_moss
     else => :dead_end
-  }
-}
-
-// Starts with every sunken stone raised, and lets each sink again if a way home can do without it.
-// Going from the near bank tends to keep the stones that are close to the child.
-fn stones_needed(doomed: Landing) -> List<Int> {
-  proved require not is_doomed(doomed.with_stones_raised(doomed.sunken_spots()))
-  claim are_just_enough(doomed, result)
-  claim shortest_route.calls.size <= doomed.spots.size
-  claim before shortest_route(from) { from.spots.size == doomed.spots.size }
-
-  sunken = doomed.sunken_spots()
-  var needed = copy sunken
-  for done, stone in sunken {
-    invariant shortest_route.calls.size <= done
-    invariant not is_doomed(doomed.with_stones_raised(needed))
-    invariant every kept in needed { sunken.has(kept) }
-    invariant every kept in sunken[..done] {
-      if needed.has(kept) { is_needed(doomed, needed, kept) }
-    }
-
-    others = needed.filter(other => other != stone)
-    if can_get_home(doomed.with_stones_raised(others)) {
-      needed = others
-    } else {
-      proof cannot_do_without(doomed, needed, stone, others)
-    }
-  }
-
-  needed
-}
-
-// If all the other stones together give no way home, then nor do any fewer of them.
-proof fn cannot_do_without(doomed: Landing, stones: [Int], stone: Int, others: [Int]) {
-  require is_doomed(doomed.with_stones_raised(others))
-  require every other in stones { other == stone or others.has(other) }
-  claim is_needed(doomed, stones, stone)
-
-  prove every raised: List<Int>, route: List<Press> {
-    if (every other in raised { others.has(other) }) {
-      not gets_home(doomed.with_stones_raised(raised), route)
-    }
-  } by {
-    if gets_home(doomed.with_stones_raised(raised), route) {
-      raising_never_hurts(
-        doomed.with_stones_raised(others),
-        doomed.with_stones_raised(raised),
-        route,
-      )
-    }
   }
 }

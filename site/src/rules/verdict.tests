@@ -1,5 +1,5 @@
 import tasks
-import ./landing { spots_from }
+import ./landing { Ground, spots_from }
 import ./layout { Spot, Width, layout_from }
 import ./wild { within }
 
