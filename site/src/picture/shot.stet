@@ -63,7 +63,7 @@ fn riding(ride: Ride) -> Shot {
   landing = ride.trip.now()
   child = Pose.bouncing(ride.trip.previous(), landing, ride.clock)
   Shot {
-    ..at(landing, if ride.is_wobbling { child.wobbling(ride.clock) } else { child }),
+    ..at(landing, if ride.is_wobbling() { child.wobbling(ride.clock) } else { child }),
     time: ride.clock,
     lit: if ride.press is none { ride.open_window() } else { ride.press },
     is_chosen: ride.press is not none,
@@ -78,7 +78,7 @@ fn callout_for(ride: Ride) -> Text? {
   match ride.slip {
     some(:too_soon) => "Not yet!"
     some(:too_late) => "Too late!"
-    none => if ride.is_wobbling { "Wobble!" } else { none }
+    none => if ride.is_wobbling() { "Wobble!" } else { none }
   }
 }
 

@@ -31,7 +31,12 @@ pub type Cue =
   | splashed
   | came_home
 
-// What was wrong with a press in midair.
+// A bounce that took off from a landing with no press. The miss shows as a wobble for the whole
+// bounce, even after a pause, since resuming takes the same bounce again and doesn't undo it. But a
+// press can be too late for that landing only while the miss is fresh, and a pause ends that.
+type Miss = fresh | before_pause
+
+// What was wrong with the latest press in midair. This is only ever shown, and counts for nothing.
 pub type Slip = too_soon | too_late
 
 // A bounce begins at take-off, so `trip.now()` is the landing that the child is falling toward.
@@ -45,12 +50,12 @@ pub type Ride {
   // The press that has been made for this landing. Only the first one counts.
   pub readonly press: Press? = none,
   pub readonly slip: Slip? = none,
-  pub readonly is_wobbling: Bool = false,
   pub readonly splashes: Int = 0,
   is_easing_in: Bool = false,
 
-  // Whether this bounce began by taking off from a landing that had no press.
-  follows_miss: Bool = false,
+  // This is none if the last landing had a press, or if the bounce began by starting or trying
+  // again.
+  miss: Miss? = none,
 
   // The way home, if the player asked for it after the latest splash.
   guide: List<Landing> = [],
@@ -66,8 +71,8 @@ pub type Ride {
   }
 
   // Nobody is told that they were too late unless they have just missed a landing.
-  claim if @slip == some(:too_late) { @follows_miss }
-  claim if @follows_miss { @phase == :riding }
+  claim if @slip == some(:too_late) { @miss == some(:fresh) }
+  claim if @miss is not none { @phase == :riding }
 
   // Only a take-off or trying again changes the trip, and only a push or a take-off the press.
   claim every pub method { @trip.creek == old @trip.creek }
@@ -79,7 +84,7 @@ pub type Ride {
 pub fn Ride.new(take creek: Creek) -> Ride {
   claim result.trip.creek == creek and result.trip.landings == [creek.start]
   claim result.phase == :riding and result.press is none and result.clock == 0.0
-  claim result.trip.wobble_count() == 0 and result.splashes == 0 and not result.follows_miss
+  claim result.trip.wobble_count() == 0 and result.splashes == 0 and result.miss is none
 
   Ride { trip: Trip(creek) }
 }
@@ -102,7 +107,7 @@ pub fn Ride.push(edit self) -> Press? {
   if window is not none {
     @press = window
     @slip = none
-  } else if @follows_miss and @clock < beat.too_late_time {
+  } else if @miss == some(:fresh) and @clock < beat.too_late_time {
     @slip = :too_late
   } else if @press is none and not @trip.now().is_final() {
     @slip = :too_soon
@@ -128,8 +133,11 @@ pub fn Ride.advance(edit self, milliseconds: F64) -> List<Cue> {
     @trip == old @trip and @press == old @press
   }
 
-  claim if takes_off { @follows_miss == (old @press is none) and @slip is none }
-  claim if not takes_off and @phase == :riding { @follows_miss == old @follows_miss }
+  claim if takes_off {
+    @miss == (if old @press is none { some(:fresh) } else { none }) and @slip is none
+  }
+
+  claim if not takes_off and @phase == :riding { @miss == old @miss }
 
   spec wobbles = takes_off and old @press is none and (old @trip).now().stride > 0
   claim @trip.wobble_count() == (old @trip).wobble_count() + if wobbles { 1 } else { 0 }
@@ -178,13 +186,17 @@ pub fn Ride.resume(edit self) {
   claim identical(self, Ride {
     ..old self,
     clock: if @phase == :riding { 0.0 } else { old @clock },
-    follows_miss: false,
+    miss: if old @miss is none { none } else { :before_pause },
     slip: @slip,
   })
 
   if @phase == :riding { @clock = 0.0 }
-  @forget_miss()
+  if @miss is not none { @miss = :before_pause }
+  if @slip == some(:too_late) { @slip = none }
 }
+
+// With no press, the child keeps the stride but wobbles. Waiting on the spot isn't a wobble.
+pub fn Ride.is_wobbling(self) -> Bool { @miss is not none and @trip.now().stride > 0 }
 
 // Whether looking away now could cost the player something. A trip begins with its first late
 // press, a moment before the child takes off.
@@ -216,7 +228,7 @@ pub fn Ride.carry_on(edit self, is_guided: Bool = false) {
 
   // It forgives a miss at the last chance or after it, and no other.
   claim if old @phase is :replaying(review) {
-    @trip.presses == (old @trip).presses[..review.index] and not @follows_miss
+    @trip.presses == (old @trip).presses[..review.index] and @miss is none
   }
 
   // The guide is there just when it's asked for.
@@ -303,12 +315,10 @@ fn Ride.finish(edit self) -> Cue {
   :came_home
 }
 
-// With no press, the child keeps the stride but wobbles. Waiting on the spot isn't a wobble.
 fn Ride.take_off(edit self, clock: F64) -> Cue {
   proved require @phase == :riding and 0.0 <= clock < beat.windows_open
 
-  @is_wobbling = @press is none and @trip.now().stride > 0
-  @follows_miss = @press is none
+  @miss = if @press is none { :fresh } else { none }
   @trip.bounce(@press)
   @clock = clock
   @press = none
@@ -317,16 +327,12 @@ fn Ride.take_off(edit self, clock: F64) -> Cue {
   :took_off(@trip.now().stride)
 }
 
+// Begins a phase in which the child isn't bouncing, so nothing is left of the last bounce.
 fn Ride.begin(edit self, take phase: Phase) {
   proved require phase.fits(@trip)
 
-  @forget_miss()
   @phase = phase
   @clock = 0.0
-  @is_wobbling = false
-}
-
-fn Ride.forget_miss(edit self) {
-  if @slip == some(:too_late) { @slip = none }
-  @follows_miss = false
+  @miss = none
+  @slip = none
 }

@@ -81,7 +81,7 @@ test "no press keeps the stride, and is a wobble unless the child is waiting" {
   expect ride.trip.wobble_count() == 0
   play(edit ride, [:late])
   _ = run(edit ride, 1500)
-  expect (ride.trip.now().stride, ride.trip.wobble_count(), ride.is_wobbling) == (1, 1, true)
+  expect (ride.trip.now().stride, ride.trip.wobble_count(), ride.is_wobbling()) == (1, 1, true)
 }
 
 test "a round trip collects the lunchbox once, and ends at home" {
