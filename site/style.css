@@ -58,7 +58,7 @@
   -webkit-tap-highlight-color: transparent;
 }
 
-/* A card that floats over the creek. */
+/* The card for a pause or a result, which floats over the creek. */
 .notice {
   position: absolute;
   top: clamp(3.6rem, 11dvh, 9rem);
@@ -152,7 +152,7 @@ dialog > header h2 { margin: 0; font-size: 1.4rem; font-weight: 900; }
 
   /* The warning of a failed save goes above the words. */
   .game:has(.deck > .unsaved) {
-    grid-template-areas: ". stage" "warning stage" "words stage" "words map" "words meter";
+    grid-template-areas: ". stage" "unsaved stage" "words stage" "words map" "words meter";
     grid-template-rows: 2.75rem auto minmax(3.75rem, 1fr) auto auto;
   }
 
@@ -161,7 +161,7 @@ dialog > header h2 { margin: 0; font-size: 1.4rem; font-weight: 900; }
   .deck > .map { grid-area: map; margin-inline-end: 0.25rem; }
   .deck > .coach { grid-area: words; padding-inline: 0.5rem; }
   .deck > .meter { grid-area: meter; width: calc(100% - 0.25rem); }
-  .deck > .unsaved { grid-area: warning; margin-inline: 0.25rem; }
+  .deck > .unsaved { grid-area: unsaved; margin-inline: 0.25rem; }
   .notice { grid-area: stage; top: 3.25rem; }
 }
 

@@ -11,10 +11,10 @@ import ./panels/finish { Finish }
 import ./panels/help { Help }
 import ./panels/map { CreekMap }
 import ./panels/meter { Meter }
-import ./panels/notices { BadLink, NotKept, NotSwapped }
 import ./panels/picker { Picker }
 import ./panels/toolbar { Toolbar }
-import ./panels/warning { Warning }
+import ./panels/unsaved { Unsaved }
+import ./panels/why_not { BadLink, NotKept, NotSwapped }
 import ./picture/scene { Scene }
 import ./playing
 import ./rules/levels { light_of }
@@ -52,7 +52,7 @@ view Page() {
       <CreekMap shot={game.shot}/>
       <Coach/>
       <Meter shot={game.shot} on.push={game.go_on()}/>
-      if game.dialog is not some(:creeks) { <Warning/> }
+      if game.dialog is not some(:creeks) { <Unsaved/> }
     </div>
     if game.is_paused { <Paused/> }
     if game.shows_result { <Finish/> }

@@ -6,10 +6,10 @@ import ./rules/layout { Flaw, Layout }
 import ./rules/levels { Level, LevelNumber }
 import ./rules/ride { Cue, Ride }
 import ./rules/shelf { Kept, Refusal }
+import ./rules/stars { stars_of }
 import ./saves/my_creeks
 import ./settings
 import ./sounds { Speaker }
-import ./rules/stars { stars_of }
 
 // A slow frame counts as no more than this many milliseconds, so a stutter can't skip a window.
 const longest_frame = 50.0

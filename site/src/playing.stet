@@ -4,9 +4,9 @@ import ./links
 import ./rules/layout { Flaw }
 import ./rules/levels { Level }
 import ./rules/shelf { Kept }
+import ./rules/stars { Star, add_stars }
 import ./saves/my_creeks
 import ./saves/saved_game
-import ./rules/stars { Star, add_stars }
 
 pub var level = first_level()
 

@@ -7,8 +7,8 @@ import ../rules/names { default_name, fit_before_caret, tidy_name }
 import ../rules/shelf { Refusal }
 import ../rules/verdict { Verdict }
 import ../saves/my_creeks
-import ./notices { why_refused }
 import ./spots { Mark, Spots }
+import ./why_not { why_refused }
 
 pub view Builder(start: Draft, on.close) {
   var layout = start.layout

@@ -15,7 +15,7 @@ pub view Coach() {
         :riding if game.ride.strides_ahead().is_empty() => <Advice/>
         :riding => <Guide strides={game.ride.strides_ahead()}/>
         :splashing(_) | :rewinding(_) => <h2>"Splash!"</h2><p>"Let's see where that went wrong."</p>
-        :replaying(review) => <Verdict review={review} trip={game.ride.trip}/>
+        :replaying(review) => <Explanation review={review} trip={game.ride.trip}/>
         :home => <h2>"There and back again"</h2><p>"The sandwiches are only a little shaken."</p>
       }
     </div>
@@ -41,7 +41,9 @@ pub view Coach() {
 
 view Advice() {
   if game.ride.trip.presses.is_empty() {
-    <h2>"To set off, tap or press " <kbd>"Space"</kbd> " when " <Name press={:late}/> " is lit"</h2>
+    <h2>
+      "To set off, tap or press " <kbd>"Space"</kbd> " when " <PressLabel press={:late}/> " is lit"
+    </h2>
   } else if game.shot.child.has_lunch {
     <h2>"Got it! Now bring it home"</h2>
   } else {
@@ -61,7 +63,7 @@ view Guide(strides: [Int]) {
   <p>"The strides from here to home: {strides.map(stride => "{stride}").join(", ")}"</p>
 }
 
-view Verdict(review: Review, trip: Trip) {
+view Explanation(review: Review, trip: Trip) {
   live landing = trip.landings[review.index]
   live bounces = trip.bounces_since(review.index)
   live how_long = if @bounces == 0 { "just" } else { @bounces.with_noun("bounce", "bounces") }
@@ -72,7 +74,7 @@ view Verdict(review: Review, trip: Trip) {
     "{what_happened(@landing.stride_after(review.mistake else :square), review.cause)} "
     for i, press in review.saving_presses key i {
       if i > 0 { " or " }
-      <Name press={press}/>
+      <PressLabel press={press}/>
       " ({@landing.stride_after(press)})"
     }
     " would have kept a way home."
@@ -95,4 +97,4 @@ table what_happened(stride: Int, cause: Cause) -> Text {
   _ | :dead_end     => "You bounced {stride}, and after that no strides fitted the gaps."
 }
 
-pub view Name(press: Press) { <mark class={press.name}>{title(press)}</mark> }
+pub view PressLabel(press: Press) { <mark class={press.name}>{title(press)}</mark> }

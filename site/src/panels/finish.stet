@@ -2,8 +2,8 @@
 import icons { Icon }
 import ../game
 import ../rules/ride { Ride }
-import ./keep { Keep }
 import ../rules/stars { Star, stars_of }
+import ./keep { Keep }
 
 pub table star_name(star: Star) -> Str {
   :dry    => "Dry socks"

@@ -3,7 +3,7 @@ import widgets/dialog
 import widgets/shortcuts
 import ../commands
 import ../rules/landing { longest_stride }
-import ./coach { Name }
+import ./coach { PressLabel }
 
 pub view Help(on.close) {
   <dialog.Dialog class="help" aria-label="How to play" on.close={on.close()}>
@@ -15,13 +15,15 @@ pub view Help(on.close) {
     </p>
     <dl class="windows">
       <div>
-        <dt><Name press={:early}/></dt><dd>"as you come down, for a stride that's one shorter"</dd>
+        <dt><PressLabel press={:early}/></dt>
+        <dd>"as you come down, for a stride that's one shorter"</dd>
       </div>
       <div>
-        <dt><Name press={:square}/></dt><dd>"as the spring squashes, to keep your stride"</dd>
+        <dt><PressLabel press={:square}/></dt><dd>"as the spring squashes, to keep your stride"</dd>
       </div>
       <div>
-        <dt><Name press={:late}/></dt><dd>"as it springs back, for a stride that's one longer"</dd>
+        <dt><PressLabel press={:late}/></dt>
+        <dd>"as it springs back, for a stride that's one longer"</dd>
       </div>
     </dl>
     <ul>

@@ -7,12 +7,12 @@ import ../playing
 import ../rules/layout { Flaw, Layout }
 import ../rules/levels { Level, LevelId, light_of, name_of }
 import ../rules/shelf { Kept, most_kept }
+import ../rules/stars { Star }
 import ../saves/my_creeks
 import ../saves/saved_game
 import ./finish { StarIcon }
 import ./keep { Keep }
-import ./warning { Warning }
-import ../rules/stars { Star }
+import ./unsaved { Unsaved }
 
 pub view Picker(on.close) {
   fn choose(level: Level) {
@@ -27,7 +27,7 @@ pub view Picker(on.close) {
 
   <dialog.Dialog class="picker" aria-label="Creeks" on.close={on.close()}>
     <header><h2>"Creeks"</h2><button on.click={on.close()}>"Close"</button></header>
-    <Warning/>
+    <Unsaved/>
     <div class="choices">
       <div class="row ways-in">
         <button on.click={game.show(:builder(Draft { layout: Layout.blank() }))}>

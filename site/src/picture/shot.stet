@@ -1,8 +1,8 @@
 // Turns a ride into what the picture shows at this instant.
 import ../rules/beat
 import ../rules/landing { Landing, Press }
-import ../rules/ride { Ride, rewind_time }
 import ../rules/review { Review }
+import ../rules/ride { Ride, rewind_time }
 import ../rules/trip { Trip }
 import ./pose { Pose, between }
 

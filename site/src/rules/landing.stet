@@ -59,13 +59,13 @@ pub fn Landing.is_home(self) -> Bool { @has_lunch and @spot < 0 }
 pub fn Landing.is_final(self) -> Bool { @is_splash() or @is_home() }
 
 // How many spots the child can land on, counting those on both banks.
-pub spec fn Landing.reach(self) -> Int { @spots.size + 2 * longest_stride }
+pub spec fn Landing.width_with_banks(self) -> Int { @spots.size + 2 * longest_stride }
 
 // How far the child may still have to go, to the back of the far bank and then home.
 pub spec fn Landing.distance_left(self) -> Int {
-  claim 0 <= result <= 2 * @reach()
+  claim 0 <= result <= 2 * @width_with_banks()
 
-  if @has_lunch { @spot + longest_stride } else { 2 * @reach() - longest_stride - @spot }
+  if @has_lunch { @spot + longest_stride } else { 2 * @width_with_banks() - longest_stride - @spot }
 }
 
 // This is 1 on the way out, and -1 on the way back.

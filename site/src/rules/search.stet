@@ -27,7 +27,7 @@ pub spec fn is_homecoming(stop: Stop) -> Bool { -stop.stride <= stop.spot < 0 }
 // Returns the best of the routes that end with a bounce onto the near bank.
 pub fn search_from(start: Landing) -> List<Press>? {
   claim terminates
-  claim if succeeds { leg_of.calls.size <= 2_100 * start.reach() }
+  claim if succeeds { leg_of.calls.size <= 2_100 * start.width_with_banks() }
   claim if result is some(best) {
     any to: Stop { to.spot < 0 and leads_to(start, best, to) }
   }
@@ -66,7 +66,8 @@ pub fn search_from(start: Landing) -> List<Press>? {
 // Returns the best route between two ends. It asks about at most three shorter legs, and only the
 // first time that it meets these ends.
 fn Search.route(edit self, from: Landing, to: Stop) -> List<Press>? {
-  proved require are_close(@start, leg_of(from, to)) and from.reach() == @start.reach()
+  proved require are_close(@start, leg_of(from, to))
+    and from.width_with_banks() == @start.width_with_banks()
   proved require if from.ground_at(to.spot).can_bear_weight { is_reached(@start, from, to) }
   claim is_best(result, from, to)
   claim @has_only_added(old self, distance_left(@start, leg_of(from, to)))
@@ -233,7 +234,7 @@ proof fn answers_every_alike(start: Landing, from: Landing, to: Stop, answer: Li
 
 // This falls with each press that's added at either end.
 spec fn distance_left(start: Landing, leg: Leg) -> Int {
-  2 * start.reach() - leg.from.spot - leg.to.spot
+  2 * start.width_with_banks() - leg.from.spot - leg.to.spot
 }
 
 // Whether all the legs that have been worked out since then had no more than this distance left.
@@ -267,7 +268,7 @@ spec fn slot_of(leg: Leg) -> Int {
 
 proof fn legs_are_few(start: Landing, legs: [Leg]) {
   require legs.all_distinct(leg => leg) and every leg in legs { is_possible(start, leg) }
-  claim legs.size <= 686 * start.reach()
+  claim legs.size <= 686 * start.width_with_banks()
 
-  pigeonhole_in_range(legs, leg => slot_of(leg), 0, 686 * start.reach())
+  pigeonhole_in_range(legs, leg => slot_of(leg), 0, 686 * start.width_with_banks())
 }

@@ -27,7 +27,9 @@ pub type Trip {
   // Nothing follows a splash or a homecoming, and no amount of dawdling makes the record long.
   claim every i in 0..@presses.size { not @landings[i].is_final() }
   claim every landing in @landings { landing.spots.size == @creek.width() }
-  claim every i, landing in @landings { i + room_left(landing) <= 4 * @creek.start.reach() }
+  claim every i, landing in @landings {
+    i + room_left(landing) <= 4 * @creek.start.width_with_banks()
+  }
 
 // At most this many more landings can be recorded: one on each spot, and one rest after each.
 spec fn room_left(landing: Landing) -> Int {

@@ -5,7 +5,7 @@ pub type Save = settings | saved_game | my_creeks
 var failed: List<Save> = []
 
 pub var count = 0
-pub live needs_warning = not @failed.is_empty()
+pub live need_pointing_out = not @failed.is_empty()
 
 // A save that works also has the changes of any earlier one of its kind that didn't.
 pub fn report(save: Save, has_failed: Bool) {
@@ -16,4 +16,4 @@ pub fn report(save: Save, has_failed: Bool) {
   }
 }
 
-pub fn dismiss_warning() { @failed.clear() }
+pub fn dismiss() { @failed.clear() }

@@ -7,8 +7,8 @@
 import storage
 import ../playing
 import ../rules/shelf { Kept, Shelf }
-import ./failures
 import ../rules/stars { Star }
+import ./failures
 
 const storage_key = "pogo-creeks"
 

@@ -2,8 +2,8 @@
 import storage
 import ../rules/levels { LevelId, LevelNumber }
 import ../rules/progress { Progress }
-import ./failures
 import ../rules/stars { Star }
+import ./failures
 
 live slot = storage.slot("pogo-progress", Progress {}, shows_notice: false)
 

@@ -2,12 +2,12 @@
 import icons { Icon }
 import ../saves/failures
 
-pub view Warning() {
-  if failures.needs_warning {
+pub view Unsaved() {
+  if failures.need_pointing_out {
     <div class="unsaved">
       // The key has each further failure flash, and be read out.
       <p key={failures.count} role="alert">"Your changes couldn't be saved on this device."</p>
-      <button class="plain" aria-label="Dismiss" on.click={failures.dismiss_warning()}>
+      <button class="plain" aria-label="Dismiss" on.click={failures.dismiss()}>
         <Icon name={icons.x}/>
       </button>
     </div>

@@ -10,7 +10,7 @@ table reason_for(flaw: Flaw) -> Text {
 }
 
 pub view BadLink(flaw: Flaw, on.close) {
-  <Notice title="That link can't be played" reason={reason_for(flaw)} on.close={on.close()}/>
+  <WhyNot title="That link can't be played" reason={reason_for(flaw)} on.close={on.close()}/>
 }
 
 pub table why_refused(refusal: Refusal) -> Text {
@@ -19,18 +19,18 @@ pub table why_refused(refusal: Refusal) -> Text {
 }
 
 pub view NotKept(refusal: Refusal, on.close) {
-  <Notice title="This creek can't be kept" reason={why_refused(refusal)} on.close={on.close()}/>
+  <WhyNot title="This creek can't be kept" reason={why_refused(refusal)} on.close={on.close()}/>
 }
 
 pub view NotSwapped(on.close) {
-  <Notice
+  <WhyNot
     title="These banks can't be swapped"
     reason="From the other bank this creek has no round trip, so nobody could bring the lunchbox home."
     on.close={on.close()}
   />
 }
 
-view Notice(title: Str, reason: Str, on.close) {
+view WhyNot(title: Str, reason: Str, on.close) {
   <dialog.Dialog aria-label={title} aria-describedby="reason" on.close={on.close()}>
     <header><h2>{title}</h2></header>
     <p id="reason">{reason}</p>
