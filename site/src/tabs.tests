@@ -1,8 +1,9 @@
 // Playing in several tabs at once.
 import test_tabs { css, role }
 import ./helpers {
-  Silence, bounce, bring_home, choose_number, dash_link, dash_route, first_hops_route, listed,
-  open_game, open_list, read_mine, short_link, short_route, stars_won, tile, wait_for_result,
+  Silence, bounce, bring_home, choose_number, dash_link, dash_route, first_hops_route, is_playing,
+  listed, open_game, open_list, read_mine, rename, short_link, short_route, stars_won, tile,
+  wait_for_result,
 }
 import ./sounds { Speaker }
 
@@ -53,4 +54,17 @@ test "a tab that slept through another's save catches up before it changes My cr
   tab.click("Close")
   expect tab.texts(css(".level span")) == ["Dart"] and tab.address() == "/?creek=4-ssss&name=Dart"
   expect not tab.is_visible("Keep this creek") and listed(tab) == [("Dart", 3)]
+}
+
+test "a reload opens the creek that was just saved, after a failed save and then another tab's" {
+  (first, second) = (open_game(dash_link), open_game())
+  first.click("Keep this creek")
+  first.set_storage_full(true)
+  choose_number(first, 1)
+  first.set_storage_full(false)
+  choose_number(second, 3)
+
+  rename(first, "Dash", "Dart")
+  first.reload()
+  expect is_playing(first, "Dart", 6)
 }

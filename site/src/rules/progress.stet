@@ -1,6 +1,6 @@
 // The record of the numbered creeks that's kept between visits.
 import json { Json }
-import ./levels { LevelNumber, named_count }
+import ./levels { LevelId, LevelNumber, named_count }
 import ./stars { Star, add_stars, has_star }
 
 pub data Progress {
@@ -13,6 +13,13 @@ pub data Progress {
 }
 
 Progress is Json
+
+pub fn Progress.open(edit self, opened: LevelId) {
+  match opened {
+    :numbered(number) => self = Progress { ..self, level: number, built: none }
+    :built(code) => @built = copy code
+  }
+}
 
 // Adds to the stars of this creek, and of no other.
 pub fn Progress.record(edit self, finished: LevelNumber, won: [Star]) {

@@ -17,8 +17,10 @@ fn change(make_change: pure fn(edit Progress)) {
 pub fn record(finished: LevelNumber, won: [Star]) { change(it => it.record(finished, won)) }
 
 pub fn remember(opened: LevelId) {
-  change(it => match opened {
-    :numbered(number) => it = Progress { ..it, level: number, built: none }
-    :built(code) => it.built = copy code
-  })
+  had_failed = @slot.has_failed
+  change(it => it.open(opened))
+
+  // The slot doesn't write a change that only undoes a failed one, though another tab may have
+  // saved a different creek meanwhile.
+  if had_failed and not @slot.has_failed { change(it => it.open(opened)) }
 }
